@@ -1,15 +1,21 @@
 // Reads a source file. Things, types and services have to be declared before they're used.
+part parser_handlers
+
 import scan
-import ./syntax { Delay, Mistake, Program, Service, Type }
+import ./syntax {
+  Action, Call, Delay, Expression, Form, Handler, Mistake, Operator, Precedence, Program, Service,
+  Site, Statement, Type,
+}
 
 // Nesting is limited so that no source can overflow the stack.
-const max_nesting = 50
+const max_nesting = 150
 
 const digits = ascii_set("0123456789")
 const name_bytes = ascii_set_where(byte => byte is 'a'..='z' | 'A'..='Z' | '0'..='9' | '_')
 
 type Parser {
   input: scan.Scanner,
+  lines: scan.LineIndex,
   things: Set<Text> = Set(),
   types: Map<Text, Type>,
   program: Program = Program {},
@@ -18,6 +24,7 @@ type Parser {
 pub fn parse(source: Str) -> Program {
   var parser = Parser {
     input: scan.new(source, scan.Comments { line: "#" }),
+    lines: scan.LineIndex.new(source),
     types: Map.of_pairs([("int", :int), ("text", :text), ("bool", :bool), ("opaque", :opaque)]),
   }
 
@@ -74,7 +81,8 @@ fn Parser.declaration(edit self) {
   if @eat_keyword("things") { return @thing_declarations() }
   if @eat_keyword("type") { return @type_declaration() }
   if @eat_keyword("service") { return @service_declaration() }
-  fail @mistake("expected `things`, `type` or `service`")
+  if @eat_keyword("handler") { return @handler_declaration() }
+  fail @mistake("expected `things`, `type`, `service` or `handler`")
 }
 
 fn Parser.thing_declarations(edit self) {
@@ -127,6 +135,7 @@ fn Parser.typed_names(edit self, close: Str) -> Map<Text, Type> {
 fn Parser.service_declaration(edit self) {
   at = @here()
   name = @dotted_name()
+  if name == "size" or is_reserved(name.cut('.').0) { fail reserved(at, name) }
   if @program.services.any(service => service.name == name) { fail declared_twice(at, name) }
 
   @need("(")

@@ -35,7 +35,68 @@ test "mistakes in declarations" {
   expect mistake_in("service a(x: int y: int)") == "18: expected `,` or `)`"
   expect mistake_in("type A = [A]") == "11: no type `A` is declared above"
   expect mistake_in("things 1") == "8: expected a name"
-  expect mistake_in("type A = " + "[".repeat(1000)) == "60: this is nested too deeply"
+  expect mistake_in("type A = " + "[".repeat(1000)) == "160: this is nested too deeply"
   expect mistake_in("service a() " + each("", "takes 4", "takes -4ms", "takes 86400001ms"))
     == "13: expected a typical delay of up to a day, such as `takes 40ms`"
+}
+
+// Writes an expression out again, with every operation in parentheses.
+fn spell(expression: Expression) -> Text {
+  match expression.form {
+    :constant(:int(number)) => "{number}"
+    :constant(:text(text)) => "'{text}'"
+    :constant(:bool(truth)) => "{truth}"
+    :variable(name) => name
+    :field(record, name) => "{spell(record)}.{name}"
+    :unary(operator, operand) => "({operator.name} {spell(operand)})"
+    :binary(operator, left, right) => "({spell(left)} {operator.symbol} {spell(right)})"
+    :record(fields) => "<{fields.map((name, field) => "{name}={spell(field)}").join(" ")}>"
+    :list(items) => "[{items.map(item => spell(item)).join(" ")}]"
+    :call(call) => "call{call.service}[{call.arguments.map(item => spell(item)).join(" ")}]"
+  }
+}
+
+fn reading_of(expression: Str) -> Text {
+  program = parse("service a.b() takes 1ms handler page() \{ return {expression} }")
+  :respond(page) = program.handlers[0].body[0].action else panic("it's a return")
+  spell(page)
+}
+
+test "operators bind as they do in Python" {
+  expect reading_of("1 - 2 - 3 * 4 % 5") == "((1 - 2) - ((3 * 4) % 5))"
+  expect reading_of("a or not b <= 2 and order") == "(a or ((invert (b <= 2)) and order))"
+  expect reading_of("-a.b * -7 / (2 + size(c))") == "(((negate a.b) * -7) / (2 + (size c)))"
+}
+
+test "calls, records, lists and texts" {
+  expect reading_of("a.b(a.b, true).c") == "call0[a.b true].c"
+  expect reading_of(`{ a, b: [1_000, "#\"é\\\n"] }`) == "<a=a b=[1000 '#\"é\\\n']>"
+}
+
+test "else if is a branch inside a branch" {
+  body = parse("handler page() \{ if a \{} else if b \{ x = 1 } return x }").handlers[0].body
+  expect body.size == 2
+  expect body[0].action is :branch(_, [], [inner]) and inner.action is :branch(_, [_], [])
+}
+
+fn mistake_in_body(body: Str) -> Text { mistake_in("handler h() \{ {body} }") }
+
+test "mistakes in handlers" {
+  expect mistake_in_body("x = a.b()") == "19: no service `a.b` is declared above"
+  expect mistake_in_body("x + 1") == "17: expected `=`"
+  expect mistake_in_body("true = 1") == "15: `true` is a reserved word"
+  expect mistake_in_body("x = 1 < 2 < 3") == "25: comparisons can't be chained"
+  expect mistake_in_body("x = \{ a, a }") == "24: `a` is declared twice"
+  expect mistake_in_body("x = 9223372036854775808") == "19: this number is too large"
+  expect mistake_in_body(`x = "a`) == "19: this text doesn't end on its line"
+  expect mistake_in_body(`x = "\q"`) == `21: expected ", \ or n after a backslash`
+  expect mistake_in_body("x =") == "19: expected a value"
+  expect mistake_in("handler h() \{} handler h() \{}") == "24: `h` is declared twice"
+  expect mistake_in("service size() takes 1ms") == "9: `size` is a reserved word"
+}
+
+test "every kind of deep nesting is refused" {
+  deep = each("(", "[", "-", "not ", "a + ", "a.", "size(").repeat(5000)
+  expect mistake_in_body("x = {deep}a").ends_with("this is nested too deeply")
+  expect mistake_in_body(each("if a \{", "if a \{} else ").repeat(5000)).ends_with("too deeply")
 }

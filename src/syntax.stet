@@ -20,7 +20,59 @@ pub data Service {
   changes: List<Text> = [],
 }
 
-pub data Program { services: List<Service> = [] }
+pub type Constant = int(Int) | text(Text) | bool(Bool)
+
+pub type UnaryOperator = negate | invert | size
+
+pub type Precedence = disjunction | conjunction | comparison | sum | product
+
+// A symbol comes before any shorter one that it starts with, since the parser takes the first.
+pub table Operator | symbol: Str | precedence: Precedence {
+  either           | "or"        | :disjunction
+  both             | "and"       | :conjunction
+  equal            | "=="        | :comparison
+  unequal          | "!="        | :comparison
+  at_most          | "<="        | :comparison
+  at_least         | ">="        | :comparison
+  less             | "<"         | :comparison
+  greater          | ">"         | :comparison
+  add              | "+"         | :sum
+  subtract         | "-"         | :sum
+  multiply         | "*"         | :product
+  divide           | "/"         | :product
+  remainder        | "%"         | :product
+}
+
+// Where a call is written. The offset tells apart two calls on one line.
+pub data Site { at: Size, line: Int }
+
+// `service` is a position in the program's services.
+pub data Call { service: Size, arguments: List<Expression>, site: Site }
+
+// `height` counts the levels of expressions that this one is made of.
+pub data Expression { at: Size, height: Int, form: Form }
+
+pub type Form =
+  | constant(Constant)
+  | variable(Text)
+  | field(Box<Expression>, Text)
+  | unary(UnaryOperator, Box<Expression>)
+  | binary(Operator, Box<Expression>, Box<Expression>)
+  | record(Map<Text, Expression>)
+  | list(List<Expression>)
+  | call(Call)
+
+pub data Statement { at: Size, action: Action }
+
+pub type Action =
+  | assign(Text, Expression)
+  | call(Call)
+  | branch(condition: Expression, if_true: List<Statement>, if_false: List<Statement>)
+  | respond(Expression)
+
+pub data Handler { at: Size, name: Text, inputs: Map<Text, Type>, body: List<Statement> }
+
+pub data Program { services: List<Service> = [], handlers: List<Handler> = [] }
 
 // A mistake in the source, at a byte offset.
 pub data Mistake { at: Size, message: Text }
