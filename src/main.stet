@@ -3,7 +3,7 @@ import cli
 import io
 import scan
 import system
-import ./parser
+import ./checker
 import ./syntax { Mistake }
 
 // Turns sequential page handlers into service calls that start as early as they can.
@@ -30,7 +30,7 @@ fn load(file: cli.File) -> syntax.Program {
     fail Stop { failure: :bad_input, message: "serentak: {e.unquoted()}" }
   }
 
-  parser.parse(source) catch mistake {
+  checker.read_program(source) catch mistake {
     fail Stop { failure: :bad_source, message: describe(mistake, file, source) }
   }
 }
@@ -39,7 +39,7 @@ fn run(command: Command) {
   match command {
     :check(file) => {
       program = load(file)
-      Console.print("No mistakes in {program.services.size.with_noun("service", "services")}.")
+      Console.print("No mistakes in {program.handlers.size.with_noun("handler", "handlers")}.")
     }
   }
 }

@@ -1,14 +1,16 @@
 // These tests run the real main on a simulated machine.
 import server/scenarios { CommandResult, run_command }
 
+const marketplace: Str = embed "../examples/marketplace.page"
+
 // Runs a test's commands on a machine whose file "in" holds the source.
 fn with_source(source: Str, scene: fn()) {
   scenarios.run(main, autostart: false, files: [("in", source)], scene)
 }
 
 test "check accepts a good file" with scenarios {
-  with_source("service ping() takes 1ms", () => {
-    expect run_command("check in") == CommandResult { stdout: "No mistakes in 1 service.\n" }
+  with_source(marketplace, () => {
+    expect run_command("check in") == CommandResult { stdout: "No mistakes in 2 handlers.\n" }
   })
 }
 

@@ -9,7 +9,20 @@ pub type Type =
   | bool
   | opaque  // Data that a handler passes on without looking inside it.
   | list(Type)
+  | empty_list  // The type of `[]`, which fits wherever a list does.
   | record(Map<Text, Type>)
+
+pub fn Type.spelling(self) -> Text {
+  match self {
+    :int => "int"
+    :text => "text"
+    :bool => "bool"
+    :opaque => "opaque"
+    :list(item) => "[{item.spelling()}]"
+    :empty_list => "[]"
+    :record(fields) => "\{{fields.map((name, field) => "{name}: {field.spelling()}").join(", ")}}"
+  }
+}
 
 pub data Service {
   name: Text,

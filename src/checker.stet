@@ -1,0 +1,179 @@
+// Checks names and types. In a program that passes, only a call can fail, so everything else can be
+// worked out early, late or not at all without changing what a handler does.
+import ./parser
+import ./syntax { Call, Expression, Mistake, Operator, Program, Service, Statement, Type }
+
+// The variables that are set on every path. One that has different types on them maps to none.
+type Scope = Map<Text, Type?>
+
+// Parses a source file and checks it.
+pub fn read_program(source: Str) -> Program {
+  program = parser.parse(source)
+  for handler in program.handlers {
+    inputs: Scope = Map.of_pairs(handler.inputs.map((name, input) => (name, some(input))))
+    if check_block(program.services, handler.body, inputs) is not none {
+      fail Mistake { at: handler.at, message: "`{handler.name}` can end without a `return`" }
+    }
+  }
+
+  program
+}
+
+// Returns the scope at the end of the block, or none if the block always returns.
+fn check_block(services: [Service], block: [Statement], take scope: Scope) -> Scope? {
+  for index, statement in block {
+    scope = check_statement(services, statement, scope) else {
+      next = try block.get(index + 1)
+      fail Mistake { at: next.at, message: "this can never run, as the handler has returned" }
+    }
+  }
+
+  scope
+}
+
+fn check_statement(services: [Service], statement: Statement, take scope: Scope) -> Scope? {
+  context = Context { services, scope }
+  match statement.action {
+    :assign(name, value) => {
+      assigned = context.type_of(value)
+      scope[name] = assigned
+    }
+    :call(call) => context.check_arguments(call)
+    :respond(page) => {
+      _ = context.type_of(page)
+      return none
+    }
+    :branch(condition, if_true, if_false) => {
+      context.need(condition, :bool)
+      after_true = check_block(services, if_true, scope)
+      after_false = check_block(services, if_false, scope)
+      return join(after_true else return after_false, after_false else return after_true)
+    }
+  }
+
+  scope
+}
+
+fn join(first: Scope, second: Scope) -> Scope {
+  var joined = Scope()
+  for name, one in first {
+    other = second.get(name) else continue
+    joined[name] = if (one, other) is (some(a), some(b)) { common_type(a, b) } else { none }
+  }
+
+  joined
+}
+
+// Returns the type that values of both types have. Only an empty list makes that differ from `==`.
+fn common_type(first: Type, second: Type) -> Type? {
+  match (first, second) {
+    (:empty_list, :list(_)) => second
+    (:list(_), :empty_list) => first
+    (:list(a), :list(b)) => :list(try common_type(a, b))
+    (:record(a), :record(b)) if a.size == b.size => {
+      var fields = Map<Text, Type>()
+      for name, field in a { fields[name] = try common_type(field, try b.get(name)) }
+      :record(fields)
+    }
+    else => if first == second { first } else { none }
+  }
+}
+
+fn mismatch(at: Size, wanted: Str, found: Type) -> Mistake {
+  Mistake { at, message: "expected {wanted}, but this is {found.spelling()}" }
+}
+
+type Context { services: [Service], scope: read Scope }
+
+fn Context.need(self, expression: Expression, wanted: Type) {
+  found = @type_of(expression)
+  if common_type(found, wanted) is none { fail mismatch(expression.at, wanted.spelling(), found) }
+}
+
+fn Context.check_arguments(self, call: Call) {
+  service = @services[call.service]
+  parameters = service.parameters.values()
+  if call.arguments.size != parameters.size {
+    count = parameters.size.with_noun("argument", "arguments")
+    fail Mistake { at: call.site.at, message: "`{service.name}` takes {count}" }
+  }
+
+  for index, argument in call.arguments { @need(argument, parameters[index]) }
+}
+
+fn Context.type_of(self, expression: Expression) -> Type {
+  at = expression.at
+  match expression.form {
+    :constant(:int(_)) => :int
+    :constant(:text(_)) => :text
+    :constant(:bool(_)) => :bool
+    :variable(name) => {
+      known = @scope.get(name)
+        else fail Mistake { at, message: "`{name}` isn't set on every path to here" }
+      known else fail Mistake { at, message: "`{name}` has different types in the branches above" }
+    }
+    :field(record, name) => {
+      found = @type_of(record)
+      if found is :record(fields) and fields.get(name) is some(field) { return field }
+      fail Mistake { at, message: "{found.spelling()} has no field `{name}`" }
+    }
+    :unary(:negate, operand) => {
+      @need(operand, :int)
+      :int
+    }
+    :unary(:invert, operand) => {
+      @need(operand, :bool)
+      :bool
+    }
+    :unary(:size, operand) => {
+      found = @type_of(operand)
+      if found is not :list(_) | :empty_list { fail mismatch(operand.at, "a list", found) }
+      :int
+    }
+    :binary(operator, left, right) => @type_of_operation(operator, left, right)
+    :record(fields) => :record(Map.of_pairs(fields.map((name, field) => (name, @type_of(field)))))
+    :list(items) => @type_of_list(items)
+    :call(call) => {
+      @check_arguments(call)
+      service = @services[call.service]
+      service.reply else fail Mistake { at, message: "`{service.name}` has no reply to use" }
+    }
+  }
+}
+
+fn Context.type_of_list(self, items: [Expression]) -> Type {
+  var common = @type_of(items.first() else return :empty_list)
+  for item in items[1..] {
+    found = @type_of(item)
+    common = common_type(common, found) else fail mismatch(item.at, common.spelling(), found)
+  }
+
+  :list(common)
+}
+
+fn Context.type_of_operation(
+  self,
+  operator: Operator,
+  left: Expression,
+  right: Expression,
+) -> Type {
+  operands = @type_of(left)
+  allowed: List<Type> = match operator {
+    :either | :both => [:bool]
+    :equal | :unequal => [:int, :text, :bool]
+    :add => [:int, :text]
+    :at_most | :at_least | :less | :greater | :subtract | :multiply | :divide | :remainder => [:int]
+  }
+
+  if not allowed.has(operands) {
+    fail mismatch(left.at, allowed.map(each_type => each_type.spelling()).join(" or "), operands)
+  }
+
+  @need(right, operands)
+  is_safe_divisor = right.form is :constant(:int(divisor)) and divisor != 0
+  if operator is :divide | :remainder and not is_safe_divisor {
+    fail Mistake { at: right.at, message: "a divisor has to be a written number other than 0" }
+  }
+
+  if operator.precedence is :comparison { :bool } else { operands }
+}

@@ -1,0 +1,52 @@
+const declarations = """
+  service get(id: int) -> \{ a: int, b: [text] } takes 1ms
+  service put(item: \{ a: int, b: [text] }) takes 1ms
+  service raw() -> opaque takes 1ms
+  """
+
+fn mistake_in(body: Str) -> Text {
+  _ = read_program("{declarations} handler h(n: int, c: bool) \{ {body} }") catch mistake {
+    return mistake.message
+  }
+
+  "none"
+}
+
+test "what's allowed" {
+  expect "none" == mistake_in(
+    each(
+      "put(\{ b: [], a: -n / 2 % -3 }) put(get(1)) return raw()",
+      "x = [] if c \{ x = get(n).b } return size(x) > 0 and not c",
+      "if c \{ x = 1 } else \{ return false } return x",
+      "if c \{ return 1 } else if n == 2 \{ return [[], [1]] } else \{ return \"a\" + \"b\" }",
+      "x = 1 x = x == 1 if c \{ y = 1 } else \{ y = true } return x or c",
+    )
+  )
+}
+
+test "every path returns once, and sets what it uses" {
+  expect mistake_in("if c \{ return 1 }") == "`h` can end without a `return`"
+  expect mistake_in("return 1 get(1)") == "this can never run, as the handler has returned"
+  expect mistake_in("if c \{ x = 1 } return x") == "`x` isn't set on every path to here"
+  expect mistake_in("if c \{ n = true } return n")
+    == "`n` has different types in the branches above"
+}
+
+test "calls match their declarations" {
+  expect mistake_in("return get()") == "`get` takes 1 argument"
+  expect mistake_in("return get(c)") == "expected int, but this is bool"
+  expect mistake_in("return put(get(1))") == "`put` has no reply to use"
+  expect mistake_in("put(\{ a: 1 })") == "expected \{a: int, b: [text]}, but this is \{a: int}"
+  expect mistake_in("return get(1).z") == "\{a: int, b: [text]} has no field `z`"
+}
+
+test "nothing but a call can fail" {
+  expect mistake_in(each("if n \{}", "return not n", "return c and n", "return n or c"))
+    == "expected bool, but this is int"
+  expect mistake_in(each("return -c", "return c < c", "return n + c", "return [n, c]"))
+    == "expected int, but this is bool"
+  expect mistake_in("return size(n)") == "expected a list, but this is int"
+  expect mistake_in("return raw() == raw()") == "expected int or text or bool, but this is opaque"
+  expect mistake_in("return n {each("/", "%")} {each("0", "n")}")
+    == "a divisor has to be a written number other than 0"
+}
