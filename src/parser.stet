@@ -3,8 +3,8 @@ part parser_handlers
 
 import scan
 import ./syntax {
-  Action, Call, Delay, Expression, Form, Handler, Mistake, Operator, Precedence, Program, Service,
-  Site, Statement, Type,
+  Action, Call, Constant, Delay, Expression, Form, Handler, Mistake, Operator, Precedence, Program,
+  Service, Site, Statement, Type,
 }
 
 // Nesting is limited so that no source can overflow the stack.
@@ -19,6 +19,7 @@ type Parser {
   things: Set<Text> = Set(),
   types: Map<Text, Type>,
   program: Program = Program {},
+  compared: List<Constant> = [],  // This is for the handler that's being read.
 }
 
 pub fn parse(source: Str) -> Program {

@@ -24,7 +24,8 @@ fn Parser.handler_declaration(edit self) {
   }
 
   body = @block()
-  @program.handlers.push(Handler { at, name, inputs, body })
+  compared = replace(edit @compared, [])
+  @program.handlers.push(Handler { at, name, inputs, body, compared })
 }
 
 fn Parser.block(edit self) -> List<Statement> {
@@ -117,11 +118,14 @@ fn Parser.chain(edit self, precedence: Precedence) -> Expression {
   loop {
     at = @here()
     operator = @eat_operator(precedence) else return left
-    if precedence is :comparison and not is_first {
-      fail Mistake { at, message: "comparisons can't be chained" }
+    right = @operand(precedence)
+    if precedence is :comparison {
+      if not is_first { fail Mistake { at, message: "comparisons can't be chained" } }
+      if left.form is :constant(constant) { @compared.push(constant) }
+      if right.form is :constant(constant) { @compared.push(constant) }
     }
 
-    left = make(at, :binary(operator, Box.of(left), Box.of(@operand(precedence))))
+    left = make(at, :binary(operator, Box.of(left), Box.of(right)))
     is_first = false
   }
 }

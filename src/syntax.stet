@@ -83,7 +83,13 @@ pub type Action =
   | branch(condition: Expression, if_true: List<Statement>, if_false: List<Statement>)
   | respond(Expression)
 
-pub data Handler { at: Size, name: Text, inputs: Map<Text, Type>, body: List<Statement> }
+pub data Handler {
+  at: Size,
+  name: Text,
+  inputs: Map<Text, Type>,
+  body: List<Statement>,
+  compared: List<Constant>,  // The constants in its comparisons.
+}
 
 pub data Program { services: List<Service> = [], handlers: List<Handler> = [] }
 

@@ -1,0 +1,54 @@
+import ./checker
+
+const source = """
+  things stock, cart
+  service count() -> \{ left: [[int]], batch: [int], shelf: text, sold: int } takes 100ms reads stock
+  service reserve() takes 5ms changes stock
+  service add() takes 5ms changes cart
+  handler page(id: int, tier: text) \{ return tier == "gold" and id == 123457 }
+  """
+
+const count = Request { service: 0, arguments: [] }
+
+fn in_world(scenario: Scenario, scene: fn(edit World)) {
+  program = checker.read_program(source)
+  var world = World(program.services, program.handlers[0], scenario)
+  scene(edit world)
+}
+
+test "a reply changes when what it reads does, and only then" {
+  in_world(Scenario { seed: each(1..20) }, world => {
+    before = world.answer(count)
+    world.apply(Request { service: 2, arguments: [] })
+    expect world.answer(count) == before
+    world.apply(Request { service: 1, arguments: [] })
+    expect world.answer(count) != before
+  })
+}
+
+test "a delay is within the jitter of the typical one" (seed: Int, jitter: Percent) {
+  in_world(Scenario { seed, jitter }, world => {
+    expect 100 - jitter <= world.answer(count).delay_ms <= 100 + jitter
+  })
+}
+
+test "calls can be made to fail, and values can be fixed" {
+  in_world(each(Scenario { failing: ["count"] }, Scenario { failure_rate: 100 }), world => {
+    expect world.answer(count).reply is none
+  })
+
+  seven = value.of_int(7)
+  in_world(Scenario { fixed: Map.of_pairs([("id", seven), ("count.sold", seven)]) }, world => {
+    expect world.inputs().get("id") == seven
+    expect world.answer(count).reply is some(reply) and reply.field("sold") == seven
+  })
+}
+
+test "values that the handler looks for turn up" {
+  var seen = List<Value>()
+  for seed in 0..100 {
+    in_world(Scenario { seed }, world => seen.append(world.inputs().values()))
+  }
+
+  expect seen.has(:text("gold")) and seen.has(value.of_int(123457))
+}
