@@ -1,0 +1,72 @@
+// Runs a handler as it's written, one call at a time. This defines what a handler means, so it
+// works on the syntax and shares nothing with the compiler.
+import ./run { Exchange, Failure, Outcome, Run }
+import ./syntax { Call, Expression, Handler, Statement }
+import ./value { Value }
+import ./world { Request, World }
+
+type Interpreter {
+  world: World,
+  variables: Map<Text, Value>,
+  exchanges: List<Exchange> = [],
+  now_ms: Int = 0,
+}
+
+pub fn simulate(handler: Handler, world: World) -> Run {
+  var interpreter = Interpreter { world, variables: world.inputs() }
+  outcome = interpreter.outcome(handler)
+  Run { exchanges: interpreter.exchanges, outcome, elapsed_ms: interpreter.now_ms }
+}
+
+fn Interpreter.outcome(edit self, handler: Handler) -> Outcome {
+  page = @execute(handler.body) catch failure { return :failure(failure) }
+  :page(page else panic("every path of a checked handler returns"))
+}
+
+// Returns the page, if the block reaches a `return`.
+fn Interpreter.execute(edit self, block: [Statement]) -> Value? {
+  for statement in block {
+    match statement.action {
+      :assign(name, expression) => {
+        assigned = @evaluate(expression)
+        @variables[name] = assigned
+      }
+      :call(call) => _ = @call(call)
+      :respond(page) => return @evaluate(page)
+      :branch(condition, if_true, if_false) => {
+        page = if @evaluate(condition).truth() { @execute(if_true) } else { @execute(if_false) }
+        if page is not none { return page }
+      }
+    }
+  }
+
+  none
+}
+
+fn Interpreter.evaluate(edit self, expression: Expression) -> Value {
+  match expression.form {
+    :constant(constant) => value.of_constant(constant)
+    :variable(name) => @variables.get(name) else panic("a checked handler sets what it uses")
+    :field(record, name) => @evaluate(record).field(name)
+    :unary(operator, operand) => value.unary(operator, @evaluate(operand))
+    :binary(:both, left, right) => :bool(@evaluate(left).truth() and @evaluate(right).truth())
+    :binary(:either, left, right) => :bool(@evaluate(left).truth() or @evaluate(right).truth())
+    :binary(operator, left, right) => value.binary(operator, @evaluate(left), @evaluate(right))
+    :record(fields) => :record(Map.of_pairs(fields.map((name, field) => (name, @evaluate(field)))))
+    :list(items) => :list(items.map(item => @evaluate(item)))
+    :call(call) => @call(call)
+  }
+}
+
+fn Interpreter.call(edit self, call: Call) -> Value {
+  arguments = call.arguments.map(argument => @evaluate(argument))
+  request = Request { service: call.service, arguments }
+  answer = @world.answer(request)
+  end_ms = @now_ms + answer.delay_ms
+  @exchanges.push(Exchange { request, reply: answer.reply, start_ms: @now_ms, end_ms })
+  @now_ms = end_ms
+
+  reply = answer.reply else fail Failure { service: call.service, site: call.site }
+  @world.apply(request)
+  reply
+}
