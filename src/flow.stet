@@ -1,0 +1,116 @@
+// The data flow of a handler: a graph of values with no variables in it. Equal computations are one
+// node, so two calls have the same arguments if they have the same nodes.
+import ./syntax { Constant, Operator, UnaryOperator }
+
+pub type NodeId = index of Flow.nodes
+
+pub type Node =
+  | input(Text)
+  | constant(Constant)
+  | reply(call: Size)
+  | field(NodeId, Text)
+  | unary(UnaryOperator, NodeId)
+  | binary(Operator, NodeId, NodeId)
+  | choice(condition: NodeId, if_true: NodeId, if_false: NodeId)
+  | record(List<(Text, NodeId)>)
+  | list(List<NodeId>)
+
+// A node comes after its operands.
+pub type Flow {
+  pub readonly nodes: List<Node> = [],
+  users: List<List<NodeId>> = [],
+  ids: Map<Node, NodeId> = Map(),
+}
+
+pub fn Flow.new() -> Flow { Flow {} }
+
+pub fn Node.operands(self) -> List<NodeId> {
+  match self {
+    :input(_) | :constant(_) | :reply(_) => []
+    :field(operand, _) | :unary(_, operand) => [operand]
+    :binary(_, left, right) => [left, right]
+    :choice(condition, if_true, if_false) => [condition, if_true, if_false]
+    :record(fields) => fields.map(((_, field)) => field)
+    :list(items) => items
+  }
+}
+
+// Returns the nodes that have this one as an operand.
+pub fn Flow.users_of(self, id: NodeId) -> [NodeId] { @users[Int(id)] }
+
+// Returns the node's truth if it's the constant true or false.
+pub fn Flow.fixed_truth(self, id: NodeId) -> Bool? {
+  if @nodes[id] is :constant(:bool(truth)) { truth } else { none }
+}
+
+pub fn Flow.truth(edit self, truth: Bool) -> NodeId { @add(:constant(:bool(truth))) }
+pub fn Flow.invert(edit self, id: NodeId) -> NodeId { @add(:unary(:invert, id)) }
+pub fn Flow.both(edit self, a: NodeId, b: NodeId) -> NodeId { @add(:binary(:both, a, b)) }
+pub fn Flow.either(edit self, a: NodeId, b: NodeId) -> NodeId { @add(:binary(:either, a, b)) }
+
+// Returns a node with this one's value, which is new only if it has to be.
+pub fn Flow.add(edit self, take node: Node) -> NodeId {
+  if @simplify(node) is some(simpler) { return simpler }
+  if @ids.get(node) is some(existing) { return existing }
+
+  @nodes.push(node)
+  @users.push([])
+  id = NodeId.at(@nodes, @nodes.size - 1)
+  for operand in node.operands() { @users[Int(operand)].push(id) }
+  @ids[node] = id
+  id
+}
+
+// Removes false dependencies, such as that of one field of a record on the others.
+fn Flow.simplify(edit self, node: Node) -> NodeId? {
+  match node {
+    :field(record, name) if @nodes[record] is :record(fields) => {
+      (try fields.first_where(((label, _)) => label == name)).1
+    }
+    :unary(:size, list) if @nodes[list] is :list(items) => @add(:constant(:int(items.size)))
+    :unary(:invert, operand) if @nodes[operand] is :unary(:invert, inner) => inner
+    :unary(:invert, operand) => @truth(not try @fixed_truth(operand))
+    :binary(:both, left, right) => @simplify_logic(left, right, false)
+    :binary(:either, left, right) => @simplify_logic(left, right, true)
+    :choice(condition, if_true, if_false) => @simplify_choice(condition, if_true, if_false)
+    else => none
+  }
+}
+
+// `decisive` is the truth that settles the result alone: false for `and`, and true for `or`.
+fn Flow.simplify_logic(edit self, left: NodeId, right: NodeId, decisive: Bool) -> NodeId? {
+  if left == right { return left }
+  if @fixed_truth(left) is some(truth) {
+    return if truth == decisive { left } else { right }
+  }
+
+  if @fixed_truth(right) is some(truth) {
+    return if truth == decisive { right } else { left }
+  }
+
+  are_opposite = @nodes[left] == :unary(:invert, right) or @nodes[right] == :unary(:invert, left)
+  if are_opposite { @truth(decisive) } else { none }
+}
+
+fn Flow.simplify_choice(
+  edit self,
+  condition: NodeId,
+  if_true: NodeId,
+  if_false: NodeId,
+) -> NodeId? {
+  if if_true == if_false { return if_true }
+  if @fixed_truth(condition) is some(truth) {
+    return if truth { if_true } else { if_false }
+  }
+
+  // Choosing field by field lets a field that's the same on both sides be used at once.
+  :record(fields) = @nodes[if_true] else return none
+  if @nodes[if_false] is not :record(_) { return none }
+  var chosen = fields
+  for edit field in chosen {
+    other = @add(:field(if_false, field.0))
+    field.1 = @add(:choice(condition, field.1, other))
+  }
+
+  @add(:record(chosen))
+}
