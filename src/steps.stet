@@ -1,0 +1,120 @@
+// The calls of a handler in source order, and the rules for which of them may pass or replace
+// another.
+import ./flow { NodeId }
+import ./syntax { Site }
+
+pub data Condition { node: NodeId, truth: Bool }
+
+// One call as it's written in the source.
+pub data Step {
+  site: Site,
+  service: Size,
+  arguments: List<NodeId>,
+  reads: List<Text>,
+  changes: List<Text>,
+  path: List<Condition>,  // The handler reaches the step if all of these hold.
+  guard: NodeId,  // This is true if they all hold.
+  maker: Size,  // The step that makes the call: this one, or an earlier one that it's merged with.
+}
+
+pub fn Step.is_change(self) -> Bool { not @changes.is_empty() }
+
+pub spec fn touches(step: Step, thing: Text) -> Bool {
+  step.reads.has(thing) or step.changes.has(thing)
+}
+
+pub spec fn changes_what_it_touches(changer: Step, other: Step) -> Bool {
+  any thing in changer.changes { touches(other, thing) }
+}
+
+// Returns whether this step changes something that the other one reads or changes.
+pub fn Step.disturbs(self, other: Step) -> Bool {
+  claim result == changes_what_it_touches(self, other)
+
+  @changes.any(thing => other.reads.has(thing) or other.changes.has(thing))
+}
+
+// Returns the positions of the steps before `index` that disturb it.
+pub fn earlier_disturbers(steps: [Step], index: Size) -> List<Size> {
+  require index < steps.size
+  claim every earlier in 0..index {
+    if changes_what_it_touches(steps[earlier], steps[index]) { result.has(earlier) }
+  }
+
+  claim every earlier in result {
+    earlier < index and changes_what_it_touches(steps[earlier], steps[index])
+  }
+
+  var found = List<Size>()
+  for earlier in 0..index {
+    if steps[earlier].disturbs(steps[index]) { found.push(earlier) }
+  }
+
+  found
+}
+
+// A run is described by the nodes that come out true in it.
+pub spec fn is_reached(step: Step, true_nodes: Set<NodeId>) -> Bool {
+  every condition in step.path { true_nodes.has(condition.node) == condition.truth }
+}
+
+// Returns true if the steps are on opposite sides of some condition.
+fn Step.excludes(self, other: Step) -> Bool {
+  claim if result {
+    every true_nodes: Set<NodeId> {
+      not (is_reached(self, true_nodes) and is_reached(other, true_nodes))
+    }
+  }
+
+  @path.any(
+    mine => other.path.any(theirs => mine.node == theirs.node and mine.truth != theirs.truth)
+  )
+}
+
+// Returns the earliest step whose reply can stand in for that of `next`, which follows `steps`. A
+// step that's merged itself won't do, since its reply may be from before a change that `next` sees.
+pub fn find_duplicate(steps: [Step], next: Step) -> Size? {
+  // Only a read is merged, and only with the same request.
+  claim if result is some(first) {
+    first < steps.size
+      and steps[first].maker == first
+      and next.changes.is_empty()
+      and steps[first].service == next.service
+      and steps[first].arguments == next.arguments
+  }
+
+  // The reply is never stale: no run reaches both `next` and a change to its things in between.
+  claim if result is some(first) {
+    every between in first + 1..steps.size {
+      every true_nodes: Set<NodeId> {
+        if is_reached(next, true_nodes) and is_reached(steps[between], true_nodes) {
+          not changes_what_it_touches(steps[between], next)
+        }
+      }
+    }
+  }
+
+  // A read is always merged if nothing has changed its things since the same call was made.
+  claim every first, step in steps {
+    if next.changes.is_empty()
+        and step.maker == first
+        and step.service == next.service
+        and step.arguments == next.arguments
+        and (every between in first..steps.size {
+          not changes_what_it_touches(steps[between], next)
+        }) {
+      result is not none
+    }
+  }
+
+  if next.is_change() { return none }
+
+  var found: Size? = none
+  for index, step in reverse steps {
+    if step.disturbs(next) and not step.excludes(next) { break }
+    is_same_request = step.service == next.service and step.arguments == next.arguments
+    if is_same_request and step.maker == index { found = index }
+  }
+
+  found
+}
