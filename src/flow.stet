@@ -38,6 +38,10 @@ pub fn Node.operands(self) -> List<NodeId> {
 // Returns the nodes that have this one as an operand.
 pub fn Flow.users_of(self, id: NodeId) -> [NodeId] { @users[Int(id)] }
 
+pub fn Flow.reply_of(self, call: Size) -> NodeId {
+  @ids.get(:reply(call)) else panic("every call that's made has a node for its reply")
+}
+
 // Returns the node's truth if it's the constant true or false.
 pub fn Flow.fixed_truth(self, id: NodeId) -> Bool? {
   if @nodes[id] is :constant(:bool(truth)) { truth } else { none }

@@ -19,6 +19,10 @@ pub fn Knowledge.get(self, id: NodeId) -> read Value? { try @values[Int(id)] }
 
 pub fn Knowledge.has(self, id: NodeId) -> Bool { @values[Int(id)] is not none }
 
+pub spec fn Knowledge.says(self, id: NodeId, truth: Bool) -> Bool {
+  0 <= Int(id) < @values.size and @values[Int(id)] is some(:bool(known)) and known == truth
+}
+
 pub fn Knowledge.truth(self, id: NodeId) -> Bool? {
   if @values[Int(id)] is some(:bool(truth)) { truth } else { none }
 }

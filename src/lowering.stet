@@ -79,7 +79,7 @@ fn Lowering.block(edit self, block: [Statement], take place: Place) -> Place? {
 
 // Returns the place after an `if`, both of whose sides can reach their end.
 fn Lowering.join(edit self, before: Place, test: NodeId, if_true: Place, if_false: Place) -> Place {
-  var joined = Place { variables: Map(), path: before.path }
+  var joined = Place { variables: Map(), path: copy before.path }
   for name, first in if_true.variables {
     second = if_false.variables.get(name) else continue
     joined.variables[name] = @flow.add(:choice(test, first, second))

@@ -1,0 +1,86 @@
+// Runs a plan against the made-up services, on a simulated clock.
+import ./knowledge { Knowledge }
+import ./plan { Plan }
+import ./progress { CallState, Progress }
+import ./run { Exchange, Failure, Outcome, Run }
+import ./world { Request, World }
+
+// A call that has started and not ended, by its positions in the steps and in the exchanges.
+type Flight { step: Size, exchange: Size, end_ms: Int }
+
+fn lands_before(a: Flight, b: Flight) -> Bool { (a.end_ms, a.exchange) < (b.end_ms, b.exchange) }
+
+type Simulation {
+  plan: read Plan,
+  world: World,
+  progress: Progress,
+  flights: Heap<Flight> = Heap(),
+  exchanges: List<Exchange> = [],
+  now_ms: Int = 0,
+}
+
+pub fn simulate(plan: Plan, world: World) -> Run {
+  progress = Progress {
+    knowledge: Knowledge(plan.flow, world.inputs()),
+    states: List.filled(plan.steps.size, CallState.not_started),
+  }
+
+  var simulation = Simulation { plan, world, progress }
+  outcome = simulation.finish()
+  Run { exchanges: simulation.exchanges, outcome, elapsed_ms: simulation.now_ms }
+}
+
+fn Simulation.finish(edit self) -> Outcome {
+  loop {
+    match @progress.turn(@plan) {
+      :respond => return @page()
+      :report_failure(index) => {
+        step = @plan.steps[index]
+        return :failure(Failure { service: step.service, site: step.site })
+      }
+      :start_change(index) => @start(index)
+      :wait => {}
+    }
+
+    for index in 0..@plan.steps.size {
+      if @progress.may_start_read(@plan, index) { @start(index) }
+    }
+
+    @land_next_calls()
+  }
+}
+
+fn Simulation.page(self) -> Outcome {
+  knowledge = @progress.knowledge
+  exit = @plan.exits.first_where(exit => knowledge.truth(exit.guard) == true)
+    else panic("a handler whose calls all succeeded reaches a return")
+  :page(knowledge.get(exit.page) else panic("a page needs only calls that were reached"))
+}
+
+fn Simulation.start(edit self, index: Size) {
+  step = @plan.steps[index]
+  arguments = @progress.knowledge.get_all(step.arguments)
+    else panic("a call starts after those that it takes data from")
+  request = Request { service: step.service, arguments }
+  answer = @world.answer(request)
+  end_ms = @now_ms + answer.delay_ms
+  @flights.push(Flight { step: index, exchange: @exchanges.size, end_ms }, lands_before)
+  @exchanges.push(Exchange { request, reply: answer.reply, start_ms: @now_ms, end_ms })
+  @progress.states[index] = :running
+}
+
+// Moves the clock on to the next reply, and takes in all that arrive at that moment.
+fn Simulation.land_next_calls(edit self) {
+  @now_ms = @flights.peek()?.end_ms else panic("a handler that waits has a call running")
+  while @flights.peek()?.end_ms == @now_ms and @flights.pop(lands_before) is some(flight) {
+    exchange = @exchanges[flight.exchange]
+    reply = exchange.reply else {
+      @progress.states[flight.step] = :failed
+      continue
+    }
+
+    @world.apply(exchange.request)
+    @progress.states[flight.step] = :succeeded
+    @progress.knowledge.learn(@plan.flow.reply_of(flight.step), reply)
+  }
+}

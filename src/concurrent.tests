@@ -1,0 +1,65 @@
+import ./helpers
+
+fn run_of(body: Str, failing: [Str] = []) -> Text {
+  program = helpers.program_of(body)
+  scenario = helpers.scenario(failing)
+  handler = program.handlers[0]
+  plan = Plan(program.services, handler)
+  helpers.summary(program, simulate(plan, World(program.services, handler, scenario)))
+}
+
+test "a read starts when its data is there" {
+  expect run_of("return [slow(0), count(quick(0)), slow(0)]")
+    == "slow(0)@0 quick(0)@0 count(1)@10 => [2, 3, 2] @100"
+  expect run_of("n = slow(0) if yes() \{ n = 7 } return quick(n)")
+    == "slow(0)@0 yes()@0 quick(7)@30 => 1 @100"
+  expect run_of("return on") == "=> true @0"
+}
+
+test "a read starts before its condition is known, but not once that's known to be false" {
+  expect run_of("if no() \{ return slow(0) } return 5") == "no()@0 slow(0)@0 => 5 @30"
+  expect run_of("if yes() and off \{ return slow(0) } return 5") == "yes()@0 => 5 @30"
+  expect run_of("n = slow(0) if no() \{ quick(n) } return count(n)")
+    == "slow(0)@0 no()@0 count(2)@100 => 3 @120"
+}
+
+test "a change waits for its conditions and for every earlier call" {
+  expect run_of("slow(0) add(1) reserve(1) return quick(0)")
+    == "slow(0)@0 quick(0)@0 add(1)@100 reserve(1)@150 => 1 @190"
+  expect run_of("if no() \{ add(1) slow(0) } else \{ add(2) } return 0")
+    == "no()@0 slow(0)@0 add(2)@30 => 0 @80"
+  expect run_of("if on \{ if yes() \{ return 1 } } add(1) return 2") == "yes()@0 => 1 @30"
+  expect run_of("slow(0) add(1) return 0", ["slow"]) == "slow(0)@0 => slow on line 1 @100"
+}
+
+test "a read waits for a change to its thing, or to learn that there's none" {
+  expect run_of("reserve(1) return count(1)") == "reserve(1)@0 count(1)@40 => 3 @60"
+  expect run_of("add(1) return count(1)") == "add(1)@0 count(1)@0 => 3 @50"
+  expect run_of("slow(0) if no() \{ reserve(1) } return count(1)")
+    == "slow(0)@0 no()@0 count(1)@30 => 3 @100"
+}
+
+test "a read isn't guessed if a wrong guess could run into a change" {
+  expect run_of("if no() \{ count(1) } return reserve(1)") == "no()@0 reserve(1)@30 => 4 @70"
+  expect run_of("if yes() \{ count(1) } return reserve(1)")
+    == "yes()@0 count(1)@30 reserve(1)@50 => 4 @90"
+
+  // In these, the change can't run without the read.
+  expect run_of("if yes() \{ count(1) reserve(1) } return 0")
+    == "yes()@0 count(1)@0 reserve(1)@30 => 0 @70"
+  expect run_of("if no() \{ count(1) } count(1) return reserve(1)")
+    == "no()@0 count(1)@0 reserve(1)@30 => 4 @70"
+  expect run_of("if yes() \{ count(1) } if off \{ reserve(1) } return 0")
+    == "yes()@0 count(1)@0 => 0 @30"
+}
+
+test "the failure that's reported is the earliest in the source that's reached" {
+  expect run_of("slow(0) \n quick(0) return 0", ["quick", "slow"])
+    == "slow(0)@0 quick(0)@0 => slow on line 1 @100"
+  expect run_of("quick(0) \n slow(0) return 0", ["quick", "slow"])
+    == "quick(0)@0 slow(0)@0 => quick on line 1 @10"
+  expect run_of("if no() \{ quick(0) } add(1) return 0", ["quick"])
+    == "no()@0 quick(0)@0 add(1)@30 => 0 @80"
+  expect run_of("if no() \{ quick(0) } \n add(1) \n return quick(0)", ["quick"])
+    == "no()@0 quick(0)@0 add(1)@30 => quick on line 3 @80"
+}

@@ -1,0 +1,89 @@
+// Decides when each call of a handler may start.
+//
+// A change starts when the handler, going through its steps in order, gets to it. A read doesn't
+// wait for that: it starts once it has its arguments and what `Read` lists.
+import ./flow { Flow, NodeId }
+import ./lowering { Exit }
+import ./steps { Step, changes_what_it_touches }
+import ./syntax { Handler, Service }
+
+pub data Read {
+  // The earlier changes to its things, each of which has to succeed or be skipped first.
+  after: List<Size>,
+
+  // This is true if a step that uses the reply is reached. The read starts unless it's known to be
+  // false, so it may start on a guess.
+  wanted: NodeId,
+
+  // This has to be true first. It keeps a wrong guess from running into a change to its things.
+  released: NodeId,
+}
+
+pub type Start = read(Read) | change | merged
+
+// There's one start for each step.
+pub type Plan {
+  pub readonly flow: Flow,
+  pub readonly steps: List<Step>,
+  pub readonly starts: List<Start>,
+  pub readonly exits: List<Exit>,
+}
+  claim @starts.size == @steps.size
+    and every index in 0..@steps.size { keeps_order(@steps, index, @starts[index]) }
+
+pub spec fn keeps_order(all: [Step], index: Int, start: Start) -> Bool {
+  if not 0 <= index < all.size { return false }
+  match start {
+    :change => not all[index].changes.is_empty()
+    :merged => all[index].changes.is_empty()
+    :read(read) => all[index].changes.is_empty() and every earlier in 0..index {
+      if changes_what_it_touches(all[earlier], all[index]) { read.after.has(earlier) }
+    }
+  }
+}
+
+pub fn Plan.new(services: [Service], handler: Handler) -> Plan {
+  var flat = lowering.flatten(services, handler), starts = List<Start>()
+  for index in 0..flat.steps.size { starts.push(start_of(edit flat.flow, flat.steps, index)) }
+  Plan { flow: flat.flow, steps: flat.steps, starts, exits: flat.exits }
+}
+
+fn start_of(edit flow: Flow, all: [Step], index: Size) -> Start {
+  claim keeps_order(all, index, result)
+
+  if all[index].is_change() { return :change }
+  if all[index].maker != index { return :merged }
+
+  var wanted = flow.truth(false)
+  for step in all[index..] {
+    if step.maker == index { wanted = flow.either(wanted, step.guard) }
+  }
+
+  released = release_of(edit flow, all, index)
+  :read(Read { after: steps.earlier_disturbers(all, index), wanted, released })
+}
+
+// A later change waits for this read only if the read's step is reached. If it were started on a
+// wrong guess, the change would have to overlap it, or wait for a reply that nobody needs. So for
+// each later change to its things, the read waits to learn that the change is off, or that the
+// change can only be reached by way of the read.
+fn release_of(edit flow: Flow, all: [Step], index: Size) -> NodeId {
+  var released = flow.truth(true), users: List<Size> = [index]
+  for later in index + 1..all.size {
+    change = all[later]
+    if change.maker == index { users.push(later) }
+    if not change.disturbs(all[index]) { continue }
+
+    given = Set.of(change.path)
+    var is_safe = flow.invert(change.guard)
+    for user in users {
+      further = all[user].path.filter(condition => not given.has(condition))
+      is_on_the_way = lowering.conjunction(edit flow, further)
+      is_safe = flow.either(is_safe, is_on_the_way)
+    }
+
+    released = flow.both(released, is_safe)
+  }
+
+  released
+}
