@@ -1,4 +1,8 @@
+import ./audit
+import ./checker
 import ./helpers
+import ./random_source
+import ./sequential
 
 fn run_of(body: Str, failing: [Str] = []) -> Text {
   program = helpers.program_of(body)
@@ -62,4 +66,56 @@ test "the failure that's reported is the earliest in the source that's reached" 
     == "no()@0 quick(0)@0 add(1)@30 => 0 @80"
   expect run_of("if no() \{ quick(0) } \n add(1) \n return quick(0)", ["quick"])
     == "no()@0 quick(0)@0 add(1)@30 => quick on line 3 @80"
+}
+
+test "random handlers keep every rule, whatever fails and whatever is slow" {
+  set_time_limit(120s)
+  for handler_seed in 0..4000 {
+    source = random_source.source(handler_seed)
+    program = checker.read_program(source)
+    handler = program.handlers[0]
+    plan = Plan(program.services, handler)
+    for seed in 0..12 {
+      scenario = world.Scenario { seed, jitter: seed % 2 * 100, failure_rate: seed % 3 * 10 }
+      made_up = World(program.services, handler, scenario)
+      written = sequential.simulate(handler, made_up)
+      breach = audit.find_breach(program.services, written, simulate(plan, made_up))
+      expect breach.map(found => "{found.name} with seed {seed} in\n{source}") is none
+    }
+  }
+}
+
+table Modeled | delay_ms: Int | is_change: Bool | is_about_stock: Bool {
+  quick       | 10            | false           | false
+  slow        | 100           | false           | false
+  count       | 20            | false           | true
+  reserve     | 40            | true            | true
+  add         | 50            | true            | false
+}
+
+// Each call takes the reply of the earlier one that `source` picks, if there is one with a reply.
+// Adding its position makes every request different.
+test "without branches, every call starts exactly when SPEC.md first allows" (
+  calls: List<(Modeled, u8)>,
+) {
+  var body = "", expected = List<Text>(), ends = List<Int>()
+  for index, (service, source) in calls {
+    var start = 0, argument = "{index}"
+    if source < index and calls[source].0 is not :add {
+      start = ends[source]
+      argument = "0 * v{source} + {index}"
+    }
+
+    for earlier, (other, _) in calls[..index] {
+      is_ordered = service.is_change or (service.is_about_stock and other is :reserve)
+      if is_ordered { start = max(start, ends[earlier]) }
+    }
+
+    body.add("{if service is :add { "" } else { "v{index} =" }} {service.name}({argument}) ")
+    expected.push("{service.name}({index})@{start}")
+    ends.push(start + service.delay_ms)
+  }
+
+  expected.extend(["=>", "0", "@{ends.max() else 0}"])
+  expect run_of("{body} return 0").words().map(word => Text(word)).sorted() == expected.sorted()
 }

@@ -1,0 +1,84 @@
+// Writes random handlers. They have few things, services and numbers, so that their calls often
+// conflict or repeat.
+import random
+
+type Writer { rng: random.Rng }
+
+// The handler has the variables a and b, which are ints, the bool c and the record r.
+pub fn source(seed: Int) -> Text {
+  var writer = Writer { rng: random.new(seed) }, text = "things x, y\n"
+  for declaration in [
+    "pure(n: int) -> int takes ?",
+    "flag(n: int) -> bool takes ?",
+    "get_x(n: int) -> int takes ? reads x",
+    "get_xy(n: int) -> \{ p: int, q: int } takes ? reads x, y",
+    "has_y(n: int) -> bool takes ? reads y",
+    "set_x(n: int) -> int takes ? changes x",
+    "set_y(n: int) -> bool takes ? reads x changes y",
+  ] {
+    text.add("service {declaration.replace("?", "{10 * writer.rng.below(8)}ms")}\n")
+  }
+
+  "{text}handler page(a: int, b: int, c: bool, r: \{ p: int, q: int }) \{\n"
+    + "{writer.statements(8, 3)}return \{ a, b, c, r }\n}\n"
+}
+
+fn Writer.statements(edit self, most: Int, depth: Int) -> Text {
+  List.filled_by(@rng.below(most + 1), _ => "{@statement(depth)}\n").join("")
+}
+
+fn Writer.statement(edit self, depth: Int) -> Text {
+  match @rng.below(if depth > 0 { 10 } else { 6 }) {
+    0 => "a = {@int(2)}"
+    1 => "b = {@int(2)}"
+    2 => "c = {@bool(2)}"
+    3 => "r = {@record(2)}"
+    4 => "set_x({@int(1)})"
+    5 => "get_x({@int(0)})"
+    6 | 7 => "if {@bool(2)} {@side(depth, true)}"
+    8 => "if {@bool(2)} {@side(depth, true)} else {@side(depth, false)}"
+    else => "if {@bool(2)} {@side(depth, false)} else {@side(depth, true)}"
+  }
+}
+
+fn Writer.side(edit self, depth: Int, may_return: Bool) -> Text {
+  body = @statements(3, depth - 1)
+  end = if may_return and @rng.below(3) == 0 { "return [{@int(1)}]\n" } else { "" }
+  "\{\n{body}{end}}"
+}
+
+fn Writer.int(edit self, depth: Int) -> Text {
+  match @rng.below(if depth > 0 { 12 } else { 4 }) {
+    0 | 1 => "1"
+    2 => "a"
+    3 => "b"
+    4 => "pure({@int(depth - 1)})"
+    5 | 6 | 7 => "get_x({@int(depth - 1)})"
+    8 => "set_x({@int(depth - 1)})"
+    9 => "{@record(depth)}.p"
+    10 => "({@int(depth - 1)} - {@int(depth - 1)})"
+    else => "size([{@int(depth - 1)}])"
+  }
+}
+
+fn Writer.bool(edit self, depth: Int) -> Text {
+  match @rng.below(if depth > 0 { 11 } else { 3 }) {
+    0 | 1 => "c"
+    2 => "flag({@int(0)})"
+    3 | 4 => "has_y({@int(depth - 1)})"
+    5 => "set_y({@int(depth - 1)})"
+    6 => "not {@bool(depth - 1)}"
+    7 => "({@bool(depth - 1)} and {@bool(depth - 1)})"
+    8 => "({@bool(depth - 1)} or {@bool(depth - 1)})"
+    9 => "{@int(depth - 1)} < {@int(depth - 1)}"
+    else => "{@rng.below(2) == 0}"
+  }
+}
+
+fn Writer.record(edit self, depth: Int) -> Text {
+  match @rng.below(3) {
+    0 => "r"
+    1 => "get_xy({@int(depth - 1)})"
+    else => "\{ q: {@int(depth - 1)}, p: {@int(depth - 1)} }"
+  }
+}
