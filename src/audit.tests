@@ -1,4 +1,5 @@
 import ./helpers
+import ./syntax
 import ./value
 import ./world
 
@@ -7,7 +8,8 @@ const reserve = 5
 const add = 6
 
 fn call(service: Size, start_ms: Int, end_ms: Int) -> Exchange {
-  Exchange { request: world.Request { service, arguments: [] }, reply: :nothing, start_ms, end_ms }
+  request = world.Request { service, arguments: [] }
+  Exchange { site: syntax.Site { at: 0, line: 1 }, request, reply: :nothing, start_ms, end_ms }
 }
 
 fn run_of(calls: [Exchange], elapsed_ms: Int = 40) -> Run {

@@ -65,7 +65,14 @@ fn Simulation.start(edit self, index: Size) {
   answer = @world.answer(request)
   end_ms = @now_ms + answer.delay_ms
   @flights.push(Flight { step: index, exchange: @exchanges.size, end_ms }, lands_before)
-  @exchanges.push(Exchange { request, reply: answer.reply, start_ms: @now_ms, end_ms })
+  @exchanges.push(Exchange {
+    site: step.site,
+    request,
+    reply: answer.reply,
+    start_ms: @now_ms,
+    end_ms,
+  })
+
   @progress.states[index] = :running
 }
 

@@ -3,21 +3,52 @@ import cli
 import io
 import scan
 import system
+import ./audit
 import ./checker
-import ./syntax { Mistake }
+import ./comparison
+import ./overrides
+import ./syntax { Handler, Mistake, Program }
+import ./world { Percent, Scenario }
 
 // Turns sequential page handlers into service calls that start as early as they can.
+data Options {
+  handler: Text?,  // use only this handler
+  command: Command,
+}
+
 type Command =
-  | check(file: cli.File)  // look for mistakes in the source
+  | check(file: cli.File)                    // look for mistakes in the source
+  | compare(file: cli.File, CompareOptions)  // run both versions many times, on made-up replies
 
-Command is cli.Cli
+type RunCount = u32 where it >= 1
 
-table Failure | exit_code: u8 {
-  bad_source  | 1
-  bad_input   | 2
+data CompareOptions {
+  runs: RunCount = 1000,      // how many seeds to try
+  seed: u32 = 1,              // the first seed
+  jitter: Percent = 25,       // how far a delay may be from the typical one
+  failures: Percent = 2,      // how many calls fail
+  failing: List<Text>,        // make every call of this service fail
+  fixed: List<(Text, Text)>,  // fix an input or a reply, or a field of one
+}
+
+Options is cli.Cli { handler as "--handler NAME", command as "COMMAND" }
+
+CompareOptions is cli.Cli {
+  jitter as "--jitter PERCENT"
+  failures as "--failures PERCENT"
+  failing as "--fail SERVICE"
+  fixed as "--set PATH=VALUE"
+}
+
+table Failure  | exit_code: u8 {
+  bad_source   | 1
+  bad_input    | 2
+  disagreement | 3
 }
 
 data Stop { failure: Failure, message: Text }
+
+fn bad_input(message: Str) -> Stop { Stop { failure: :bad_input, message: "serentak: {message}" } }
 
 // Words a mistake as compilers do, so that an editor can jump to it.
 fn describe(mistake: Mistake, file: cli.File, source: Str) -> Text {
@@ -25,29 +56,79 @@ fn describe(mistake: Mistake, file: cli.File, source: Str) -> Text {
   "{file.setting()}:{position.line}:{position.column}: {mistake.message}"
 }
 
-fn load(file: cli.File) -> syntax.Program {
-  source = io.read_text(file.path()) catch e {
-    fail Stop { failure: :bad_input, message: "serentak: {e.unquoted()}" }
+// Returns the file's program, with only the handler that was asked for, if one was.
+fn load(file: cli.File, only: Text?) -> Program {
+  source = io.read_text(file.path()) catch e { fail bad_input("{e.unquoted()}") }
+  var program = checker.read_program(source) catch mistake {
+    fail Stop { failure: :bad_source, message: describe(mistake, file, source) }
   }
 
-  checker.read_program(source) catch mistake {
-    fail Stop { failure: :bad_source, message: describe(mistake, file, source) }
+  if only is some(name) {
+    program.handlers.retain(handler => handler.name == name)
+    if program.handlers.is_empty() { fail bad_input("--handler {name}: there's no such handler") }
+  }
+
+  if program.handlers.is_empty() {
+    fail Stop { failure: :bad_source, message: "{file.setting()}: there's no handler" }
+  }
+
+  program
+}
+
+fn scenario_for(program: Program, failing: [Text], settings: [(Text, Text)]) -> Scenario {
+  {
+    overrides.check_failing(program.services, failing)
+    fixed = overrides.fixed_values(program.services, program.handlers, settings)
+    Scenario { failing: copy failing, fixed }
+  } catch e {
+    fail bad_input(e.message)
   }
 }
 
-fn run(command: Command) {
-  match command {
+fn compare(program: Program, options: CompareOptions) -> Text {
+  scenario = Scenario {
+    ..scenario_for(program, options.failing, options.fixed),
+    seed: options.seed,
+    jitter: options.jitter,
+    failure_rate: options.failures,
+  }
+
+  program.handlers
+    .map(handler => {
+      found = comparison.compare(program.services, handler, scenario, options.runs) catch e {
+        fail disagreement(handler, e.seed, e.breach)
+      }
+
+      found.report(handler.name)
+    })
+    .join("\n")
+}
+
+fn disagreement(handler: Handler, seed: Int, breach: audit.Breach) -> Stop {
+  message =
+    "serentak: {handler.name} was compiled wrongly: with --seed {seed}, {breach.description}"
+  Stop { failure: :disagreement, message }
+}
+
+// Returns all of the output, so that a command that fails prints none.
+fn run(options: Options) -> Text {
+  match options.command {
     :check(file) => {
-      program = load(file)
-      Console.print("No mistakes in {program.handlers.size.with_noun("handler", "handlers")}.")
+      count = load(file, options.handler).handlers.size
+      "No mistakes in {count.with_noun("handler", "handlers")}.\n"
     }
+    :compare(file, compare_options) => compare(load(file, options.handler), compare_options)
   }
 }
 
 fn main() -> u8 {
-  command = cli.read<Command>("serentak") catch e { return cli.report(e) }
-  run(command) catch stop {
+  options = cli.read<Options>("serentak") catch e { return cli.report(e) }
+  output = run(options) catch stop {
     return io.report(stop.failure.exit_code, "{system.unquoted_line(stop.message)}")
+  }
+
+  io.with_stdout(print => print(output)) catch e {
+    return io.report(2, "serentak: the output is incomplete: {e}")
   }
 
   0

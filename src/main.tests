@@ -22,3 +22,58 @@ test "a mistake is reported with its place, and a missing file with its name" wi
       == CommandResult { exit_code: 2, stderr: "serentak: x: no such file or folder\n" }
   })
 }
+
+const small = """
+  things cart
+  service product(id: int) -> \{ price: int, rare: bool } takes 40ms
+  service reviews(id: int) -> [text] takes 60ms
+  service add(id: int) takes 20ms changes cart
+  handler page(id: int) \{
+    if product(id).rare \{ add(id) }
+    return \{ price: product(id).price, reviews: size(reviews(id)) }
+  }
+  """
+
+test "compare sums up both versions, and names the calls that it never reached" with scenarios {
+  with_source(small, () => {
+    expect run_command("compare in --jitter 0 --failures 0 --set product.rare=false").stdout == """
+      page: both versions agreed in 1,000 runs, on 1,000 pages and 0 failures.
+
+                       sequential  concurrent  speedup
+      median               140 ms       60 ms     2.3x
+      95th percentile      140 ms       60 ms     2.3x
+      slowest              140 ms       60 ms     2.3x
+      calls per page          3.0         2.0
+
+      Lines with a call that no run reached: 6. Try --set or more --runs.
+
+      """
+    expect run_command("compare in --runs 50 --fail reviews").stdout
+      == "page: both versions agreed in 50 runs, on 0 pages and 50 failures.\n"
+  })
+}
+
+table BadOption | arguments: Str         | message: Str {
+  handler       | "--handler x"          | "--handler x: there's no such handler"
+  service       | "--fail x"             | "--fail x: there's no such service"
+  path          | "--set product.x=1"    | "--set product.x: no input or reply has that name"
+  number        | "--set id=x"           | "--set id: expected an int"
+  truth         | "--set product.rare=1" | "--set product.rare: expected true or false"
+  list          | "--set reviews=1"      | "--set reviews: a list or a record can't be set"
+}
+
+test "an option that names nothing, or has the wrong type, is refused" with scenarios {
+  with_source(small, () => {
+    for option in BadOption.all {
+      expect run_command("compare in {option.arguments}")
+        == CommandResult { exit_code: 2, stderr: "serentak: {option.message}\n" }
+    }
+  })
+}
+
+test "a file with no handler is refused" with scenarios {
+  with_source("", () => {
+    expect run_command("compare in")
+      == CommandResult { exit_code: 1, stderr: "in: there's no handler\n" }
+  })
+}

@@ -5,7 +5,7 @@ import ./world { Request }
 
 // One call of a service. One that fails has no reply. If the handler ends first, the call is
 // abandoned, and this says how it would have ended.
-pub data Exchange { request: Request, reply: Value?, start_ms: Int, end_ms: Int }
+pub data Exchange { site: Site, request: Request, reply: Value?, start_ms: Int, end_ms: Int }
 
 // `service` is a position in the program's services.
 pub data Failure { service: Size, site: Site }

@@ -63,7 +63,14 @@ fn Interpreter.call(edit self, call: Call) -> Value {
   request = Request { service: call.service, arguments }
   answer = @world.answer(request)
   end_ms = @now_ms + answer.delay_ms
-  @exchanges.push(Exchange { request, reply: answer.reply, start_ms: @now_ms, end_ms })
+  @exchanges.push(Exchange {
+    site: call.site,
+    request,
+    reply: answer.reply,
+    start_ms: @now_ms,
+    end_ms,
+  })
+
   @now_ms = end_ms
 
   reply = answer.reply else fail Failure { service: call.service, site: call.site }

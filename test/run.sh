@@ -18,7 +18,7 @@ expect_text() {
   grep -qF -- "$2" "$1" || { echo "expected '$2' in $1, but got: $(cat "$1")"; exit 1; }
 }
 
-echo 'service ping() takes 1ms' > in
+echo 'service ping() takes 1ms handler page() { ping() return 1 }' > in
 expect_exit 0 "$PROGRAM" check in
 expect_text out 'No mistakes'
 

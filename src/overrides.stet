@@ -1,0 +1,58 @@
+// Reads the options that take the place of something made up.
+import big { Integer }
+import ./syntax { Handler, Service, Type }
+import ./value { Value }
+
+pub data BadOverride { message: Text }
+
+pub fn check_failing(services: [Service], names: [Text]) {
+  for name in names {
+    if not services.any(service => service.name == name) {
+      fail BadOverride { message: "--fail {name}: there's no such service" }
+    }
+  }
+}
+
+// A path starts with the name of a service, or of an input of one of the handlers, and goes on with
+// any fields.
+pub fn fixed_values(
+  services: [Service],
+  handlers: [Handler],
+  settings: [(Text, Text)],
+) -> Map<Text, Value> {
+  var roots = services.filter_map(service => (service.name, try service.reply))
+  for handler in handlers {
+    roots.append(handler.inputs.map((name, input) => (name, input)))
+  }
+
+  var fixed = Map<Text, Value>()
+  for (path, written) in settings {
+    types = roots.filter_map(((root, root_type)) => type_at(path, root, root_type))
+    wanted = types.first() else fail bad_setting(path, "no input or reply has that name")
+    if types.any(other => other != wanted) { fail bad_setting(path, "it has more than one type") }
+    fixed[path] = read_value(path, wanted, written)
+  }
+
+  fixed
+}
+
+fn bad_setting(path: Str, reason: Str) -> BadOverride {
+  BadOverride { message: "--set {path}: {reason}" }
+}
+
+fn type_at(path: Str, root: Str, root_type: Type) -> Type? {
+  if path == root { return root_type }
+  :record(fields) = root_type else return none
+  name = (try path.strip_prefix("{root}.")).cut('.').0
+  type_at(path, "{root}.{name}", try fields.get(name))
+}
+
+fn read_value(path: Str, wanted: Type, written: Str) -> Value {
+  match wanted {
+    :int => :int(Integer.parse_decimal(written) else fail bad_setting(path, "expected an int"))
+    :bool if written is "true" | "false" => :bool(written == "true")
+    :bool => fail bad_setting(path, "expected true or false")
+    :text | :opaque => :text(written)
+    :list(_) | :empty_list | :record(_) => fail bad_setting(path, "a list or a record can't be set")
+  }
+}
