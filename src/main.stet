@@ -6,9 +6,13 @@ import system
 import ./audit
 import ./checker
 import ./comparison
+import ./concurrent
 import ./overrides
+import ./plan { Plan }
+import ./sequential
 import ./syntax { Handler, Mistake, Program }
-import ./world { Percent, Scenario }
+import ./timeline { Trace }
+import ./world { Percent, Scenario, World }
 
 // Turns sequential page handlers into service calls that start as early as they can.
 data Options {
@@ -19,6 +23,7 @@ data Options {
 type Command =
   | check(file: cli.File)                    // look for mistakes in the source
   | compare(file: cli.File, CompareOptions)  // run both versions many times, on made-up replies
+  | trace(file: cli.File, TraceOptions)      // run both versions once, and show each call
 
 type RunCount = u32 where it >= 1
 
@@ -31,9 +36,25 @@ data CompareOptions {
   fixed: List<(Text, Text)>,  // fix an input or a reply, or a field of one
 }
 
+data TraceOptions {
+  seed: Int = 1,              // which made-up replies to use
+  jitter: Percent = 0,        // how far a delay may be from the typical one
+  failures: Percent = 0,      // how many calls fail
+  failing: List<Text>,        // make every call of this service fail
+  fixed: List<(Text, Text)>,  // fix an input or a reply, or a field of one
+  json: Bool,                 // print a line of JSON for each handler, with the replies
+}
+
 Options is cli.Cli { handler as "--handler NAME", command as "COMMAND" }
 
 CompareOptions is cli.Cli {
+  jitter as "--jitter PERCENT"
+  failures as "--failures PERCENT"
+  failing as "--fail SERVICE"
+  fixed as "--set PATH=VALUE"
+}
+
+TraceOptions is cli.Cli {
   jitter as "--jitter PERCENT"
   failures as "--failures PERCENT"
   failing as "--fail SERVICE"
@@ -95,13 +116,37 @@ fn compare(program: Program, options: CompareOptions) -> Text {
 
   program.handlers
     .map(handler => {
-      found = comparison.compare(program.services, handler, scenario, options.runs) catch e {
+      found = comparison.compare(program.services, handler, copy scenario, options.runs) catch e {
         fail disagreement(handler, e.seed, e.breach)
       }
 
       found.report(handler.name)
     })
     .join("\n")
+}
+
+fn trace_each(program: Program, options: TraceOptions) -> Text {
+  scenario = Scenario {
+    ..scenario_for(program, options.failing, options.fixed),
+    seed: options.seed,
+    jitter: options.jitter,
+    failure_rate: options.failures,
+  }
+
+  services = program.services
+  program.handlers
+    .map(handler => {
+      made_up = World(services, handler, scenario)
+      written = sequential.simulate(handler, made_up)
+      fast = concurrent.simulate(Plan(services, handler), made_up)
+      if audit.find_breach(services, written, fast) is some(breach) {
+        fail disagreement(handler, options.seed, breach)
+      }
+
+      traced = Trace { services, handler: handler.name, inputs: made_up.inputs(), written, fast }
+      if options.json { traced.json() } else { traced.chart() }
+    })
+    .join(if options.json { "" } else { "\n" })
 }
 
 fn disagreement(handler: Handler, seed: Int, breach: audit.Breach) -> Stop {
@@ -118,6 +163,7 @@ fn run(options: Options) -> Text {
       "No mistakes in {count.with_noun("handler", "handlers")}.\n"
     }
     :compare(file, compare_options) => compare(load(file, options.handler), compare_options)
+    :trace(file, trace_options) => trace_each(load(file, options.handler), trace_options)
   }
 }
 

@@ -77,3 +77,50 @@ test "a file with no handler is refused" with scenarios {
       == CommandResult { exit_code: 1, stderr: "in: there's no handler\n" }
   })
 }
+
+test "trace draws both versions on one scale" with scenarios {
+  with_source(small, () => {
+    result = run_command("trace in --set id=7 --set product.rare=true --set product.price=5")
+    expect result.stdout.starts_with("""
+      page(id: 7)
+
+      Sequential: 160 ms
+          0   40  #######.......................  product(7)
+         40   60  .......####...................  add(7)
+         60  100  ...........#######............  product(7)
+        100  160  ..................############  reviews(7)
+
+      Concurrent: 60 ms
+         0  40  #######.......................  product(7)
+         0  60  ###########...................  reviews(7)
+        40  60  .......####...................  add(7)
+
+      Both return \{"price": 5, "reviews":
+      """)
+  })
+}
+
+test "trace shows a failure, and the calls that it made needless" with scenarios {
+  with_source(small, () => {
+    expect run_command("trace in --set id=7 --fail product").stdout.ends_with("""
+      Concurrent: 40 ms
+        0  40  ##############################  product(7) (failed)
+        0  40  ##############################  reviews(7) (not needed, canceled)
+
+      Both report that product failed on line 6.
+
+      """)
+  })
+}
+
+test "trace can print JSON" with scenarios {
+  with_source("service a(n: int) takes 5ms handler h(n: int) \{ a(n) return 1 }", () => {
+    call = `{"arguments": [7], "end_ms": 5, "reply": null, "service": "a", "start_ms": 0}`
+    run = `{"calls": [` + call + `], "elapsed_ms": 5, "page": 1}`
+    expect run_command("trace in --json --set n=7").stdout
+      == `{"concurrent": `
+        + run
+        + `, "handler": "h", "inputs": {"n": 7}, "sequential": `
+        + "{run}}\n"
+  })
+}

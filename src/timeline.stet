@@ -1,0 +1,100 @@
+// Shows one run of each version of a handler, for people or as JSON.
+import unicode
+import ./run { Exchange, Run }
+import ./syntax { Service }
+import ./value { Value }
+
+const bar_width = 30
+
+pub data Trace {
+  services: [Service],
+  handler: Str,
+  inputs: Map<Text, Value>,
+  written: Run,
+  fast: Run,
+}
+
+pub fn Trace.chart(self) -> Text {
+  inputs = @inputs.map((name, input) => "{name}: {input.json()}").join(", ")
+  outcome = match @written.outcome {
+    :page(page) => "Both return {page.json()}"
+    :failure(failure) => {
+      "Both report that {@services[failure.service].name} failed on line {failure.site.line}."
+    }
+  }
+
+  "{@handler}({inputs})\n\nSequential: {@written.elapsed_ms} ms\n{@rows(@written)}\n"
+    + "Concurrent: {@fast.elapsed_ms} ms\n{@rows(@fast)}\n{outcome}\n"
+}
+
+fn Trace.rows(self, run: Run) -> Text {
+  rows: List<List<Text>> = run.exchanges.map(call => {
+    // A call that's still running when the handler ends is canceled.
+    end_ms = min(call.end_ms, run.elapsed_ms)
+    [
+      "{call.start_ms}",
+      "{end_ms}",
+      bar(call.start_ms, end_ms, @written.elapsed_ms),
+      "{call.request.spelling(@services)}{@remark(call, run)}",
+    ]
+  })
+
+  aligned = unicode.format_table(rows, [:right, :right])
+  aligned.lines().map(line => "  {line}\n").join("")
+}
+
+fn Trace.remark(self, call: Exchange, run: Run) -> Str {
+  if call.end_ms > run.elapsed_ms { return " (not needed, canceled)" }
+  is_needed =
+    @written.exchanges.any(made => made.request == call.request and made.reply == call.reply)
+  match (is_needed, call.reply) {
+    (true, some(_)) => ""
+    (true, none) => " (failed)"
+    (false, some(_)) => " (not needed)"
+    (false, none) => " (not needed, failed)"
+  }
+}
+
+// Even the shortest call gets one cell.
+fn bar(start_ms: Int, end_ms: Int, total_ms: Int) -> Text {
+  scale_ms = max(total_ms, 1)
+  from = min(start_ms * bar_width / scale_ms, bar_width - 1)
+  to = max(end_ms * bar_width / scale_ms, from + 1)
+  ".".repeat(from) + "#".repeat(to - from) + ".".repeat(bar_width - to)
+}
+
+pub fn Trace.json(self) -> Text {
+  whole = record([
+    ("handler", :text(@handler)),
+    ("inputs", :record(@inputs)),
+    ("sequential", @run_record(@written)),
+    ("concurrent", @run_record(@fast)),
+  ])
+
+  "{whole.json()}\n"
+}
+
+fn record(fields: [(Text, Value)]) -> Value { :record(Map.of_pairs(fields)) }
+
+fn Trace.run_record(self, run: Run) -> Value {
+  outcome: (Text, Value) = match run.outcome {
+    :page(page) => ("page", page)
+    :failure(failure) => (
+      "failure",
+      record([
+        ("service", :text(@services[failure.service].name)),
+        ("line", value.of_int(failure.site.line)),
+      ]),
+    )
+  }
+
+  calls = run.exchanges.map(call => record([
+    ("service", :text(@services[call.request.service].name)),
+    ("arguments", :list(call.request.arguments)),
+    ("start_ms", value.of_int(call.start_ms)),
+    ("end_ms", value.of_int(call.end_ms)),
+    if call.reply is some(reply) { ("reply", reply) } else { ("failed", :bool(true)) },
+  ]))
+
+  record([outcome, ("calls", :list(calls)), ("elapsed_ms", value.of_int(run.elapsed_ms))])
+}
