@@ -3,7 +3,7 @@ part parser_handlers
 
 import scan
 import ./syntax {
-  Action, Call, Constant, Delay, Expression, Form, Handler, Mistake, Operator, Precedence, Program,
+  Action, Call, Delay, Expression, Form, Handler, Hint, Mistake, Operator, Precedence, Program,
   Service, Site, Statement, Type,
 }
 
@@ -19,7 +19,7 @@ type Parser {
   things: Set<Text> = Set(),
   types: Map<Text, Type>,
   program: Program = Program {},
-  compared: List<Constant> = [],  // This is for the handler that's being read.
+  hints: List<Hint> = [],  // This is for the handler that's being read.
 }
 
 pub fn parse(source: Str) -> Program {

@@ -24,8 +24,8 @@ fn Parser.handler_declaration(edit self) {
   }
 
   body = @block()
-  compared = replace(edit @compared, [])
-  @program.handlers.push(Handler { at, name, inputs, body, compared })
+  hints = replace(edit @hints, [])
+  @program.handlers.push(Handler { at, name, inputs, body, hints })
 }
 
 fn Parser.block(edit self) -> List<Statement> {
@@ -121,13 +121,24 @@ fn Parser.chain(edit self, precedence: Precedence) -> Expression {
     right = @operand(precedence)
     if precedence is :comparison {
       if not is_first { fail Mistake { at, message: "comparisons can't be chained" } }
-      if left.form is :constant(constant) { @compared.push(constant) }
-      if right.form is :constant(constant) { @compared.push(constant) }
+      @note_hint(left, right)
+      @note_hint(right, left)
     }
 
     left = make(at, :binary(operator, Box.of(left), Box.of(right)))
     is_first = false
   }
+}
+
+fn Parser.note_hint(edit self, side: Expression, other_side: Expression) {
+  :constant(constant) = side.form else return
+  name: Text? = match other_side.form {
+    :variable(name) | :field(_, name) => name
+    :call(call) => @program.services[call.service].name
+    else => none
+  }
+
+  @hints.push(Hint { constant, name })
 }
 
 fn Parser.eat_operator(edit self, precedence: Precedence) -> Operator? {

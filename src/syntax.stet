@@ -83,12 +83,16 @@ pub type Action =
   | branch(condition: Expression, if_true: List<Statement>, if_false: List<Statement>)
   | respond(Expression)
 
+// A constant that a handler compares with, and the last name on the other side, if there is one. In
+// `member.tier == "gold"`, that's `tier`.
+pub data Hint { constant: Constant, name: Text? }
+
 pub data Handler {
   at: Size,
   name: Text,
   inputs: Map<Text, Type>,
   body: List<Statement>,
-  compared: List<Constant>,  // The constants in its comparisons.
+  hints: List<Hint>,
 }
 
 pub data Program { services: List<Service> = [], handlers: List<Handler> = [] }

@@ -73,8 +73,8 @@ pub fn World.apply(edit self, request: Request) {
 // A fixed value is drawn too, so that fixing it leaves the other values as they were.
 fn World.make_up(self, wanted: Type, path: Str, edit rng: random.Rng) -> Value {
   drawn: Value = match wanted {
-    :int => value.of_int(@make_up_int(edit rng))
-    :text | :opaque => :text(@make_up_text(edit rng))
+    :int => value.of_int(@make_up_int(path, edit rng))
+    :text | :opaque => :text(@make_up_text(path, edit rng))
     :bool => :bool(rng.below(2) == 1)
     :list(item) => :list(List.filled_by(rng.below(4), _ => @make_up(item, "", edit rng)))
     :empty_list => :list([])
@@ -86,16 +86,27 @@ fn World.make_up(self, wanted: Type, path: Str, edit rng: random.Rng) -> Value {
   @scenario.fixed.get(path) else drawn
 }
 
-// Values lean toward those that the handler compares with, so that its branches get taken.
-fn World.make_up_int(self, edit rng: random.Rng) -> Int {
-  if rng.below(2) == 0 and rng.choice(@handler.compared) is some(:int(number)) {
+// Values lean toward those that the handler compares with, so that its branches get taken. A hint
+// for another name is tried now and then, since a value can be compared under any name.
+fn World.hint_for(self, path: Str, edit rng: random.Rng) -> Constant? {
+  if rng.below(16) == 0 { return rng.choice(@handler.hints)?.constant }
+  if rng.below(2) == 0 { return none }
+  own = @handler.hints.filter(hint => {
+    hint.name is some(name) and (path == name or path.ends_with(".{name}"))
+  })
+
+  rng.choice(own)?.constant
+}
+
+fn World.make_up_int(self, path: Str, edit rng: random.Rng) -> Int {
+  if @hint_for(path, edit rng) is some(:int(number)) {
     return number.checked_add(rng.below(3) - 1) else number
   }
 
   if rng.below(3) == 0 { rng.below(10) } else { 500 * rng.below(1000) }
 }
 
-fn World.make_up_text(self, edit rng: random.Rng) -> Text {
-  if rng.below(3) > 0 and rng.choice(@handler.compared) is some(:text(text)) { return text }
+fn World.make_up_text(self, path: Str, edit rng: random.Rng) -> Text {
+  if @hint_for(path, edit rng) is some(:text(text)) { return text }
   words[rng.below(words.size)]
 }

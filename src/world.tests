@@ -52,3 +52,14 @@ test "values that the handler looks for turn up" {
 
   expect seen.has(:text("gold")) and seen.has(value.of_int(123457))
 }
+
+test "a hint mostly goes to the name that it's compared with" {
+  var hinted = 0
+  for seed in 0..200 {
+    in_world(Scenario { seed }, world => {
+      if world.answer(count).reply?.field("shelf") == :text("gold") { hinted += 1 }
+    })
+  }
+
+  expect 0 < hinted < 20
+}
