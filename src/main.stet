@@ -9,6 +9,7 @@ import ./comparison
 import ./concurrent
 import ./overrides
 import ./plan { Plan }
+import ./python
 import ./sequential
 import ./syntax { Handler, Mistake, Program }
 import ./timeline { Trace }
@@ -22,6 +23,7 @@ data Options {
 
 type Command =
   | check(file: cli.File)                    // look for mistakes in the source
+  | compile(file: cli.File)                  // print a Python module with explicit starts and waits
   | compare(file: cli.File, CompareOptions)  // run both versions many times, on made-up replies
   | trace(file: cli.File, TraceOptions)      // run both versions once, and show each call
 
@@ -162,6 +164,7 @@ fn run(options: Options) -> Text {
       count = load(file, options.handler).handlers.size
       "No mistakes in {count.with_noun("handler", "handlers")}.\n"
     }
+    :compile(file) => python.emit(load(file, options.handler))
     :compare(file, compare_options) => compare(load(file, options.handler), compare_options)
     :trace(file, trace_options) => trace_each(load(file, options.handler), trace_options)
   }

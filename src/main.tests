@@ -124,3 +124,11 @@ test "trace can print JSON" with scenarios {
         + "{run}}\n"
   })
 }
+
+test "compile prints a module, with every handler or the one that's asked for" with scenarios {
+  with_source(marketplace, () => {
+    expect run_command("compile in").stdout.count("async def handle_") == 2
+    module = run_command("compile in --handler buy_now").stdout
+    expect module.count("async def handle_") == 1 and module.contains("def handle_buy_now(")
+  })
+}

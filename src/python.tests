@@ -1,0 +1,38 @@
+import ./helpers
+
+test "a handler is a graph, then starts, then waits" {
+  program = helpers.program_of("""
+    n = quick(1)
+    if yes() \{ reserve(n / 2) slow(n) }
+    return \{ left: count(quick(1)) }
+    """)
+  expect emit_handler(program.services, program.handlers[0]) == """
+    async def handle_page(services, inputs):
+        inputs = conform(inputs, \{"on": bool, "off": bool})
+        async with Page(services) as page:
+            # The graph. Nothing starts yet.
+            quick_1 = page.call("quick", lambda: [1], int)
+            yes_2 = page.call("yes", lambda: [], bool)
+            reserve_3 = page.call("reserve", lambda: [(quick_1.value // 2)], int)
+            slow_4 = page.call("slow", lambda: [quick_1.value], int)
+            count_6 = page.call("count", lambda: [quick_1.value], int)
+
+            # Each read starts as soon as it can.
+            quick_1.start()
+            yes_2.start()
+            slow_4.start(after=[quick_1], guess=yes_2)
+            count_6.start(after=[quick_1, over(reserve_3, yes_2)])
+
+            # Waits are in source order, and a change starts when its turn comes.
+            await quick_1.wait(line=1)
+            await yes_2.wait(line=2)
+            if yes_2.value:
+                reserve_3.start()
+                await reserve_3.wait(line=2)
+                await slow_4.wait(line=2)
+            await quick_1.wait(line=3)
+            await count_6.wait(line=3)
+            return \{"left": count_6.value}
+
+    """
+}

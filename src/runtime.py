@@ -1,0 +1,168 @@
+# Generated by serentak. Edit the handlers' source, and not this file.
+#
+# Call a handler as `await handle_NAME(services, inputs)`. `services` maps each service's name to an
+# async function, and `inputs` maps each input's name to its value.
+
+import asyncio
+
+
+class CallFailed(Exception):
+    """The earliest call in the source that failed. Its own error is the `__cause__`."""
+
+    def __init__(self, service, line):
+        super().__init__(service, line)
+        self.service = service
+        self.line = line
+
+    def __str__(self):
+        return f"{self.service} failed on line {self.line}"
+
+
+def conform(value, shape):
+    """Returns the declared parts of a value, or raises TypeError if it has another type."""
+    if shape is None:
+        return None
+    if isinstance(shape, list):
+        if isinstance(value, (list, tuple)):
+            return [conform(item, shape[0]) for item in value]
+    elif isinstance(shape, dict):
+        if isinstance(value, dict) and value.keys() >= shape.keys():
+            return {name: conform(value[name], field) for name, field in shape.items()}
+    elif isinstance(value, shape) and not (shape is int and isinstance(value, bool)):
+        return value
+    raise TypeError(f"expected {shape}, but got a {type(value).__name__} that doesn't fit")
+
+
+class Unknown:
+    def __bool__(self):
+        raise AssertionError("a condition was tested before it was known")
+
+
+UNKNOWN = Unknown()
+
+
+class Cell:
+    """A value that may become known later. `rule` is tried whenever a source becomes known."""
+
+    def __init__(self, sources, rule):
+        self.value = rule()
+        self._rule = rule
+        self._users = []
+        self._arrived = asyncio.Event()
+        for source in sources:
+            source._users.append(self)
+
+    async def arrival(self):
+        if self.value is UNKNOWN:
+            await self._arrived.wait()
+
+    def _learn(self, value):
+        # All that follows from a reply is worked out before any task wakes. So a read sees whether
+        # the reply that brought its arguments also ruled it out.
+        self.value = value
+        learned = [self]
+        while learned:
+            cell = learned.pop()
+            cell._arrived.set()
+            for user in cell._users:
+                if user.value is UNKNOWN:
+                    user.value = user._rule()
+                    if user.value is not UNKNOWN:
+                        learned.append(user)
+
+
+def known(value):
+    return Cell([], lambda: value)
+
+
+def derive(sources, compute):
+    return Cell(sources, lambda: UNKNOWN if any(s.value is UNKNOWN for s in sources) else compute())
+
+
+def logic(a, b, decisive):
+    """Either side settles the result alone if it has the decisive truth."""
+
+    def rule():
+        if a.value is decisive or b.value is decisive:
+            return decisive
+        return UNKNOWN if a.value is UNKNOWN or b.value is UNKNOWN else not decisive
+
+    return Cell([a, b], rule)
+
+
+def both(a, b):
+    return logic(a, b, decisive=False)
+
+
+def either(a, b):
+    return logic(a, b, decisive=True)
+
+
+def choose(condition, a, b):
+    def rule():
+        return UNKNOWN if condition.value is UNKNOWN else (a if condition.value else b).value
+
+    return Cell([condition, a, b], rule)
+
+
+def over(change, guard):
+    """Becomes known when the change has succeeded, or is known to be skipped."""
+    return Cell([change, guard], lambda: None if guard.value is False else change.value)
+
+
+class Call(Cell):
+    """One call of a service. Its value is the reply, which stays unknown if the call fails."""
+
+    def __init__(self, page, service, arguments, shape):
+        super().__init__([], lambda: UNKNOWN)
+        self._page = page
+        self._service = service
+        self._arguments = arguments
+        self._shape = shape
+        self._error = None
+
+    def start(self, after=(), only_if=None, guess=None):
+        """Makes the call once all of `after` are known and `only_if` is true, unless `guess` is
+        known to be false by then."""
+        self._task = asyncio.create_task(self._run(after, only_if, guess))
+        self._page.tasks.append(self._task)
+
+    async def wait(self, line):
+        await self._task
+        if self._error is not None:
+            raise CallFailed(self._service, line) from self._error
+
+    async def _run(self, after, only_if, guess):
+        for cell in after:
+            await cell.arrival()
+        if only_if is not None:
+            await only_if.arrival()
+        if any(cell is not None and cell.value is False for cell in (only_if, guess)):
+            return
+
+        arguments = self._arguments()
+        try:
+            reply = conform(await self._page.services[self._service](*arguments), self._shape)
+        except Exception as error:
+            self._error = error
+        else:
+            self._learn(reply)
+
+
+class Page:
+    """One run of a handler. When it ends, the reads that are still running are canceled."""
+
+    def __init__(self, services):
+        self.services = services
+        self.tasks = []
+
+    def call(self, service, arguments, shape):
+        return Call(self, service, arguments, shape)
+
+    async def __aenter__(self):
+        return self
+
+    async def __aexit__(self, *_):
+        for task in self.tasks:
+            task.cancel()
+        await asyncio.gather(*self.tasks, return_exceptions=True)

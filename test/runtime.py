@@ -1,0 +1,104 @@
+#!/usr/bin/env python3
+# Runs emitted code as a user would, with services that misbehave in ways that made-up ones don't.
+import asyncio
+import os
+import subprocess
+import types
+import unittest
+
+SOURCE = r"""
+things cart
+service product(id: int) -> { name: text, tags: [int], sale: bool, more: opaque } takes 10ms
+service slow() -> int takes 10ms
+service add(id: int) takes 10ms changes cart
+service value() -> int takes 10ms
+
+handler page(id: int) {
+  product = product(id)
+  if product.sale { slow() }
+  add(id)
+  return product
+}
+
+handler class(page: text, None: int) {
+  lambda = "\"\\\né' {" + page
+  return { def: lambda, inputs: value() + None }
+}
+"""
+PRODUCT = {"name": "kopi", "tags": [1], "sale": False, "more": 4.5}
+
+with open("in", "w", encoding="utf-8") as file:
+    file.write(SOURCE)
+emitted = types.ModuleType("emitted")
+exec(subprocess.check_output([os.environ["PROGRAM"], "compile", "in"]), emitted.__dict__)
+
+
+class Runtime(unittest.IsolatedAsyncioTestCase):
+    def services(self, reply):
+        self.log = []
+
+        async def product(id):
+            await asyncio.sleep(0)
+            if isinstance(reply, Exception):
+                raise reply
+            return reply
+
+        async def slow():
+            try:
+                await asyncio.Event().wait()
+            finally:
+                self.log.append("slow canceled")
+
+        async def add(id):
+            self.log.append(f"add {id}")
+
+        return {"product": product, "slow": slow, "add": add}
+
+    async def asyncTearDown(self):
+        self.assertEqual(asyncio.all_tasks(), {asyncio.current_task()})
+
+    async def test_a_wrong_guess_is_canceled_and_undeclared_fields_are_dropped(self):
+        page = await emitted.handle_page(self.services({**PRODUCT, "cost": 1}), {"id": 7})
+        self.assertEqual(page, PRODUCT)
+        self.assertEqual(self.log, ["add 7", "slow canceled"])
+
+    async def test_a_failure_has_its_line_and_its_cause(self):
+        error = OSError("down")
+        with self.assertRaisesRegex(emitted.CallFailed, "^product failed on line 9$") as caught:
+            await emitted.handle_page(self.services(error), {"id": 7})
+        self.assertIs(caught.exception.__cause__, error)
+        self.assertEqual(self.log, ["slow canceled"])
+
+    async def test_a_reply_of_the_wrong_type_is_a_failure(self):
+        wrong = [{"sale": 0}, {"tags": [True]}, {"tags": "1"}, {"name": None}]
+        for reply in [None, {}] + [{**PRODUCT, **change} for change in wrong]:
+            with self.assertRaises(emitted.CallFailed):
+                await emitted.handle_page(self.services(reply), {"id": 7})
+            self.assertEqual(self.log, ["slow canceled"])
+
+    async def test_a_wrong_input_starts_nothing(self):
+        with self.assertRaises(TypeError):
+            await emitted.handle_page(self.services(PRODUCT), {"id": "7"})
+        self.assertEqual(self.log, [])
+
+    async def test_a_caller_that_gives_up_stops_the_changes_to_come(self):
+        services = self.services({**PRODUCT, "sale": True})
+        with self.assertRaises(asyncio.TimeoutError):
+            await asyncio.wait_for(emitted.handle_page(services, {"id": 7}), 0.2)
+        self.assertEqual(self.log, ["slow canceled"])
+
+    async def test_pages_that_run_at_once_share_nothing(self):
+        services = self.services(PRODUCT)
+        await asyncio.gather(*(emitted.handle_page(services, {"id": id}) for id in range(20)))
+        expected = [f"add {id}" for id in range(20)] + ["slow canceled"] * 20
+        self.assertCountEqual(self.log, expected)
+
+    async def test_names_and_texts_that_mean_something_to_python(self):
+        async def value():
+            return 1
+
+        page = await emitted.handle_class({"value": value}, {"page": "!", "None": 2})
+        self.assertEqual(page, {"def": "\"\\\né' {!", "inputs": 3})
+
+
+unittest.main()
