@@ -38,6 +38,21 @@ pub fn Node.operands(self) -> List<NodeId> {
 // Returns the nodes that have this one as an operand.
 pub fn Flow.users_of(self, id: NodeId) -> [NodeId] { @users[Int(id)] }
 
+// Returns these nodes, and all that they're computed from.
+pub fn Flow.upstream(self, ids: [NodeId]) -> Set<NodeId> {
+  var found = Set<NodeId>(), waiting = copy ids
+  while waiting.pop() is some(id) {
+    if found.add(id) { waiting.append(@nodes[id].operands()) }
+  }
+
+  found
+}
+
+// Returns the calls whose replies these nodes are computed from, in source order.
+pub fn Flow.calls_behind(self, ids: [NodeId]) -> List<Size> {
+  @upstream(ids).filter_map(id => if @nodes[id] is :reply(call) { call } else { none }).sorted()
+}
+
 pub fn Flow.reply_of(self, call: Size) -> NodeId {
   @ids.get(:reply(call)) else panic("every call that's made has a node for its reply")
 }

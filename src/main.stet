@@ -9,6 +9,7 @@ import ./comparison
 import ./concurrent
 import ./overrides
 import ./plan { Plan }
+import ./plan_report
 import ./python
 import ./sequential
 import ./syntax { Handler, Mistake, Program }
@@ -23,6 +24,7 @@ data Options {
 
 type Command =
   | check(file: cli.File)                    // look for mistakes in the source
+  | plan(file: cli.File)                     // show what each call waits for
   | compile(file: cli.File)                  // print a Python module with explicit starts and waits
   | compare(file: cli.File, CompareOptions)  // run both versions many times, on made-up replies
   | trace(file: cli.File, TraceOptions)      // run both versions once, and show each call
@@ -163,6 +165,10 @@ fn run(options: Options) -> Text {
     :check(file) => {
       count = load(file, options.handler).handlers.size
       "No mistakes in {count.with_noun("handler", "handlers")}.\n"
+    }
+    :plan(file) => {
+      program = load(file, options.handler)
+      program.handlers.map(handler => plan_report.report(program.services, handler)).join("\n")
     }
     :compile(file) => python.emit(load(file, options.handler))
     :compare(file, compare_options) => compare(load(file, options.handler), compare_options)

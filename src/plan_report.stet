@@ -1,0 +1,78 @@
+// Describes a plan for people. Calls are numbered from 1, in source order, as in the emitted code.
+import unicode
+import ./plan { Plan, Read }
+import ./steps { Step }
+import ./syntax { Handler, Service }
+
+pub fn report(services: [Service], handler: Handler) -> Text {
+  plan = Plan(services, handler)
+  made = plan.starts.count(start => start is not :merged)
+  heading = "{handler.name}: {plan.steps.size.with_noun("call", "calls")}, {made} after merging\n"
+  if made == 0 { return heading }
+  "{heading}\n{graph_table(services, plan)}"
+}
+
+fn graph_table(services: [Service], plan: Plan) -> Text {
+  var rows: List<List<Text>> = [["#", "line", "call", "takes", "conditions from", "waits for"]]
+  for index, step in plan.steps {
+    service = services[step.service]
+    (takes, waits): (Text, Text) = match plan.starts[index] {
+      :merged => ("", "(merged with {step.maker + 1})")
+      :change =>
+        ("{service.typical_ms} ms", "all earlier calls, as it changes {step.changes.join(", ")}")
+      :read(read) => ("{service.typical_ms} ms", waits_of_read(plan, step, read))
+    }
+
+    rows.push([
+      "{index + 1}",
+      "{step.site.line}",
+      service.name,
+      takes,
+      conditions(plan, step),
+      waits,
+    ])
+  }
+
+  unicode.format_table(rows, [:right, :right, :left, :right])
+}
+
+// Runs of three or more are shortened, as in "1, 3-6".
+fn numbers(indexes: [Size]) -> Text {
+  var runs = List<(Int, Int)>()
+  for index in indexes {
+    if edit runs.last() is some(run) and run.1 == index {
+      run.1 += 1
+    } else {
+      runs.push((index + 1, index + 1))
+    }
+  }
+
+  runs
+    .map(((first, last)) => match last - first {
+      0 => "{first}"
+      1 => "{first}, {last}"
+      else => "{first}-{last}"
+    })
+    .join(", ")
+}
+
+fn conditions(plan: Plan, step: Step) -> Text {
+  if plan.flow.fixed_truth(step.guard) is some(truth) {
+    return if truth { "" } else { "(never)" }
+  }
+
+  calls = plan.flow.calls_behind([step.guard])
+  if calls.is_empty() { "inputs" } else { numbers(calls) }
+}
+
+fn waits_of_read(plan: Plan, step: Step, read: Read) -> Text {
+  var waits = List<Text>()
+  suppliers = plan.flow.calls_behind(step.arguments)
+  if not suppliers.is_empty() { waits.push("data from {numbers(suppliers)}") }
+  if not read.after.is_empty() { waits.push("what {numbers(read.after)} may change") }
+  if not plan.flow.calls_behind([read.released]).is_empty() {
+    waits.push("its conditions, as a change may follow")
+  }
+
+  if waits.is_empty() { "nothing" } else { waits.join("; ") }
+}
