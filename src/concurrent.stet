@@ -1,5 +1,5 @@
 // Runs a plan against the made-up services, on a simulated clock.
-import ./knowledge { Knowledge }
+import ./knowledge { Assumptions, Knowledge }
 import ./plan { Plan }
 import ./progress { CallState, Progress }
 import ./run { Exchange, Failure, Outcome, Run }
@@ -19,15 +19,22 @@ type Simulation {
   now_ms: Int = 0,
 }
 
-pub fn simulate(plan: Plan, world: World) -> Run {
+pub fn simulate(plan: Plan, world: World) -> Run { rehearse(plan, world, Map()).run }
+
+// A run, and for each step, whether its conditions held.
+pub data Rehearsal { run: Run, is_reached: List<Bool> }
+
+pub fn rehearse(plan: Plan, world: World, take assumed: Assumptions) -> Rehearsal {
   progress = Progress {
-    knowledge: Knowledge(plan.flow, world.inputs()),
+    knowledge: Knowledge(plan.flow, world.inputs(), assumed),
     states: List.filled(plan.steps.size, CallState.not_started),
   }
 
   var simulation = Simulation { plan, world, progress }
   outcome = simulation.finish()
-  Run { exchanges: simulation.exchanges, outcome, elapsed_ms: simulation.now_ms }
+  is_reached = plan.steps.map(step => simulation.progress.knowledge.truth(step.guard) == true)
+  run = Run { exchanges: simulation.exchanges, outcome, elapsed_ms: simulation.now_ms }
+  Rehearsal { run, is_reached }
 }
 
 fn Simulation.finish(edit self) -> Outcome {

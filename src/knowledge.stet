@@ -3,13 +3,21 @@ import ./flow { Flow, Node, NodeId }
 import ./value { Value }
 
 // A value never changes once it's known.
-pub type Knowledge { flow: read Flow, values: List<Value?> }
+pub type Knowledge { flow: read Flow, assumed: Assumptions, values: List<Value?> }
 
-pub fn Knowledge.new(flow: Flow, inputs: Map<Text, Value>) -> Knowledge {
-  var knowledge = Knowledge { flow, values: List.filled(flow.nodes.size, none) }
+// Truths that some nodes take in place of their own, to force a handler down certain branches. Such
+// a node still becomes known only when its real value would.
+pub type Assumptions = Map<NodeId, Bool>
+
+pub fn Knowledge.new(
+  flow: Flow,
+  inputs: Map<Text, Value>,
+  take assumed: Assumptions = Map(),
+) -> Knowledge {
+  var knowledge = Knowledge { flow, assumed, values: List.filled(flow.nodes.size, none) }
   for id: NodeId, node in flow.nodes {
     known = if node is :input(name) { inputs.get(name) } else { knowledge.work_out(node) }
-    knowledge.values[Int(id)] = known
+    if take known is some(found) { knowledge.set(id, found) }
   }
 
   knowledge
@@ -27,15 +35,19 @@ pub fn Knowledge.truth(self, id: NodeId) -> Bool? {
   if @values[Int(id)] is some(:bool(truth)) { truth } else { none }
 }
 
+fn Knowledge.set(edit self, id: NodeId, take known: Value) {
+  @values[Int(id)] = if @assumed.get(id) is some(truth) { :bool(truth) } else { known }
+}
+
 // Records a reply, and all that follows from it.
 pub fn Knowledge.learn(edit self, reply: NodeId, take known: Value) {
-  @values[Int(reply)] = known
+  @set(reply, known)
   var learned: List<NodeId> = [reply]
   while learned.pop() is some(id) {
     for user in @flow.users_of(id) {
       if @has(user) { continue }
       worked_out = @work_out(@flow.nodes[user]) else continue
-      @values[Int(user)] = worked_out
+      @set(user, worked_out)
       learned.push(user)
     }
   }

@@ -24,7 +24,7 @@ data Options {
 
 type Command =
   | check(file: cli.File)                    // look for mistakes in the source
-  | plan(file: cli.File)                     // show what each call waits for
+  | plan(file: cli.File)                     // show what each call waits for, and the slowest chain
   | compile(file: cli.File)                  // print a Python module with explicit starts and waits
   | compare(file: cli.File, CompareOptions)  // run both versions many times, on made-up replies
   | trace(file: cli.File, TraceOptions)      // run both versions once, and show each call

@@ -132,3 +132,16 @@ test "compile prints a module, with every handler or the one that's asked for" w
     expect module.count("async def handle_") == 1 and module.contains("def handle_buy_now(")
   })
 }
+
+test "the example's plan and comparison" with scenarios {
+  with_source(marketplace, () => {
+    planned = run_command("plan in --handler product_page").stdout
+    expect planned.starts_with("product_page: 15 calls, 13 after merging\n")
+    expect planned.contains(
+      "Slowest chain: 195 ms, where the same branches take 640 ms in sequence"
+    )
+
+    compared = run_command("compare in --runs 200")
+    expect compared.exit_code == 0 and not compared.stdout.contains("no run reached")
+  })
+}

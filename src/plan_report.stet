@@ -1,6 +1,7 @@
 // Describes a plan for people. Calls are numbered from 1, in source order, as in the emitted code.
 import unicode
 import ./plan { Plan, Read }
+import ./slowest
 import ./steps { Step }
 import ./syntax { Handler, Service }
 
@@ -9,7 +10,25 @@ pub fn report(services: [Service], handler: Handler) -> Text {
   made = plan.starts.count(start => start is not :merged)
   heading = "{handler.name}: {plan.steps.size.with_noun("call", "calls")}, {made} after merging\n"
   if made == 0 { return heading }
-  "{heading}\n{graph_table(services, plan)}"
+  "{heading}\n{graph_table(services, plan)}\n{chain_table(services, handler, plan)}"
+}
+
+fn chain_table(services: [Service], handler: Handler, plan: Plan) -> Text {
+  case = slowest.find(services, handler, plan)
+  title = if case.is_exhaustive { "Slowest chain" } else { "Slowest chain found" }
+  rows: List<List<Text>> = case.chain.map(link => {
+    name = services[plan.steps[link.step].service].name
+    ["{link.step + 1}", name, "{link.start_ms}", "to", "{link.end_ms} ms"]
+  })
+
+  var text = "{title}: {case.elapsed_ms} ms, where the same branches take {case.sequential_ms} ms "
+    + "in sequence\n{unicode.format_table(rows, [:right, :left, :right, :left, :right])}"
+  if not case.skipped.is_empty() { text.add("Those branches skip {numbers(case.skipped)}.\n") }
+  if not case.is_exhaustive {
+    text.add("There are too many conditions to try every combination, so one may be slower.\n")
+  }
+
+  text
 }
 
 fn graph_table(services: [Service], plan: Plan) -> Text {

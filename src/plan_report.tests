@@ -5,26 +5,34 @@ fn report_of(body: Str) -> Text {
   report(program.services, program.handlers[0])
 }
 
-test "each call is listed with what it waits for" {
-  expect report_of("""
+test "each call is listed with what it waits for, and then comes the slowest chain" {
+  body = """
     n = quick(1)
     if yes() \{ count(n) }
-    if on \{ reserve(quick(1)) }
-    return count(n + slow(0))
-    """)
-    .starts_with("""
-      page: 7 calls, 6 after merging
+    if on \{ reserve(quick(1)) } else \{ quick(2) }
+    return count(n + quick(0))
+    """
+  expect report_of(body) == """
+    page: 8 calls, 7 after merging
 
-      #  line  call      takes  conditions from  waits for
-      1     1  quick     10 ms                   nothing
-      2     2  yes       30 ms                   nothing
-      3     2  count     20 ms  2                data from 1; its conditions, as a change may follow
-      4     3  quick            inputs           (merged with 1)
-      5     3  reserve   40 ms  inputs           all earlier calls, as it changes stock
-      6     4  slow     100 ms                   nothing
-      7     4  count     20 ms                   data from 1, 6; what 5 may change
+    #  line  call     takes  conditions from  waits for
+    1     1  quick    10 ms                   nothing
+    2     2  yes      30 ms                   nothing
+    3     2  count    20 ms  2                data from 1; its conditions, as a change may follow
+    4     3  quick           inputs           (merged with 1)
+    5     3  reserve  40 ms  inputs           all earlier calls, as it changes stock
+    6     3  quick    10 ms  inputs           nothing
+    7     4  quick    10 ms                   nothing
+    8     4  count    20 ms                   data from 1, 7; what 5 may change
 
-      """)
+    Slowest chain: 110 ms, where the same branches take 140 ms in sequence
+    2  yes       0  to   30 ms
+    3  count    30  to   50 ms
+    5  reserve  50  to   90 ms
+    8  count    90  to  110 ms
+    Those branches skip 6.
+
+    """
   expect report_of("return 1") == "page: 0 calls, 0 after merging\n"
 }
 

@@ -1,0 +1,51 @@
+import ./checker
+import ./helpers
+import ./random_source
+
+fn slowest_of(body: Str) -> SlowestCase {
+  program = helpers.program_of("{body} return 0")
+  find(program.services, program.handlers[0], Plan(program.services, program.handlers[0]))
+}
+
+fn steps_of(case: SlowestCase) -> List<Int> { case.chain.map(link => Int(link.step)) }
+
+test "the chain follows data, changes and conditions" {
+  expect steps_of(slowest_of("a = quick(0) b = quick(1) count(0) slow(a)")) == [0, 3]
+  expect steps_of(slowest_of("quick(0) slow(0) reserve(1) count(1)")) == [1, 2, 3]
+  expect steps_of(slowest_of("if yes() \{ count(1) } reserve(1)")) == [0, 1, 2]
+}
+
+test "the slowest branch is found, however rarely it's taken" {
+  case = slowest_of("if quick(0) * 3 == 999_999 \{ add(1) } else \{ count(1) }")
+  expect (case.elapsed_ms, case.sequential_ms, steps_of(case)) == (60, 60, [0, 1])
+  expect case.skipped == [2] and case.is_exhaustive
+}
+
+test "a chain doesn't join calls that exclude each other" {
+  expect slowest_of("if on \{ add(1) } reserve(1) if not on \{ add(2) }").elapsed_ms == 90
+}
+
+test "with many conditions, the search gets past the early returns" {
+  body = List.filled_by(20, n => "if quick({n}) > 0 \{ return 1 } if count({n}) > 0 \{ add({n}) }")
+  case = slowest_of(body.join(" "))
+  expect case.elapsed_ms == 20 + 20 * 50 and not case.is_exhaustive
+}
+
+test "the chain has no gaps, and no made-up run at typical delays is slower" {
+  set_time_limit(120s)
+  for handler_seed in 0..250 {
+    program = checker.read_program(random_source.source(handler_seed))
+    handler = program.handlers[0]
+    plan = Plan(program.services, handler)
+    case = find(program.services, handler, plan)
+    expect case.chain.sum(link => link.end_ms - link.start_ms) == case.elapsed_ms
+    expect case.elapsed_ms <= case.sequential_ms
+    if not case.is_exhaustive { continue }
+
+    for seed in 0..20 {
+      scenario = Scenario { seed }
+      run = concurrent.simulate(plan, World(program.services, handler, scenario))
+      expect run.elapsed_ms <= case.elapsed_ms
+    }
+  }
+}
