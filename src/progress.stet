@@ -69,10 +69,11 @@ pub fn Progress.may_start_read(self, plan: Plan, index: Size) -> Bool {
     }
   }
 
+  // The changes are searched from the end, since the latest is the likeliest not to be over.
   :read(read) = plan.starts[index] else return false
   @states[index] is :not_started
     and plan.steps[index].arguments.all(argument => @knowledge.has(argument))
-    and read.after.all(earlier => @is_past(plan.steps[earlier]))
+    and read.after.last_where(earlier => not @is_past(plan.steps[earlier])) is none
     and @knowledge.truth(read.released) == true
     and @knowledge.truth(read.wanted) != false
 }
