@@ -1,0 +1,42 @@
+#!/usr/bin/env python3
+# Runs handlers far larger than any page through each command, and runs what's emitted for them.
+import asyncio
+import os
+import subprocess
+
+DECLARATIONS = """things x
+service get(n: int) -> int takes 20ms reads x
+service put(n: int) takes 5ms changes x
+"""
+
+
+def serentak(*arguments):
+    return subprocess.check_output([os.environ["PROGRAM"], *arguments, "in"], text=True)
+
+
+async def get(n):
+    return n + 1
+
+
+async def put(n):
+    pass
+
+
+def check(statement, count, slowest_ms, page):
+    body = "\n".join(statement.replace("N", str(n)) for n in range(count))
+    with open("in", "w") as file:
+        file.write(f"{DECLARATIONS}handler page(a: int) {{ b = get(a)\n{body}\nreturn b }}")
+
+    assert f": {slowest_ms} ms, where" in serentak("plan")
+    assert "agreed in 20 runs, on 20 pages" in serentak("compare", "--runs=20", "--failures=0")
+    assert "Both return" in serentak("trace")
+
+    emitted = {}
+    exec(serentak("compile"), emitted)
+    assert asyncio.run(emitted["handle_page"]({"get": get, "put": put}, {"a": 0})) == page
+
+
+check("b = b + get(N) - N", 1000, slowest_ms=20, page=1001)
+check("b = get(b)", 1000, slowest_ms=20020, page=1001)
+check("if get(N) > 0 { put(N) }", 100, slowest_ms=2500, page=1)
+check("if b > N { b = b + 1 }", 5000, slowest_ms=20, page=5001)
