@@ -2,7 +2,8 @@
 
 ## Open questions
 - **May a read start before its branch is known?** SPEC.md forbids that only for changes, so yes. If
-  the branch isn't taken, the read's reply or failure is ignored. Services see some extra reads.
+  the branch isn't taken, the read's reply or failure is ignored. Services see some extra reads,
+  even ones behind a permission check. To stop that for a service, declare that it changes something.
 - **Does such a guess count as a call that has to keep its order?** We say yes. So that it can never
   overlap or hold up a change to the same thing, a read isn't guessed where that could happen.
 - **How fine is a "thing"?** It's a declared name, such as `stock`. Two products' stock is one thing.
@@ -17,3 +18,20 @@
    wasn't taken.
 5. Merging two reads never gives me a reply from before a change.
 6. No call waits for something that it doesn't need, so my page is never slower than it was.
+
+## Other rules
+- A read that's known to be in a branch that isn't taken doesn't start.
+- Two reads have the same arguments if those are computed in the same way from the same inputs and
+  replies. Arguments that only turn out equal in a run aren't merged.
+- A read is made again after any change to its things that might have run, even in a run that skips
+  that change.
+- A merged read that fails is reported at the first of its lines that's reached.
+- In emitted code, a reply that doesn't have its declared type is a failed call, and an input that
+  doesn't is a TypeError. Fields that aren't declared are dropped.
+- When an emitted handler ends, it cancels the reads that are still running, and waits for them to
+  stop. Nothing is retried, timed out or undone.
+- The slowest chain is at typical delays, and treats different tests as independent, even `n < 0` and
+  `n > 5`. With more than 12 tests it searches, and says that a slower case may exist.
+- `compare` times only the runs that give a page.
+- Nesting, or a chain of operators or `else if`s, can be about 150 deep. A written number has to fit
+  in 64 bits, and a typical delay in a day.
