@@ -6,6 +6,9 @@
   even ones behind a permission check. To stop that for a service, declare that it changes something.
 - **Does such a guess count as a call that has to keep its order?** We say yes. So that it can never
   overlap or hold up a change to the same thing, a read isn't guessed where that could happen.
+- **May a canceled read outlive its handler?** Yes, since waiting for it would break rule 6. So one
+  that's slow to stop can overlap whatever the caller does next, even a change to the same thing. Its
+  reply is never used.
 - **How fine is a "thing"?** It's a declared name, such as `stock`. Two products' stock is one thing.
 - **Which languages?** SPEC.md names none. Handlers are in a small language of our own, and the
   output is Python, with asyncio.
@@ -28,8 +31,8 @@
 - A merged read that fails is reported at the first of its lines that's reached.
 - In emitted code, a reply that doesn't have its declared type is a failed call, and an input that
   doesn't is a TypeError. Fields that aren't declared are dropped.
-- When an emitted handler ends, it cancels the reads that are still running, and waits for them to
-  stop. Nothing is retried, timed out or undone.
+- When an emitted handler ends, it cancels the reads that are still running, and doesn't wait for them
+  to stop. A change never outlives its handler. Nothing is retried, timed out or undone.
 - The slowest chain is at typical delays, and treats different tests as independent, even `n < 0` and
   `n > 5`. With more than 12 tests it searches, and says that a slower case may exist.
 - `compare` times only the runs that give a page.

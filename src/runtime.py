@@ -149,8 +149,13 @@ class Call(Cell):
             self._learn(reply)
 
 
+# Canceled reads that haven't stopped yet. The event loop only refers weakly to its tasks.
+STOPPING = set()
+
+
 class Page:
-    """One run of a handler. When it ends, the reads that are still running are canceled."""
+    """One run of a handler. When it ends, the reads that are still running are canceled. It doesn't
+    wait for them to stop, since that would hold up the page for calls that it doesn't need."""
 
     def __init__(self, services):
         self.services = services
@@ -164,5 +169,6 @@ class Page:
 
     async def __aexit__(self, *_):
         for task in self.tasks:
-            task.cancel()
-        await asyncio.gather(*self.tasks, return_exceptions=True)
+            if task.cancel():
+                STOPPING.add(task)
+                task.add_done_callback(STOPPING.discard)

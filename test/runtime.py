@@ -1,6 +1,7 @@
 #!/usr/bin/env python3
 # Runs emitted code as a user would, with services that misbehave in ways that made-up ones don't.
 import asyncio
+import gc
 import os
 import subprocess
 import types
@@ -33,6 +34,11 @@ emitted = types.ModuleType("emitted")
 exec(subprocess.check_output([os.environ["PROGRAM"], "compile", "in"]), emitted.__dict__)
 
 
+async def settle():
+    """Lets the calls that were canceled run, which is enough for those that stop at once."""
+    await asyncio.sleep(0)
+
+
 class Runtime(unittest.IsolatedAsyncioTestCase):
     def services(self, reply):
         self.log = []
@@ -60,13 +66,72 @@ class Runtime(unittest.IsolatedAsyncioTestCase):
     async def test_a_wrong_guess_is_canceled_and_undeclared_fields_are_dropped(self):
         page = await emitted.handle_page(self.services({**PRODUCT, "cost": 1}), {"id": 7})
         self.assertEqual(page, PRODUCT)
+        await settle()
         self.assertEqual(self.log, ["add 7", "slow canceled"])
+
+    def slow_to_stop(self, reply):
+        """Returns services whose `slow` goes on after it's canceled, until `may_stop` is set."""
+        self.may_stop = asyncio.Event()
+
+        async def slow():
+            try:
+                await asyncio.Event().wait()
+            except asyncio.CancelledError:
+                self.log.append("slow canceled")
+                await self.may_stop.wait()
+                raise OSError("lost the connection")
+
+        return {**self.services(reply), "slow": slow}
+
+    async def test_a_page_does_not_wait_for_a_wrong_guess_to_stop(self):
+        page = await asyncio.wait_for(emitted.handle_page(self.slow_to_stop(PRODUCT), {"id": 7}), 5)
+        self.assertEqual(page, PRODUCT)
+        await settle()
+        self.assertEqual(self.log, ["add 7", "slow canceled"])
+        self.may_stop.set()
+        await settle()
+
+    async def test_a_failure_does_not_wait_for_a_later_read_to_stop(self):
+        with self.assertRaises(emitted.CallFailed):
+            await asyncio.wait_for(emitted.handle_page(self.slow_to_stop(None), {"id": 7}), 5)
+        self.may_stop.set()
+        await settle()
+
+    async def test_a_read_that_is_stopping_is_kept_until_it_has_stopped(self):
+        await emitted.handle_page(self.slow_to_stop(PRODUCT), {"id": 7})
+        await settle()
+        self.may_stop = None  # Nothing outside the emitted module leads to the task now.
+        gc.collect()
+        [stopping] = asyncio.all_tasks() - {asyncio.current_task()}
+        stopping.cancel()
+        await asyncio.wait([stopping])
+        self.assertEqual(emitted.STOPPING, set())
+
+    async def test_a_change_never_outlives_a_handler_that_is_canceled(self):
+        started = asyncio.Event()
+
+        async def add(id):
+            started.set()
+            try:
+                await asyncio.Event().wait()
+            finally:
+                await asyncio.sleep(0.05)
+                self.log.append("add stopped")
+
+        services = {**self.services(PRODUCT), "add": add}
+        handler = asyncio.create_task(emitted.handle_page(services, {"id": 7}))
+        await started.wait()
+        handler.cancel()
+        with self.assertRaises(asyncio.CancelledError):
+            await handler
+        self.assertIn("add stopped", self.log)
 
     async def test_a_failure_has_its_line_and_its_cause(self):
         error = OSError("down")
         with self.assertRaisesRegex(emitted.CallFailed, "^product failed on line 9$") as caught:
             await emitted.handle_page(self.services(error), {"id": 7})
         self.assertIs(caught.exception.__cause__, error)
+        await settle()
         self.assertEqual(self.log, ["slow canceled"])
 
     async def test_a_reply_of_the_wrong_type_is_a_failure(self):
@@ -74,22 +139,26 @@ class Runtime(unittest.IsolatedAsyncioTestCase):
         for reply in [None, {}] + [{**PRODUCT, **change} for change in wrong]:
             with self.assertRaises(emitted.CallFailed):
                 await emitted.handle_page(self.services(reply), {"id": 7})
+            await settle()
             self.assertEqual(self.log, ["slow canceled"])
 
     async def test_a_wrong_input_starts_nothing(self):
         with self.assertRaises(TypeError):
             await emitted.handle_page(self.services(PRODUCT), {"id": "7"})
+        await settle()
         self.assertEqual(self.log, [])
 
     async def test_a_caller_that_gives_up_stops_the_changes_to_come(self):
         services = self.services({**PRODUCT, "sale": True})
         with self.assertRaises(asyncio.TimeoutError):
             await asyncio.wait_for(emitted.handle_page(services, {"id": 7}), 0.2)
+        await settle()
         self.assertEqual(self.log, ["slow canceled"])
 
     async def test_pages_that_run_at_once_share_nothing(self):
         services = self.services(PRODUCT)
         await asyncio.gather(*(emitted.handle_page(services, {"id": id}) for id in range(20)))
+        await settle()
         expected = [f"add {id}" for id in range(20)] + ["slow canceled"] * 20
         self.assertCountEqual(self.log, expected)
 
