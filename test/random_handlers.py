@@ -1,0 +1,134 @@
+# Writes random services and handlers. Each handler is written twice, as source and as plain Python,
+# with the same line numbers.
+import collections
+import os
+import subprocess
+
+# A type is a capital: Int, Bool, Text, Record, List or Opaque. A service without a reply has "".
+TYPES = {"I": "int", "B": "bool", "T": "text", "R": "{ p: int, q: [text] }", "L": "[text]",
+         "O": "opaque"}
+VARIABLES = {"a": "I", "b": "I", "c": "B", "t": "T", "r": "R", "o": "O"}
+Service = collections.namedtuple("Service", "name parameters reply delay_ms reads changes")
+
+# These are few, so that their calls often conflict or repeat.
+BUSY_SERVICES = [
+    Service("pure", "I", "I", 10, "", ""),
+    Service("flag", "I", "B", 40, "", ""),
+    Service("get_x", "I", "I", 20, "x", ""),
+    Service("get_xy", "I", "R", 70, "xy", ""),
+    Service("has_y", "I", "B", 30, "y", ""),
+    Service("set_x", "I", "I", 20, "", "x"),
+    Service("set_y", "I", "B", 10, "x", "y"),
+]
+
+# The ways to write each type without a call, in both languages if they differ. A capital stands for
+# a smaller expression.
+FORMS = {
+    "I": ["1", "a", "b", "1", "-3", "(I + I)", "(I - I)", "(I * I)", "(I % -7)", "-(I)",
+          ("(I / 4)", "(I // 4)"), ("R.p", "R['p']"), ("size(L)", "len(L)")],
+    "B": ["c", ("true", "(1 == 1)"), ("false", "(1 == 0)"), "(not B)", "(B and B)", "(B or B)",
+          "(I < I)", "(I <= 1)", "(I > I)", "(I >= 1)", "(I == I)", "(B != B)", "(T == T)"],
+    "T": ["t", '"kopi"', r'"\\/é\n\""', "(T + T)"],
+    "R": ["r", "r", ("{ q: L, p: I }", "{'q': L, 'p': I}")],
+    "L": ["[]", "[T]", "[T, T]", ("R.q", "R['q']")],
+    "O": ["o"],
+}
+
+
+def random_services(rng):
+    def things(*counts):
+        return "".join(rng.sample("xyz", rng.choice(counts)))
+
+    # Most conditions come from the first two.
+    replies = ["B", "B", "I", ""] + rng.choices([*TYPES, ""], k=rng.randint(1, 5))
+    return [Service(name=rng.choice(["get", "shop.cart", "value"]) + str(number),
+                    parameters="".join(rng.choices("IIIBTRLO", k=rng.choice([0, 0, 1, 1, 2, 3]))),
+                    reply=reply,
+                    delay_ms=rng.choice([0, 0, 1, 10, 20, 30, 70]),
+                    reads=things(0, 1, 1, 2, 3),
+                    changes=things(1, 2, 2, 3) if rng.random() < (0.3 if reply else 0.7) else "")
+            for number, reply in enumerate(replies)]
+
+
+def declaration(service):
+    parameters = ", ".join(f"n{at}: {TYPES[kind]}" for at, kind in enumerate(service.parameters))
+    clauses = [("->", TYPES.get(service.reply)), ("takes", f"{service.delay_ms}ms"),
+               ("reads", ", ".join(service.reads)), ("changes", ", ".join(service.changes))]
+    return f"service {service.name}({parameters}) " + " ".join(
+        f"{keyword} {rest}" for keyword, rest in clauses if rest)
+
+
+def call_form(service, arguments):
+    return (f"{service.name}({', '.join(arguments)})",
+            f"(await call({', '.join([repr(service.name), *arguments])}))")
+
+
+class Writer:
+    def __init__(self, rng, services):
+        self.rng = rng
+        self.services = services
+
+    def fill(self, form, depth):
+        both = (form, form) if isinstance(form, str) else form
+        parts = [self.expression(letter, depth) for letter in both[0] if letter in TYPES]
+        sides = [iter([part[side] for part in parts]) for side in (0, 1)]
+        return ["".join(next(sides[side]) if letter in TYPES else letter for letter in both[side])
+                for side in (0, 1)]
+
+    def expression(self, kind, depth):
+        # At the bottom, only a condition may be a call, and its arguments are plain.
+        callable = [service for service in self.services if service.reply == kind]
+        if callable and (depth > 0 or (depth == 0 and kind == "B")) and self.rng.random() < 0.4:
+            service = self.rng.choice(callable)
+            return self.fill(call_form(service, service.parameters), depth - 1)
+        forms = [form for form in FORMS[kind] if depth > 0 or TYPES.keys().isdisjoint(str(form))]
+        return self.fill(self.rng.choice(forms), depth - 1)
+
+    def block(self, most, depth, indent, may_return=False):
+        """Returns pairs of lines."""
+        lines = [("", f"{indent}pass")]
+        for _ in range(self.rng.randint(0, most)):
+            if depth and self.rng.random() < 0.35:
+                source, python = self.expression("B", 2)
+                returning_side = self.rng.randrange(6)
+                lines.append((f"if {source} {{", f"{indent}if {python}:"))
+                lines += self.block(3, depth - 1, indent + " ", returning_side == 0)
+                lines.append(("} else {", f"{indent}else:"))
+                lines += self.block(2, depth - 1, indent + " ", returning_side == 1)
+                lines.append(("}", ""))
+            elif self.rng.random() < 0.25:
+                service = self.rng.choice(self.services)
+                source, python = self.fill(call_form(service, service.parameters), 0)
+                lines.append((source, indent + python))
+            else:
+                name = self.rng.choice("abbctro")
+                source, python = self.expression(VARIABLES[name], 2)
+                lines.append((f"{name} = {source}", f"{indent}{name} = {python}"))
+        if may_return:
+            lines.append(("return [a, b]", f"{indent}return [a, b]"))
+        return lines
+
+
+def serentak(*arguments):
+    return subprocess.check_output([os.environ["PROGRAM"], *arguments, "in"])
+
+
+def write_handlers(rng, services, count):
+    """Writes the handlers h0, h1… to the file `in`, and returns the plain and emitted modules."""
+    writer = Writer(rng, services)
+    names = ", ".join(VARIABLES)
+    inputs = ", ".join(f"{name}: {TYPES[kind]}" for name, kind in VARIABLES.items())
+    page = ", ".join(f"{name}={name}" for name in VARIABLES)
+    lines = [("things x, y, z", "")] + [(declaration(service), "") for service in services]
+    for number in range(count):
+        lines.append((f"handler h{number}({inputs}) {{", f"async def h{number}(call, {names}):"))
+        lines += writer.block(9, 3, " ")
+        lines.append((f"return {{ {names} }} }}", f" return dict({page})"))
+
+    source, python = ["\n".join(side) for side in zip(*lines)]
+    with open("in", "w", encoding="utf-8") as file:
+        file.write(source)
+    plain, emitted = {}, {}
+    exec(python, plain)
+    exec(serentak("compile"), emitted)
+    return plain, emitted
