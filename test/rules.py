@@ -1,0 +1,127 @@
+#!/usr/bin/env python3
+# Holds the emitted code to the rules in NOTES.md, judged by plain Python and not by the simulator.
+# These services do what made-up ones don't: they answer without waiting, end a few turns of the
+# event loop apart, and take long to stop or ignore being canceled.
+import asyncio
+import functools
+import json
+import random
+
+from made_up_time import clock, loop
+from random_handlers import BUSY_SERVICES, VARIABLES, random_services, write_handlers
+
+SEEDS = 8
+STOP_MS = 200
+
+
+class Down(Exception):
+    pass
+
+
+def make_up(rng, kind):
+    number, word = rng.choice([0, 1, 2, -5, 10**20]), rng.choice(["kopi", "", "é"])
+    return {"I": number, "B": rng.random() < 0.5, "T": word, "R": {"p": number, "q": [word]},
+            "L": [word] * rng.randrange(3), "O": rng.choice([None, 0.5, False]), "": None}[kind]
+
+
+class World:
+    """Services for one run. An answer depends on the request and on the changes to its things."""
+
+    def __init__(self, services, seed):
+        self.services = {service.name: service for service in services}
+        self.seed = seed
+        self.histories = dict.fromkeys("xyz", 0)
+        self.running = []
+        self.succeeded = set()
+        self.changes = []  # Each change, with the calls that had succeeded when it started.
+        self.breaches = []  # These aren't raised, since a wrong guess's error would be dropped.
+        self.has_ended = False
+
+    async def call(self, name, *arguments):
+        service = self.services[name]
+        things = service.reads + service.changes
+        request = json.dumps([name, arguments, [self.histories[thing] for thing in things]],
+                             sort_keys=True)
+        if self.has_ended:
+            self.breaches.append(f"{name} started after the handler had ended")
+        for other in self.running:
+            if set(things) & set(other.changes) or set(service.changes) & set(other.reads):
+                self.breaches.append(f"{name} overlapped {other.name}")
+        if service.changes:
+            self.changes.append((request, set(self.succeeded)))
+
+        rng = random.Random(f"{self.seed} {request}")
+        self.running.append(service)
+        try:
+            await self.take_time(service, rng)
+        finally:
+            self.running.remove(service)
+
+        if rng.random() < self.seed % 3 * 0.08:
+            raise Down(name)
+        self.succeeded.add(request)
+        for thing in service.changes:
+            self.histories[thing] += 1
+        return make_up(rng, service.reply)
+
+    async def take_time(self, service, rng):
+        try:
+            if rng.random() < 0.6:
+                await clock.sleep(service.delay_ms * rng.choice([1, 1, 5]))
+            for _ in range(rng.choice([0, 0, 1, 2, 5])):
+                await asyncio.sleep(0)
+        except asyncio.CancelledError:
+            if service.changes or not self.has_ended:
+                self.breaches.append(f"{service.name} was canceled")
+            await clock.sleep(STOP_MS)
+            if rng.random() < 0.5:
+                raise
+
+    async def run(self, handler, call_failed):
+        """Returns how the handler ended, and how long it took."""
+        began = clock.now_ms
+        try:
+            outcome = json.dumps(await handler, sort_keys=True)
+        except call_failed as error:
+            outcome = (error.service, error.line)
+        except Down as error:
+            outcome = (error.args[0], error.__traceback__.tb_next.tb_lineno)
+        elapsed_ms, self.has_ended = clock.now_ms - began, True
+
+        await clock.sleep(2 * STOP_MS)
+        assert asyncio.all_tasks() == {asyncio.current_task()}, "a task was left behind"
+        return outcome, elapsed_ms
+
+
+async def check_run(name, services, plain, emitted, seed):
+    inputs = {variable: make_up(rng, kind) for variable, kind in VARIABLES.items()}
+    written, fast = World(services, seed), World(services, seed)
+    functions = {service.name: functools.partial(fast.call, service.name) for service in services}
+    expected, written_ms = await written.run(plain[name](written.call, **inputs), ())
+    outcome, fast_ms = await fast.run(emitted[f"handle_{name}"](functions, inputs),
+                                      emitted["CallFailed"])
+
+    assert outcome == expected, f"{outcome} in place of {expected}"
+    assert not fast.breaches, fast.breaches
+    assert [change for change, _ in fast.changes] == [change for change, _ in written.changes]
+    for (change, done), (_, earlier) in zip(fast.changes, written.changes):
+        assert done >= earlier, f"{change} started before {earlier - done} had succeeded"
+    assert fast.succeeded >= written.succeeded, "a call was left out, or moved past a change"
+    assert fast_ms <= written_ms, f"{fast_ms} ms in place of {written_ms}"
+
+
+def check_handlers(services, count):
+    plain, emitted = write_handlers(rng, services, count)
+    for number in range(count):
+        for seed in range(SEEDS):
+            try:
+                loop.run_until_complete(check_run(f"h{number}", services, plain, emitted, seed))
+            except AssertionError:
+                print(*services, f"h{number} with seed {seed}", sep="\n")
+                raise
+
+
+rng = random.Random(2)
+check_handlers(BUSY_SERVICES, 300)
+for _ in range(100):
+    check_handlers(random_services(rng), 10)
