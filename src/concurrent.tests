@@ -68,6 +68,11 @@ test "the failure that's reported is the earliest in the source that's reached" 
     == "no()@0 quick(0)@0 add(1)@30 => quick on line 3 @80"
 }
 
+test "a variable may have different types in two branches, if it isn't used after them" {
+  value = each("\{ q: 1 }", "\{ p: \{ q: 1 } }", "\{ p: 1 }", "1")
+  expect run_of("v = \{ p: \{ p: 1 } } if on \{ v = {value} } return 0") == "=> 0 @0"
+}
+
 test "random handlers keep every rule, whatever fails and whatever is slow" {
   set_time_limit(120s)
   for handler_seed in 0..4000 {

@@ -58,7 +58,12 @@ fn Knowledge.work_out(self, node: Node) -> Value? {
   match node {
     :input(_) | :reply(_) => none
     :constant(constant) => value.of_constant(constant)
-    :field(record, name) => (try @get(record)).field(name)
+    :field(record, name) => {
+      // A variable is joined field by field even if its branches give it different types. The
+      // checker has seen to it that such a variable isn't used, so its fields can stay unknown.
+      :record(fields) = try @get(record) else return none
+      try fields.get(name)
+    }
     :unary(operator, operand) => value.unary(operator, try @get(operand))
     :binary(:both, a, b) if @truth(a) == false or @truth(b) == false => :bool(false)
     :binary(:either, a, b) if @truth(a) == true or @truth(b) == true => :bool(true)

@@ -4,7 +4,8 @@ import random
 
 type Writer { rng: random.Rng }
 
-// The handler has the variables a and b, which are ints, the bool c and the record r.
+// The handler has the variables a and b, which are ints, the bool c and the record r. It never uses
+// `unused`, which may have any type.
 pub fn source(seed: Int) -> Text {
   var writer = Writer { rng: random.new(seed) }, text = "things x, y\n"
   for declaration in [
@@ -32,7 +33,7 @@ fn Writer.statement(edit self, depth: Int) -> Text {
     0 => "a = {@int(2)}"
     1 => "b = {@int(2)}"
     2 => "c = {@bool(2)}"
-    3 => "r = {@record(2)}"
+    3 => "r = {@record(2)} unused = {@anything()}"
     4 => "set_x({@int(1)})"
     5 => "get_x({@int(0)})"
     6 | 7 => "if {@bool(2)} {@side(depth, true)}"
@@ -72,6 +73,15 @@ fn Writer.bool(edit self, depth: Int) -> Text {
     8 => "({@bool(depth - 1)} or {@bool(depth - 1)})"
     9 => "{@int(depth - 1)} < {@int(depth - 1)}"
     else => "{@rng.below(2) == 0}"
+  }
+}
+
+fn Writer.anything(edit self) -> Text {
+  match @rng.below(4) {
+    0 => "r"
+    1 => "c"
+    2 => "\{ p: {@anything()} }"
+    else => "\{ other: {@anything()} }"
   }
 }
 
