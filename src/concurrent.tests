@@ -57,6 +57,19 @@ test "a read isn't guessed if a wrong guess could run into a change" {
     == "yes()@0 count(1)@0 => 0 @30"
 }
 
+test "a read in a condition is guessed if the change can't be reached without it" {
+  expect run_of("if yes() and count(1) > 0 \{ reserve(1) } return 0")
+    == "yes()@0 count(1)@0 reserve(1)@30 => 0 @70"
+  expect run_of("if not yes() or count(1) == 0 \{ return 1 } reserve(1) return 0")
+    == "yes()@0 count(1)@0 reserve(1)@30 => 0 @70"
+
+  // In these, it can.
+  expect run_of("if yes() or count(1) > 0 \{ reserve(1) } return 0")
+    == "yes()@0 reserve(1)@30 => 0 @70"
+  expect run_of("if no() and count(1) == 0 \{ return 1 } reserve(1) return 0")
+    == "no()@0 reserve(1)@30 => 0 @70"
+}
+
 test "the failure that's reported is the earliest in the source that's reached" {
   expect run_of("slow(0) \n quick(0) return 0", ["quick", "slow"])
     == "slow(0)@0 quick(0)@0 => slow on line 1 @100"

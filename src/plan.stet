@@ -4,7 +4,7 @@
 // wait for that: it starts once it has its arguments and what `Read` lists.
 import ./flow { Flow, NodeId }
 import ./lowering { Exit }
-import ./steps { Step, changes_what_it_touches }
+import ./steps { Condition, Step, changes_what_it_touches }
 import ./syntax { Handler, Service }
 
 pub data Read {
@@ -74,7 +74,7 @@ fn release_of(edit flow: Flow, all: [Step], index: Size) -> NodeId {
     if change.maker == index { users.push(later) }
     if not change.disturbs(all[index]) { continue }
 
-    given = Set.of(change.path)
+    given = implied_by(flow, change.path)
     var is_safe = flow.invert(change.guard)
     for user in users {
       further = all[user].path.filter(condition => not given.has(condition))
@@ -86,4 +86,22 @@ fn release_of(edit flow: Flow, all: [Step], index: Size) -> NodeId {
   }
 
   released
+}
+
+// Returns the conditions and their parts, such as both sides of an `and` that's true.
+fn implied_by(flow: Flow, conditions: [Condition]) -> Set<Condition> {
+  var found = Set<Condition>(), waiting = copy conditions
+  while waiting.pop() is some(condition) {
+    if not found.add(condition) { continue }
+    match (flow.nodes[condition.node], condition.truth) {
+      (:unary(:invert, node), truth) => waiting.push(Condition { node, truth: not truth })
+      (:binary(:both, left, right), true) | (:binary(:either, left, right), false) => {
+        waiting.push(Condition { node: left, truth: condition.truth })
+        waiting.push(Condition { node: right, truth: condition.truth })
+      }
+      else => {}
+    }
+  }
+
+  found
 }
