@@ -122,13 +122,15 @@ fn Flow.simplify_choice(
     return if truth { if_true } else { if_false }
   }
 
-  // Choosing field by field lets a field that's the same on both sides be used at once.
-  :record(fields) = @nodes[if_true] else return none
-  if @nodes[if_false] is not :record(_) { return none }
+  // Choosing field by field lets a field be used before the others are known, and at once if it's
+  // the same on both sides. A record that isn't written out arrives whole anyway.
+  written_side = if @nodes[if_true] is :record(_) { if_true } else { if_false }
+  :record(fields) = @nodes[written_side] else return none
   var chosen = fields
   for edit field in chosen {
-    other = @add(:field(if_false, field.0))
-    field.1 = @add(:choice(condition, field.1, other))
+    first = @add(:field(if_true, field.0))
+    second = @add(:field(if_false, field.0))
+    field.1 = @add(:choice(condition, first, second))
   }
 
   @add(:record(chosen))

@@ -15,3 +15,13 @@ test "a field doesn't depend on the rest of its record, even across a choice" {
   expect flow.add(:field(chosen, "a")) == same
   expect flow.add(:field(chosen, "b")) == flow.add(:choice(condition, x, y))
 }
+
+test "nor does it when the other choice is a whole reply" {
+  var flow = Flow()
+  [condition, whole, x, y] = List.filled_by(4, call => flow.add(:reply(call))) else panic("four")
+  written = flow.add(:record([("a", x), ("b", y)]))
+  (first, second) = each((written, whole), (whole, written))
+  chosen = flow.add(:choice(condition, first, second))
+  field = flow.add(:field(chosen, "a"))
+  expect flow.calls_behind([field]) == [0, 1, 2]
+}
