@@ -1,6 +1,7 @@
 import ./audit
 import ./checker
 import ./helpers
+import ./needs
 import ./random_source
 import ./sequential
 
@@ -101,6 +102,43 @@ test "random handlers keep every rule, whatever fails and whatever is slow" {
       expect breach.map(found => "{found.name} with seed {seed} in\n{source}") is none
     }
   }
+}
+
+// Returns the exchange that was made for each call in the source, by its offset.
+fn exchanges_by_site(plan: Plan, run: Run) -> Map<Size, Exchange> {
+  Map.of_pairs(plan.steps.filter_map(step => {
+    (step.site.at, try run.exchanges.first_where(call => call.site == plan.steps[step.maker].site))
+  }))
+}
+
+test "with branches, no call waits for something that it doesn't need" {
+  set_time_limit(120s)
+  var checked = 0, just_in_time = 0
+  for handler_seed in 0..4000 {
+    source = random_source.source(handler_seed)
+    program = checker.read_program(source)
+    handler = program.handlers[0]
+    plan = Plan(program.services, handler)
+    for seed in 0..6 {
+      scenario = world.Scenario { seed, jitter: seed % 2 * 100, failure_rate: seed % 3 * 10 }
+      made_up = World(program.services, handler, scenario)
+      run = simulate(plan, made_up)
+      made = exchanges_by_site(plan, run)
+      due = needs.deadlines(program.services, handler, made_up.inputs(), made)
+      if run.elapsed_ms > due.end_ms { panic("a late end with seed {seed} in\n{source}") }
+
+      // The audit sees to it that a call which isn't made wasn't needed.
+      for at, call in made {
+        due_ms = due.starts_ms.get(at) else continue
+        if call.start_ms > due_ms { panic("a late call at {at} with seed {seed} in\n{source}") }
+        checked += 1
+        if call.start_ms == due_ms { just_in_time += 1 }
+      }
+    }
+  }
+
+  // The deadlines aren't so loose that a slow plan would meet them.
+  expect checked > 100_000 and just_in_time * 100 >= checked * 95
 }
 
 table Modeled | delay_ms: Int | is_change: Bool | is_about_stock: Bool {
