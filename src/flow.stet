@@ -15,14 +15,51 @@ pub type Node =
   | record(List<(Text, NodeId)>)
   | list(List<NodeId>)
 
-// A node comes after its operands.
 pub type Flow {
   pub readonly nodes: List<Node> = [],
   users: List<List<NodeId>> = [],
   ids: Map<Node, NodeId> = Map(),
 }
+  claim every node, id in @ids {
+    @nodes.get(Int(id)) is some(stored) and identical(stored, node)
+  }
 
 pub fn Flow.new() -> Flow { Flow {} }
+
+// How the conditions come out in one run, with a truth for each node. Nothing is supposed of a
+// simple test, such as a comparison or a reply, so a claim about all truths covers every run.
+pub spec data Truths { by_node: List<Bool> }
+
+pub spec fn Truths.holds(self, id: NodeId) -> Bool { @by_node.get(Int(id)) == true }
+
+// Returns whether a node could have this truth, given those of its operands.
+pub spec fn Truths.fits(self, node: Node, truth: Bool) -> Bool {
+  match node {
+    :constant(:bool(fixed)) => truth == fixed
+    :unary(:invert, operand) => truth == not @holds(operand)
+    :binary(:both, left, right) => truth == (@holds(left) and @holds(right))
+    :binary(:either, left, right) => truth == (@holds(left) or @holds(right))
+    else => true
+  }
+}
+
+pub spec fn Flow.allows(self, truths: Truths) -> Bool {
+  every id: NodeId, node in @nodes { truths.fits(node, truths.holds(id)) }
+}
+
+// What was shown of every run of the earlier flow is still true.
+pub spec fn Flow.refines(self, earlier: Flow) -> Bool {
+  every truths: Truths {
+    if @allows(truths) { earlier.allows(truths) }
+  }
+}
+
+// The node with this id has the truth that `node` should have, in every run.
+pub spec fn Flow.means(self, id: NodeId, node: Node) -> Bool {
+  every truths: Truths {
+    if @allows(truths) { truths.fits(node, truths.holds(id)) }
+  }
+}
 
 pub fn Node.operands(self) -> List<NodeId> {
   match self {
@@ -69,6 +106,8 @@ pub fn Flow.either(edit self, a: NodeId, b: NodeId) -> NodeId { @add(:binary(:ei
 
 // Returns a node with this one's value, which is new only if it has to be.
 pub fn Flow.add(edit self, take node: Node) -> NodeId {
+  claim @refines(old self) and @means(result, old node)
+
   if @simplify(node) is some(simpler) { return simpler }
   if @ids.get(node) is some(existing) { return existing }
 
@@ -82,6 +121,9 @@ pub fn Flow.add(edit self, take node: Node) -> NodeId {
 
 // Removes false dependencies, such as that of one field of a record on the others.
 fn Flow.simplify(edit self, node: Node) -> NodeId? {
+  claim @refines(old self)
+  claim if result is some(simpler) { @means(simpler, node) }
+
   match node {
     :field(record, name) if @nodes[record] is :record(fields) => {
       (try fields.first_where(((label, _)) => label == name)).1
@@ -117,6 +159,8 @@ fn Flow.simplify_choice(
   if_true: NodeId,
   if_false: NodeId,
 ) -> NodeId? {
+  claim @refines(old self)
+
   if if_true == if_false { return if_true }
   if @fixed_truth(condition) is some(truth) {
     return if truth { if_true } else { if_false }

@@ -1,7 +1,7 @@
 // Flattens a handler into a list of steps over a flow. Variables and branches are gone from the
 // result, so all that's left between two calls is what one really needs from the other.
-import ./flow { Flow, NodeId }
-import ./steps { Condition, Step }
+import ./flow { Flow, NodeId, Truths }
+import ./steps { Condition, Step, are_met, stands_for }
 import ./syntax { Call, Expression, Handler, Operator, Service, Statement }
 
 // A `return`. In any run that doesn't fail, exactly one exit's guard is true.
@@ -18,8 +18,11 @@ type Lowering {
   steps: List<Step> = [],
   exits: List<Exit> = [],
 }
+  claim every step in @steps { stands_for(@flow, step.guard, step.path) }
 
 pub fn flatten(services: [Service], handler: Handler) -> FlatHandler {
+  claim every step in result.steps { stands_for(result.flow, step.guard, step.path) }
+
   var lowering = Lowering { services }, entry = Place { variables: Map(), path: [] }
   for name, _ in handler.inputs { entry.variables[name] = lowering.flow.add(:input(name)) }
   _ = lowering.block(handler.body, entry)
@@ -28,8 +31,12 @@ pub fn flatten(services: [Service], handler: Handler) -> FlatHandler {
 
 // Returns a node that's true if all the conditions hold.
 pub fn conjunction(edit flow: Flow, conditions: [Condition]) -> NodeId {
+  claim flow.refines(old flow) and stands_for(flow, result, conditions)
+
   var all = flow.truth(true)
-  for condition in conditions {
+  for at, condition in conditions {
+    invariant flow.refines(old flow) and stands_for(flow, all, conditions[..at])
+
     holds = if condition.truth { condition.node } else { flow.invert(condition.node) }
     all = flow.both(all, holds)
   }

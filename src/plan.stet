@@ -4,7 +4,7 @@
 // wait for that: it starts once it has its arguments and what `Read` lists.
 import ./flow { Flow, NodeId }
 import ./lowering { Exit }
-import ./steps { Condition, Step, changes_what_it_touches }
+import ./steps { Condition, Step, changes_what_it_touches, stands_for }
 import ./syntax { Handler, Service }
 
 pub data Read {
@@ -30,6 +30,8 @@ pub type Plan {
 }
   claim @starts.size == @steps.size
     and every index in 0..@steps.size { keeps_order(@steps, index, @starts[index]) }
+  // Planning goes by a step's path, and a run goes by its guard. The two always agree.
+  claim every step in @steps { stands_for(@flow, step.guard, step.path) }
 
 pub spec fn keeps_order(all: [Step], index: Int, start: Start) -> Bool {
   if not 0 <= index < all.size { return false }
@@ -49,6 +51,7 @@ pub fn Plan.new(services: [Service], handler: Handler) -> Plan {
 }
 
 fn start_of(edit flow: Flow, all: [Step], index: Size) -> Start {
+  claim flow.refines(old flow)
   claim keeps_order(all, index, result)
 
   if all[index].is_change() { return :change }
@@ -68,6 +71,8 @@ fn start_of(edit flow: Flow, all: [Step], index: Size) -> Start {
 // each later change to its things, the read waits to learn that the change is off, or that the
 // change can only be reached by way of the read.
 fn release_of(edit flow: Flow, all: [Step], index: Size) -> NodeId {
+  claim flow.refines(old flow)
+
   var released = flow.truth(true), users: List<Size> = [index]
   for later in index + 1..all.size {
     change = all[later]

@@ -1,6 +1,6 @@
 // The calls of a handler in source order, and the rules for which of them may pass or replace
 // another.
-import ./flow { NodeId }
+import ./flow { Flow, NodeId, Truths }
 import ./syntax { Site }
 
 pub data Condition { node: NodeId, truth: Bool }
@@ -53,17 +53,27 @@ pub fn earlier_disturbers(steps: [Step], index: Size) -> List<Size> {
   found
 }
 
-// A run is described by the nodes that come out true in it.
-pub spec fn is_reached(step: Step, true_nodes: Set<NodeId>) -> Bool {
-  every condition in step.path { true_nodes.has(condition.node) == condition.truth }
+pub spec fn is_met(condition: Condition, truths: Truths) -> Bool {
+  truths.holds(condition.node) == condition.truth
+}
+
+pub spec fn are_met(conditions: [Condition], truths: Truths) -> Bool {
+  every condition in conditions { is_met(condition, truths) }
+}
+
+pub spec fn is_reached(step: Step, truths: Truths) -> Bool { are_met(step.path, truths) }
+
+// The node is true in just those runs that meet all the conditions.
+pub spec fn stands_for(flow: Flow, node: NodeId, conditions: [Condition]) -> Bool {
+  every truths: Truths {
+    if flow.allows(truths) { truths.holds(node) == are_met(conditions, truths) }
+  }
 }
 
 // Returns true if the steps are on opposite sides of some condition.
 fn Step.excludes(self, other: Step) -> Bool {
   claim if result {
-    every true_nodes: Set<NodeId> {
-      not (is_reached(self, true_nodes) and is_reached(other, true_nodes))
-    }
+    every truths: Truths { not (is_reached(self, truths) and is_reached(other, truths)) }
   }
 
   @path.any(
@@ -86,8 +96,8 @@ pub fn find_duplicate(steps: [Step], next: Step) -> Size? {
   // The reply is never stale: no run reaches both `next` and a change to its things in between.
   claim if result is some(first) {
     every between in first + 1..steps.size {
-      every true_nodes: Set<NodeId> {
-        if is_reached(next, true_nodes) and is_reached(steps[between], true_nodes) {
+      every truths: Truths {
+        if is_reached(next, truths) and is_reached(steps[between], truths) {
           not changes_what_it_touches(steps[between], next)
         }
       }
