@@ -1,7 +1,7 @@
 // Flattens a handler into a list of steps over a flow. Variables and branches are gone from the
 // result, so all that's left between two calls is what one really needs from the other.
-import ./flow { Flow, NodeId, Truths }
-import ./steps { Condition, Step, are_met, stands_for }
+import ./flow { Flow, NodeId }
+import ./steps { Condition, Step, are_merged_rightly, is_as_declared, stands_for }
 import ./syntax { Call, Expression, Handler, Operator, Service, Statement }
 
 // A `return`. In any run that doesn't fail, exactly one exit's guard is true.
@@ -19,9 +19,13 @@ type Lowering {
   exits: List<Exit> = [],
 }
   claim every step in @steps { stands_for(@flow, step.guard, step.path) }
+  claim every step in @steps { is_as_declared(step, @services) }
+  claim are_merged_rightly(@steps)
 
 pub fn flatten(services: [Service], handler: Handler) -> FlatHandler {
   claim every step in result.steps { stands_for(result.flow, step.guard, step.path) }
+  claim every step in result.steps { is_as_declared(step, services) }
+  claim are_merged_rightly(result.steps)
 
   var lowering = Lowering { services }, entry = Place { variables: Map(), path: [] }
   for name, _ in handler.inputs { entry.variables[name] = lowering.flow.add(:input(name)) }

@@ -4,7 +4,9 @@
 // wait for that: it starts once it has its arguments and what `Read` lists.
 import ./flow { Flow, NodeId }
 import ./lowering { Exit }
-import ./steps { Condition, Step, changes_what_it_touches, stands_for }
+import ./steps {
+  Condition, Step, are_merged_rightly, changes_what_it_touches, is_as_declared, stands_for,
+}
 import ./syntax { Handler, Service }
 
 pub data Read {
@@ -32,19 +34,24 @@ pub type Plan {
     and every index in 0..@steps.size { keeps_order(@steps, index, @starts[index]) }
   // Planning goes by a step's path, and a run goes by its guard. The two always agree.
   claim every step in @steps { stands_for(@flow, step.guard, step.path) }
+  claim are_merged_rightly(@steps)
 
 pub spec fn keeps_order(all: [Step], index: Int, start: Start) -> Bool {
   if not 0 <= index < all.size { return false }
   match start {
     :change => not all[index].changes.is_empty()
-    :merged => all[index].changes.is_empty()
-    :read(read) => all[index].changes.is_empty() and every earlier in 0..index {
-      if changes_what_it_touches(all[earlier], all[index]) { read.after.has(earlier) }
-    }
+    :merged => all[index].changes.is_empty() and all[index].maker != index
+    :read(read) => all[index].changes.is_empty()
+      and all[index].maker == index
+      and every earlier in 0..index {
+        if changes_what_it_touches(all[earlier], all[index]) { read.after.has(earlier) }
+      }
   }
 }
 
 pub fn Plan.new(services: [Service], handler: Handler) -> Plan {
+  claim every step in result.steps { is_as_declared(step, services) }
+
   var flat = lowering.flatten(services, handler), starts = List<Start>()
   for index in 0..flat.steps.size { starts.push(start_of(edit flat.flow, flat.steps, index)) }
   Plan { flow: flat.flow, steps: flat.steps, starts, exits: flat.exits }

@@ -1,7 +1,7 @@
 // The calls of a handler in source order, and the rules for which of them may pass or replace
 // another.
 import ./flow { Flow, NodeId, Truths }
-import ./syntax { Site }
+import ./syntax { Service, Site }
 
 pub data Condition { node: NodeId, truth: Bool }
 
@@ -18,6 +18,13 @@ pub data Step {
 }
 
 pub fn Step.is_change(self) -> Bool { not @changes.is_empty() }
+
+// The step reads and changes just what its service declares.
+pub spec fn is_as_declared(step: Step, services: [Service]) -> Bool {
+  services.get(step.service) is some(service)
+    and step.reads == service.reads
+    and step.changes == service.changes
+}
 
 pub spec fn touches(step: Step, thing: Text) -> Bool {
   step.reads.has(thing) or step.changes.has(thing)
@@ -79,6 +86,45 @@ fn Step.excludes(self, other: Step) -> Bool {
   @path.any(
     mine => other.path.any(theirs => mine.node == theirs.node and mine.truth != theirs.truth)
   )
+}
+
+pub spec fn is_same_read(a: Step, b: Step) -> Bool {
+  a.service == b.service
+    and a.arguments == b.arguments
+    and a.reads == b.reads
+    and a.changes.is_empty()
+    and b.changes.is_empty()
+}
+
+// The step makes its own call, or else takes the reply of the same read, which an earlier step
+// makes. No run reaches both it and a change to its things between the two.
+pub spec fn is_merged_safely(all: [Step], index: Int) -> Bool {
+  step = all.get(index) else return false
+  step.maker == index
+    or (step.maker < index
+      and all[step.maker].maker == step.maker
+      and is_same_read(all[step.maker], step)
+      and every between in step.maker + 1..index {
+        every truths: Truths {
+          if is_reached(step, truths) and is_reached(all[between], truths) {
+            not changes_what_it_touches(all[between], step)
+          }
+        }
+      })
+}
+
+// If the step makes a read that was made before, a change to its things is written between the two.
+pub spec fn is_not_repeated(all: [Step], index: Int) -> Bool {
+  step = all.get(index) else return false
+  every first in 0..index {
+    if step.maker == index and all[first].maker == first and is_same_read(all[first], step) {
+      any between in first..index { changes_what_it_touches(all[between], step) }
+    }
+  }
+}
+
+pub spec fn are_merged_rightly(all: [Step]) -> Bool {
+  every index in 0..all.size { is_merged_safely(all, index) and is_not_repeated(all, index) }
 }
 
 // Returns the earliest step whose reply can stand in for that of `next`, which follows `steps`. A
