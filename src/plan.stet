@@ -2,10 +2,11 @@
 //
 // A change starts when the handler, going through its steps in order, gets to it. A read doesn't
 // wait for that: it starts once it has its arguments and what `Read` lists.
-import ./flow { Flow, NodeId }
+import ./flow { Flow, NodeId, Truths }
 import ./lowering { Exit }
 import ./steps {
-  Condition, Step, are_merged_rightly, changes_what_it_touches, is_as_declared, stands_for,
+  Condition, Step, are_merged_rightly, are_met, changes_what_it_touches, is_as_declared, is_met,
+  is_reached, stands_for,
 }
 import ./syntax { Handler, Service }
 
@@ -35,6 +36,9 @@ pub type Plan {
   // Planning goes by a step's path, and a run goes by its guard. The two always agree.
   claim every step in @steps { stands_for(@flow, step.guard, step.path) }
   claim are_merged_rightly(@steps)
+  claim every index, start in @starts {
+    if start is :read(read) { is_guessed_rightly(@flow, @steps, index, read) }
+  }
 
 pub spec fn keeps_order(all: [Step], index: Int, start: Start) -> Bool {
   if not 0 <= index < all.size { return false }
@@ -49,6 +53,36 @@ pub spec fn keeps_order(all: [Step], index: Int, start: Start) -> Bool {
   }
 }
 
+// The run reaches a step before `end` that takes this read's reply.
+pub spec fn is_used_before(all: [Step], index: Int, end: Int, truths: Truths) -> Bool {
+  any user in index..end {
+    all.get(user) is some(step) and step.maker == index and is_reached(step, truths)
+  }
+}
+
+// Each later change to the read's things that the run reaches, up to `end`, has to wait for the
+// read anyway.
+pub spec fn is_safe_before(all: [Step], index: Int, end: Int, truths: Truths) -> Bool {
+  read = all.get(index) else return false
+  every later in index + 1..end {
+    if all.get(later) is some(change)
+        and changes_what_it_touches(change, read)
+        and is_reached(change, truths) {
+      is_used_before(all, index, later, truths)
+    }
+  }
+}
+
+// A read is wanted in just the runs that use it, and released in just those where it's safe.
+pub spec fn is_guessed_rightly(flow: Flow, all: [Step], index: Int, read: Read) -> Bool {
+  every truths: Truths {
+    if flow.allows(truths) {
+      truths.holds(read.wanted) == is_used_before(all, index, all.size, truths)
+        and truths.holds(read.released) == is_safe_before(all, index, all.size, truths)
+    }
+  }
+}
+
 pub fn Plan.new(services: [Service], handler: Handler) -> Plan {
   claim every step in result.steps { is_as_declared(step, services) }
 
@@ -58,19 +92,42 @@ pub fn Plan.new(services: [Service], handler: Handler) -> Plan {
 }
 
 fn start_of(edit flow: Flow, all: [Step], index: Size) -> Start {
+  proved require every step in all { stands_for(flow, step.guard, step.path) }
   claim flow.refines(old flow)
   claim keeps_order(all, index, result)
+  claim if result is :read(read) { is_guessed_rightly(flow, all, index, read) }
 
   if all[index].is_change() { return :change }
   if all[index].maker != index { return :merged }
 
-  var wanted = flow.truth(false)
-  for step in all[index..] {
-    if step.maker == index { wanted = flow.either(wanted, step.guard) }
-  }
-
+  wanted = demand_for(edit flow, all, index)
   released = release_of(edit flow, all, index)
   :read(Read { after: steps.earlier_disturbers(all, index), wanted, released })
+}
+
+fn demand_for(edit flow: Flow, all: [Step], index: Size) -> NodeId {
+  proved require index < all.size
+  proved require every step in all { stands_for(flow, step.guard, step.path) }
+  claim flow.refines(old flow)
+  claim every truths: Truths {
+    if flow.allows(truths) {
+      truths.holds(result) == is_used_before(all, index, all.size, truths)
+    }
+  }
+
+  var wanted = flow.truth(false)
+  for user in index..all.size {
+    invariant flow.refines(old flow)
+    invariant every truths: Truths {
+      if flow.allows(truths) {
+        truths.holds(wanted) == is_used_before(all, index, user, truths)
+      }
+    }
+
+    if all[user].maker == index { wanted = flow.either(wanted, all[user].guard) }
+  }
+
+  wanted
 }
 
 // A later change waits for this read only if the read's step is reached. If it were started on a
@@ -78,32 +135,89 @@ fn start_of(edit flow: Flow, all: [Step], index: Size) -> Start {
 // each later change to its things, the read waits to learn that the change is off, or that the
 // change can only be reached by way of the read.
 fn release_of(edit flow: Flow, all: [Step], index: Size) -> NodeId {
+  proved require index < all.size and all[index].maker == index
+  proved require every step in all { stands_for(flow, step.guard, step.path) }
   claim flow.refines(old flow)
+  claim every truths: Truths {
+    if flow.allows(truths) {
+      truths.holds(result) == is_safe_before(all, index, all.size, truths)
+    }
+  }
 
   var released = flow.truth(true), users: List<Size> = [index]
   for later in index + 1..all.size {
-    change = all[later]
-    if change.maker == index { users.push(later) }
-    if not change.disturbs(all[index]) { continue }
-
-    given = implied_by(flow, change.path)
-    var is_safe = flow.invert(change.guard)
-    for user in users {
-      further = all[user].path.filter(condition => not given.has(condition))
-      is_on_the_way = lowering.conjunction(edit flow, further)
-      is_safe = flow.either(is_safe, is_on_the_way)
+    invariant flow.refines(old flow)
+    invariant every user in users { index <= user < later and all[user].maker == index }
+    invariant every user in index..later {
+      if all[user].maker == index { users.has(user) }
     }
 
-    released = flow.both(released, is_safe)
+    invariant every truths: Truths {
+      if flow.allows(truths) {
+        truths.holds(released) == is_safe_before(all, index, later, truths)
+      }
+    }
+
+    if all[later].disturbs(all[index]) {
+      is_safe = safety_from(edit flow, all, users, all[later])
+      released = flow.both(released, is_safe)
+    }
+
+    if all[later].maker == index { users.push(later) }
   }
 
   released
 }
 
+// Returns a node that's true if the change is off, or one of the read's users is reached. It leaves
+// out the conditions that they share with the change, so it can be known before those are.
+fn safety_from(edit flow: Flow, all: [Step], users: [Size], change: Step) -> NodeId {
+  proved require stands_for(flow, change.guard, change.path)
+  proved require every user in users { user < all.size }
+  claim flow.refines(old flow)
+  claim every truths: Truths {
+    if flow.allows(truths) {
+      truths.holds(result)
+        == (not is_reached(change, truths) or any user in users { is_reached(all[user], truths) })
+    }
+  }
+
+  given = implied_by(flow, change.path)
+  var is_safe = flow.invert(change.guard)
+  for at, user in users {
+    invariant flow.refines(old flow)
+    invariant every truths: Truths {
+      if flow.allows(truths) {
+        truths.holds(is_safe)
+          == (not is_reached(change, truths)
+            or any earlier in users[..at] { is_reached(all[earlier], truths) })
+      }
+    }
+
+    further = all[user].path.filter(condition => not given.has(condition))
+    is_on_the_way = lowering.conjunction(edit flow, further)
+    is_safe = flow.either(is_safe, is_on_the_way)
+  }
+
+  is_safe
+}
+
 // Returns the conditions and their parts, such as both sides of an `and` that's true.
 fn implied_by(flow: Flow, conditions: [Condition]) -> Set<Condition> {
+  claim every truths: Truths {
+    if flow.allows(truths) and are_met(conditions, truths) {
+      every condition in result { is_met(condition, truths) }
+    }
+  }
+
   var found = Set<Condition>(), waiting = copy conditions
   while waiting.pop() is some(condition) {
+    invariant every truths: Truths {
+      if flow.allows(truths) and are_met(conditions, truths) {
+        are_met(waiting, truths) and every part in found { is_met(part, truths) }
+      }
+    }
+
     if not found.add(condition) { continue }
     match (flow.nodes[condition.node], condition.truth) {
       (:unary(:invert, node), truth) => waiting.push(Condition { node, truth: not truth })
