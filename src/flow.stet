@@ -23,6 +23,17 @@ pub type Flow {
   claim every node, id in @ids {
     @nodes.get(Int(id)) is some(stored) and identical(stored, node)
   }
+  // A node comes after its operands.
+  claim @users.size == @nodes.size
+  claim every index, node in @nodes { has_operands_below(node, index) }
+
+pub spec fn has_operands_below(node: Node, end: Int) -> Bool {
+  match node {
+    :unary(_, operand) => 0 <= Int(operand) < end
+    :binary(_, left, right) => 0 <= Int(left) < end and 0 <= Int(right) < end
+    else => true
+  }
+}
 
 pub fn Flow.new() -> Flow { Flow {} }
 
@@ -72,6 +83,11 @@ pub fn Node.operands(self) -> List<NodeId> {
   }
 }
 
+// Returns whether the node's truth follows from its operands', unlike that of a simple test.
+pub fn Node.is_logic(self) -> Bool {
+  self is :constant(:bool(_)) | :unary(:invert, _) | :binary(:both | :either, _, _)
+}
+
 // Returns the nodes that have this one as an operand.
 pub fn Flow.users_of(self, id: NodeId) -> [NodeId] { @users[Int(id)] }
 
@@ -112,9 +128,9 @@ pub fn Flow.add(edit self, take node: Node) -> NodeId {
   if @ids.get(node) is some(existing) { return existing }
 
   @nodes.push(node)
-  @users.push([])
   id = NodeId.at(@nodes, @nodes.size - 1)
   for operand in node.operands() { @users[Int(operand)].push(id) }
+  @users.push([])
   @ids[node] = id
   id
 }

@@ -1,12 +1,11 @@
 // The values of a flow that are known so far, as inputs and replies arrive.
-import ./flow { Flow, Node, NodeId }
+import ./flow { Flow, Node, NodeId, Truths }
 import ./value { Value }
 
-// A value never changes once it's known.
-pub type Knowledge { flow: read Flow, assumed: Assumptions, values: List<Value?> }
+pub type Knowledge { pub readonly flow: read Flow, assumed: Assumptions, values: List<Value?> }
 
-// Truths that some nodes take in place of their own, to force a handler down certain branches. Such
-// a node still becomes known only when its real value would.
+// Truths that some simple tests take in place of their own, to force a handler down certain
+// branches. Such a node still becomes known only when its real value would.
 pub type Assumptions = Map<NodeId, Bool>
 
 pub fn Knowledge.new(
@@ -14,6 +13,8 @@ pub fn Knowledge.new(
   inputs: Map<Text, Value>,
   take assumed: Assumptions = Map(),
 ) -> Knowledge {
+  claim identical(result.flow, flow) and result.is_sound()
+
   var knowledge = Knowledge { flow, assumed, values: List.filled(flow.nodes.size, none) }
   for id: NodeId, node in flow.nodes {
     known = if node is :input(name) { inputs.get(name) } else { knowledge.work_out(node) }
@@ -31,16 +32,93 @@ pub spec fn Knowledge.says(self, id: NodeId, truth: Bool) -> Bool {
   0 <= Int(id) < @values.size and @values[Int(id)] is some(:bool(known)) and known == truth
 }
 
+// Returns whether what's known of a node's operands bears out that it has this truth.
+spec fn Knowledge.bears_out(self, node: Node, truth: Bool) -> Bool {
+  match (node, truth) {
+    (:constant(:bool(fixed)), _) => truth == fixed
+    (:unary(:invert, a), _) => @says(a, not truth)
+    (:binary(:both, a, b), true) | (:binary(:either, a, b), false) => {
+      @says(a, truth) and @says(b, truth)
+    }
+    (:binary(:both | :either, a, b), _) => @says(a, truth) or @says(b, truth)
+    else => true
+  }
+}
+
+pub spec fn Knowledge.is_sound(self) -> Bool {
+  @values.size == @flow.nodes.size and every index, known in @values {
+    if known is some(:bool(truth)) { @bears_out(@flow.nodes[index], truth) }
+  }
+}
+
+// A truth never changes once it's known.
+pub spec fn Knowledge.follows(self, earlier: Knowledge) -> Bool {
+  identical(@flow, earlier.flow) and every id: NodeId {
+    (not earlier.says(id, true) or @says(id, true))
+      and (not earlier.says(id, false) or @says(id, false))
+  }
+}
+
+// Returns the truths of the first nodes in a run where every test that's still unknown is false.
+spec fn Knowledge.finished(self, count: Int) -> Truths {
+  if not 0 < count <= @flow.nodes.size { return Truths { by_node: [] } }
+  before = @finished(count - 1)
+  node = @flow.nodes[count - 1]
+  is_true = if node.is_logic() {
+    before.fits(node, true)
+  } else {
+    @values.get(count - 1) is some(some(:bool(true)))
+  }
+
+  Truths { by_node: before.by_node + [is_true] }
+}
+
+pub spec fn Knowledge.possible_run(self) -> Truths { @finished(@flow.nodes.size) }
+
+// Some run agrees with all that's known, so what's proved of every run applies to it.
+pub proof fn never_contradicts_itself(knowledge: Knowledge) {
+  require knowledge.is_sound()
+  claim knowledge.flow.allows(knowledge.possible_run())
+  claim every id: NodeId {
+    not knowledge.says(id, not knowledge.possible_run().holds(id))
+  }
+
+  agrees_up_to(knowledge, knowledge.flow.nodes.size)
+}
+
+proof fn agrees_up_to(knowledge: Knowledge, count: Int) {
+  require knowledge.is_sound() and 0 <= count <= knowledge.flow.nodes.size
+
+  spec truths = knowledge.finished(count)
+  claim truths.by_node.size == count
+  claim every index in 0..count {
+    truths.fits(knowledge.flow.nodes[index], truths.by_node[index])
+  }
+
+  claim every index in 0..count {
+    if knowledge.values[index] is some(:bool(truth)) { truths.by_node[index] == truth }
+  }
+
+  if count > 0 { agrees_up_to(knowledge, count - 1) }
+}
+
 pub fn Knowledge.truth(self, id: NodeId) -> Bool? {
   if @values[Int(id)] is some(:bool(truth)) { truth } else { none }
 }
 
 fn Knowledge.set(edit self, id: NodeId, take known: Value) {
-  @values[Int(id)] = if @assumed.get(id) is some(truth) { :bool(truth) } else { known }
+  @values[Int(id)] = match @assumed.get(id) {
+    some(truth) if not @flow.nodes[id].is_logic() => :bool(truth)
+    else => known
+  }
 }
 
 // Records a reply, and all that follows from it.
 pub fn Knowledge.learn(edit self, reply: NodeId, take known: Value) {
+  require @flow.nodes[reply] is :reply(_) and not @has(reply)
+  claim @follows(old self)
+  claim if (old self).is_sound() { @is_sound() }
+
   @set(reply, known)
   var learned: List<NodeId> = [reply]
   while learned.pop() is some(id) {
@@ -55,6 +133,8 @@ pub fn Knowledge.learn(edit self, reply: NodeId, take known: Value) {
 
 // A choice needs only the side that it chooses, and either side can settle an `and` or an `or`.
 fn Knowledge.work_out(self, node: Node) -> Value? {
+  claim if result is some(:bool(truth)) { @bears_out(node, truth) }
+
   match node {
     :input(_) | :reply(_) => none
     :constant(constant) => value.of_constant(constant)
