@@ -1,7 +1,7 @@
 // Runs a plan against the made-up services, on a simulated clock.
-import ./knowledge { Assumptions, Knowledge }
+import ./knowledge { Assumptions }
 import ./plan { Plan }
-import ./progress { CallState, Progress }
+import ./progress { Progress }
 import ./run { Exchange, Failure, Outcome, Run }
 import ./world { Request, World }
 
@@ -25,12 +25,7 @@ pub fn simulate(plan: Plan, world: World) -> Run { rehearse(plan, world, Map()).
 pub data Rehearsal { run: Run, is_reached: List<Bool> }
 
 pub fn rehearse(plan: Plan, world: World, take assumed: Assumptions) -> Rehearsal {
-  progress = Progress {
-    knowledge: Knowledge(plan.flow, world.inputs(), assumed),
-    states: List.filled(plan.steps.size, CallState.not_started),
-  }
-
-  var simulation = Simulation { plan, world, progress }
+  var simulation = Simulation { plan, world, progress: Progress(plan, world.inputs(), assumed) }
   outcome = simulation.finish()
   is_reached = plan.steps.map(step => simulation.progress.knowledge.truth(step.guard) == true)
   run = Run { exchanges: simulation.exchanges, outcome, elapsed_ms: simulation.now_ms }
@@ -39,7 +34,7 @@ pub fn rehearse(plan: Plan, world: World, take assumed: Assumptions) -> Rehearsa
 
 fn Simulation.finish(edit self) -> Outcome {
   loop {
-    match @progress.turn(@plan) {
+    match @progress.turn() {
       :respond => return @page()
       :report_failure(index) => {
         step = @plan.steps[index]
@@ -50,7 +45,7 @@ fn Simulation.finish(edit self) -> Outcome {
     }
 
     for index in 0..@plan.steps.size {
-      if @progress.may_start_read(@plan, index) { @start(index) }
+      if @progress.may_start_read(index) { @start(index) }
     }
 
     @land_next_calls()
@@ -65,6 +60,8 @@ fn Simulation.page(self) -> Outcome {
 }
 
 fn Simulation.start(edit self, index: Size) {
+  proved require progress.is_cleared(@progress, index) and @progress.states[index] is :not_started
+
   step = @plan.steps[index]
   arguments = @progress.knowledge.get_all(step.arguments)
     else panic("a call starts after those that it takes data from")
@@ -80,7 +77,7 @@ fn Simulation.start(edit self, index: Size) {
     end_ms,
   })
 
-  @progress.states[index] = :running
+  @progress.start(index)
 }
 
 // Moves the clock on to the next reply, and takes in all that arrive at that moment.
@@ -88,13 +85,7 @@ fn Simulation.land_next_calls(edit self) {
   @now_ms = @flights.peek()?.end_ms else panic("a handler that waits has a call running")
   while @flights.peek()?.end_ms == @now_ms and @flights.pop(lands_before) is some(flight) {
     exchange = @exchanges[flight.exchange]
-    reply = exchange.reply else {
-      @progress.states[flight.step] = :failed
-      continue
-    }
-
-    @world.apply(exchange.request)
-    @progress.states[flight.step] = :succeeded
-    @progress.knowledge.learn(@plan.flow.reply_of(flight.step), reply)
+    if exchange.reply is not none { @world.apply(exchange.request) }
+    @progress.end(flight.step, exchange.reply)
   }
 }

@@ -43,7 +43,7 @@ pub type Plan {
 pub spec fn keeps_order(all: [Step], index: Int, start: Start) -> Bool {
   if not 0 <= index < all.size { return false }
   match start {
-    :change => not all[index].changes.is_empty()
+    :change => not all[index].changes.is_empty() and all[index].maker == index
     :merged => all[index].changes.is_empty() and all[index].maker != index
     :read(read) => all[index].changes.is_empty()
       and all[index].maker == index
@@ -93,6 +93,7 @@ pub fn Plan.new(services: [Service], handler: Handler) -> Plan {
 
 fn start_of(edit flow: Flow, all: [Step], index: Size) -> Start {
   proved require every step in all { stands_for(flow, step.guard, step.path) }
+  proved require are_merged_rightly(all)
   claim flow.refines(old flow)
   claim keeps_order(all, index, result)
   claim if result is :read(read) { is_guessed_rightly(flow, all, index, read) }

@@ -1,12 +1,25 @@
 // How far a run of a plan has got, and what that allows next. These are the rules of SPEC.md.
-import ./knowledge { Knowledge }
+import ./knowledge { Assumptions, Knowledge }
 import ./plan { Plan }
 import ./steps { Step, changes_what_it_touches }
+import ./value { Value }
 
 pub type CallState = not_started | running | succeeded | failed
 
 // There's one state for each step. A merged step has its maker's.
-pub data Progress { knowledge: Knowledge, states: List<CallState> }
+pub type Progress {
+  pub readonly plan: read Plan,
+  pub readonly knowledge: Knowledge,
+  pub readonly states: List<CallState>,
+}
+  claim @states.size == @plan.steps.size
+  claim identical(@knowledge.flow, @plan.flow) and @knowledge.is_sound()
+  claim every index, state in @states { state is :not_started or is_cleared(self, index) }
+
+pub fn Progress.new(plan: Plan, inputs: Map<Text, Value>, take assumed: Assumptions) -> Progress {
+  knowledge = Knowledge(plan.flow, inputs, assumed)
+  Progress { plan, knowledge, states: List.filled(plan.steps.size, CallState.not_started) }
+}
 
 pub spec fn is_reached_and(progress: Progress, step: Step, state: CallState) -> Bool {
   progress.knowledge.says(step.guard, true) and progress.states.get(step.maker) == state
@@ -15,6 +28,47 @@ pub spec fn is_reached_and(progress: Progress, step: Step, state: CallState) -> 
 // The handler is known to skip this step, or to reach it, and then its call has succeeded.
 pub spec fn is_over(progress: Progress, step: Step) -> Bool {
   progress.knowledge.says(step.guard, false) or is_reached_and(progress, step, :succeeded)
+}
+
+// All that has to come before this call has happened.
+pub spec fn is_cleared(progress: Progress, index: Int) -> Bool {
+  all = progress.plan.steps
+  step = all.get(index) else return false
+  match progress.plan.starts[index] {
+    :merged => false
+    :change => progress.knowledge.says(step.guard, true)
+      and every earlier in 0..index { is_over(progress, all[earlier]) }
+    :read(read) => progress.knowledge.says(read.released, true) and every earlier in 0..index {
+      if changes_what_it_touches(all[earlier], step) { is_over(progress, all[earlier]) }
+    }
+  }
+}
+
+// Once a call has started, no earlier one that it conflicts with is running or has failed, even one
+// that was started on a wrong guess. As this is always so, none can start afterward either.
+pub proof fn conflicting_calls_keep_their_order(progress: Progress, first: Size, second: Size) {
+  require first < second < progress.plan.steps.size
+  require changes_what_it_touches(progress.plan.steps[first], progress.plan.steps[second])
+    or changes_what_it_touches(progress.plan.steps[second], progress.plan.steps[first])
+  require progress.states[second] is not :not_started
+  claim progress.states[first] is :not_started | :succeeded
+  claim is_over(progress, progress.plan.steps[first])
+
+  knowledge.never_contradicts_itself(progress.knowledge)
+}
+
+// Whichever call a read takes its reply from, no change to its things comes between that call and
+// the read's own place in the source.
+pub proof fn no_reply_is_stale(progress: Progress, change: Size, read: Size) {
+  require change < read < progress.plan.steps.size
+  require changes_what_it_touches(progress.plan.steps[change], progress.plan.steps[read])
+  require progress.knowledge.says(progress.plan.steps[read].guard, true)
+  require progress.states[change] is not :not_started
+  claim change < progress.plan.steps[read].maker
+  claim progress.states[change] is :succeeded
+    or progress.states[progress.plan.steps[read].maker] is :not_started
+
+  knowledge.never_contradicts_itself(progress.knowledge)
 }
 
 fn Progress.is_past(self, step: Step) -> Bool {
@@ -27,27 +81,27 @@ fn Progress.is_past(self, step: Step) -> Bool {
 // What the handler, going through its steps in source order, does next.
 pub type Turn = wait | start_change(Size) | report_failure(Size) | respond
 
-pub fn Progress.turn(self, plan: Plan) -> Turn {
+pub fn Progress.turn(self) -> Turn {
   // A change starts exactly when its conditions are known to hold and all earlier calls succeeded.
-  claim every index, step in plan.steps {
+  claim every index, step in @plan.steps {
     (result is :start_change(chosen) and chosen == index)
       == (not step.changes.is_empty()
         and is_reached_and(self, step, :not_started)
-        and every earlier in 0..index { is_over(self, plan.steps[earlier]) })
+        and every earlier in 0..index { is_over(self, @plan.steps[earlier]) })
   }
 
   // A failure is reported exactly when its step is reached and no earlier one can fail any more.
-  claim every index, step in plan.steps {
+  claim every index, step in @plan.steps {
     (result is :report_failure(chosen) and chosen == index)
       == (is_reached_and(self, step, :failed)
-        and every earlier in 0..index { is_over(self, plan.steps[earlier]) })
+        and every earlier in 0..index { is_over(self, @plan.steps[earlier]) })
   }
 
   // No page goes out while a call that it reaches has failed or might still fail.
-  claim (result is :respond) == every step in plan.steps { is_over(self, step) }
+  claim (result is :respond) == every step in @plan.steps { is_over(self, step) }
 
-  index = plan.steps.find_where(step => not @is_past(step)) else return :respond
-  step = plan.steps[index]
+  index = @plan.steps.find_where(step => not @is_past(step)) else return :respond
+  step = @plan.steps[index]
   if @knowledge.truth(step.guard) is none { return :wait }
   match @states[step.maker] {
     :failed => :report_failure(index)
@@ -56,24 +110,38 @@ pub fn Progress.turn(self, plan: Plan) -> Turn {
   }
 }
 
-pub fn Progress.may_start_read(self, plan: Plan, index: Size) -> Bool {
+pub fn Progress.may_start_read(self, index: Size) -> Bool {
   // Nothing that changes anything starts ahead of its turn.
-  claim if result { plan.steps[index].changes.is_empty() }
+  claim if result { @plan.steps[index].changes.is_empty() }
 
   // A read never passes or overlaps an earlier change to something that it reads.
   claim if result {
     every earlier in 0..index {
-      if changes_what_it_touches(plan.steps[earlier], plan.steps[index]) {
-        is_over(self, plan.steps[earlier])
+      if changes_what_it_touches(@plan.steps[earlier], @plan.steps[index]) {
+        is_over(self, @plan.steps[earlier])
       }
     }
   }
 
   // The changes are searched from the end, since the latest is the likeliest not to be over.
-  :read(read) = plan.starts[index] else return false
+  :read(read) = @plan.starts[index] else return false
   @states[index] is :not_started
-    and plan.steps[index].arguments.all(argument => @knowledge.has(argument))
-    and read.after.last_where(earlier => not @is_past(plan.steps[earlier])) is none
+    and @plan.steps[index].arguments.all(argument => @knowledge.has(argument))
+    and read.after.last_where(earlier => not @is_past(@plan.steps[earlier])) is none
     and @knowledge.truth(read.released) == true
     and @knowledge.truth(read.wanted) != false
+}
+
+pub fn Progress.start(edit self, index: Size) {
+  proved require is_cleared(self, index) and @states[index] is :not_started
+
+  @states[index] = :running
+}
+
+// A call that has failed has no reply.
+pub fn Progress.end(edit self, index: Size, take reply: Value?) {
+  require @states.get(index) == :running
+
+  @states[index] = if reply is none { :failed } else { :succeeded }
+  if take reply is some(known) { @knowledge.learn(@plan.flow.reply_of(index), known) }
 }
