@@ -1,7 +1,7 @@
 // Runs a plan against the made-up services, on a simulated clock.
 import ./knowledge { Assumptions }
 import ./plan { Plan }
-import ./progress { Progress }
+import ./progress { Progress, is_change_due, is_cleared, is_read_due }
 import ./run { Exchange, Failure, Outcome, Run }
 import ./world { Request, World }
 
@@ -44,12 +44,29 @@ fn Simulation.finish(edit self) -> Outcome {
       :wait => {}
     }
 
-    for index in 0..@plan.steps.size {
-      if @progress.may_start_read(index) { @start(index) }
-    }
-
+    @start_reads()
     @land_next_calls()
   }
+}
+
+fn Simulation.start_reads(edit self) {
+  proved require no_change_is_due(@progress)
+  claim no_change_is_due(@progress) and no_read_is_due(@progress, @progress.states.size)
+
+  for index in 0..@progress.states.size {
+    invariant @progress.states.size == old @progress.states.size
+    invariant no_change_is_due(@progress) and no_read_is_due(@progress, index)
+
+    if @progress.may_start_read(index) { @start(index) }
+  }
+}
+
+spec fn no_change_is_due(progress: Progress) -> Bool {
+  every index in 0..progress.states.size { not is_change_due(progress, index) }
+}
+
+spec fn no_read_is_due(progress: Progress, end: Int) -> Bool {
+  every index in 0..end { not is_read_due(progress, index) }
 }
 
 fn Simulation.page(self) -> Outcome {
@@ -60,7 +77,8 @@ fn Simulation.page(self) -> Outcome {
 }
 
 fn Simulation.start(edit self, index: Size) {
-  proved require progress.is_cleared(@progress, index) and @progress.states[index] is :not_started
+  proved require is_cleared(@progress, index) and @progress.states[index] is :not_started
+  claim @progress.has_only_started(old @progress, index)
 
   step = @plan.steps[index]
   arguments = @progress.knowledge.get_all(step.arguments)
@@ -82,6 +100,9 @@ fn Simulation.start(edit self, index: Size) {
 
 // Moves the clock on to the next reply, and takes in all that arrive at that moment.
 fn Simulation.land_next_calls(edit self) {
+  // No time passes while a call could start.
+  proved require no_change_is_due(@progress) and no_read_is_due(@progress, @progress.states.size)
+
   @now_ms = @flights.peek()?.end_ms else panic("a handler that waits has a call running")
   while @flights.peek()?.end_ms == @now_ms and @flights.pop(lands_before) is some(flight) {
     exchange = @exchanges[flight.exchange]

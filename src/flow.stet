@@ -59,10 +59,10 @@ pub spec fn Flow.allows(self, truths: Truths) -> Bool {
 }
 
 // What was shown of every run of the earlier flow is still true.
-pub spec fn Flow.refines(self, earlier: Flow) -> Bool {
-  every truths: Truths {
-    if @allows(truths) { earlier.allows(truths) }
-  }
+pub spec fn Flow.refines(self, earlier: Flow) -> Bool { earlier.nodes.is_prefix_of(@nodes) }
+
+pub spec fn Flow.is_fixed(self, id: NodeId, truth: Bool) -> Bool {
+  @nodes.get(Int(id)) is some(:constant(:bool(fixed))) and fixed == truth
 }
 
 // The node with this id has the truth that `node` should have, in every run.
@@ -123,6 +123,7 @@ pub fn Flow.either(edit self, a: NodeId, b: NodeId) -> NodeId { @add(:binary(:ei
 // Returns a node with this one's value, which is new only if it has to be.
 pub fn Flow.add(edit self, take node: Node) -> NodeId {
   claim @refines(old self) and @means(result, old node)
+  claim if old node is :constant(:bool(truth)) { @is_fixed(result, truth) }
 
   if @simplify(node) is some(simpler) { return simpler }
   if @ids.get(node) is some(existing) { return existing }
@@ -138,7 +139,7 @@ pub fn Flow.add(edit self, take node: Node) -> NodeId {
 // Removes false dependencies, such as that of one field of a record on the others.
 fn Flow.simplify(edit self, node: Node) -> NodeId? {
   claim @refines(old self)
-  claim if result is some(simpler) { @means(simpler, node) }
+  claim if result is some(simpler) { @means(simpler, node) and node is not :constant(_) }
 
   match node {
     :field(record, name) if @nodes[record] is :record(fields) => {

@@ -13,7 +13,7 @@ pub fn Knowledge.new(
   inputs: Map<Text, Value>,
   take assumed: Assumptions = Map(),
 ) -> Knowledge {
-  claim identical(result.flow, flow) and result.is_sound()
+  claim identical(result.flow, flow) and result.is_sound() and result.knows_constants()
 
   var knowledge = Knowledge { flow, assumed, values: List.filled(flow.nodes.size, none) }
   for id: NodeId, node in flow.nodes {
@@ -27,6 +27,8 @@ pub fn Knowledge.new(
 pub fn Knowledge.get(self, id: NodeId) -> read Value? { try @values[Int(id)] }
 
 pub fn Knowledge.has(self, id: NodeId) -> Bool { @values[Int(id)] is not none }
+
+pub spec fn Knowledge.knows(self, id: NodeId) -> Bool { @values.get(Int(id)) is some(some(_)) }
 
 pub spec fn Knowledge.says(self, id: NodeId, truth: Bool) -> Bool {
   0 <= Int(id) < @values.size and @values[Int(id)] is some(:bool(known)) and known == truth
@@ -49,6 +51,17 @@ pub spec fn Knowledge.is_sound(self) -> Bool {
   @values.size == @flow.nodes.size and every index, known in @values {
     if known is some(:bool(truth)) { @bears_out(@flow.nodes[index], truth) }
   }
+}
+
+pub spec fn Knowledge.knows_constants(self) -> Bool {
+  every id: NodeId, node in @flow.nodes {
+    if node is :constant(:bool(truth)) { @says(id, truth) }
+  }
+}
+
+// The run could still be the one that's going on.
+pub spec fn Knowledge.agrees_with(self, truths: Truths) -> Bool {
+  @flow.allows(truths) and every id: NodeId { not @says(id, not truths.holds(id)) }
 }
 
 // A truth never changes once it's known.
@@ -78,10 +91,7 @@ pub spec fn Knowledge.possible_run(self) -> Truths { @finished(@flow.nodes.size)
 // Some run agrees with all that's known, so what's proved of every run applies to it.
 pub proof fn never_contradicts_itself(knowledge: Knowledge) {
   require knowledge.is_sound()
-  claim knowledge.flow.allows(knowledge.possible_run())
-  claim every id: NodeId {
-    not knowledge.says(id, not knowledge.possible_run().holds(id))
-  }
+  claim knowledge.agrees_with(knowledge.possible_run())
 
   agrees_up_to(knowledge, knowledge.flow.nodes.size)
 }

@@ -47,8 +47,11 @@ pub spec fn keeps_order(all: [Step], index: Int, start: Start) -> Bool {
     :merged => all[index].changes.is_empty() and all[index].maker != index
     :read(read) => all[index].changes.is_empty()
       and all[index].maker == index
-      and every earlier in 0..index {
+      and (every earlier in 0..index {
         if changes_what_it_touches(all[earlier], all[index]) { read.after.has(earlier) }
+      })
+      and every earlier in read.after {
+        earlier < index and changes_what_it_touches(all[earlier], all[index])
       }
   }
 }
@@ -73,14 +76,23 @@ pub spec fn is_safe_before(all: [Step], index: Int, end: Int, truths: Truths) ->
   }
 }
 
-// A read is wanted in just the runs that use it, and released in just those where it's safe.
-pub spec fn is_guessed_rightly(flow: Flow, all: [Step], index: Int, read: Read) -> Bool {
-  every truths: Truths {
-    if flow.allows(truths) {
-      truths.holds(read.wanted) == is_used_before(all, index, all.size, truths)
-        and truths.holds(read.released) == is_safe_before(all, index, all.size, truths)
-    }
+pub spec fn has_later_change(all: [Step], index: Int, end: Int) -> Bool {
+  read = all.get(index) else return false
+  any later in index + 1..end {
+    all.get(later) is some(change) and changes_what_it_touches(change, read)
   }
+}
+
+// A read is wanted in just the runs that use it, and released in just those where it's safe. If no
+// change to its things follows, it's released from the start.
+pub spec fn is_guessed_rightly(flow: Flow, all: [Step], index: Int, read: Read) -> Bool {
+  (has_later_change(all, index, all.size) or flow.is_fixed(read.released, true))
+    and every truths: Truths {
+      if flow.allows(truths) {
+        truths.holds(read.wanted) == is_used_before(all, index, all.size, truths)
+          and truths.holds(read.released) == is_safe_before(all, index, all.size, truths)
+      }
+    }
 }
 
 pub fn Plan.new(services: [Service], handler: Handler) -> Plan {
@@ -145,9 +157,12 @@ fn release_of(edit flow: Flow, all: [Step], index: Size) -> NodeId {
     }
   }
 
+  claim has_later_change(all, index, all.size) or flow.is_fixed(result, true)
+
   var released = flow.truth(true), users: List<Size> = [index]
   for later in index + 1..all.size {
     invariant flow.refines(old flow)
+    invariant has_later_change(all, index, later) or flow.is_fixed(released, true)
     invariant every user in users { index <= user < later and all[user].maker == index }
     invariant every user in index..later {
       if all[user].maker == index { users.has(user) }

@@ -1,6 +1,7 @@
 // How far a run of a plan has got, and what that allows next. These are the rules of SPEC.md.
+import ./flow { Truths }
 import ./knowledge { Assumptions, Knowledge }
-import ./plan { Plan }
+import ./plan { Plan, has_later_change, is_used_before }
 import ./steps { Step, changes_what_it_touches }
 import ./value { Value }
 
@@ -13,7 +14,9 @@ pub type Progress {
   pub readonly states: List<CallState>,
 }
   claim @states.size == @plan.steps.size
-  claim identical(@knowledge.flow, @plan.flow) and @knowledge.is_sound()
+  claim identical(@knowledge.flow, @plan.flow)
+    and @knowledge.is_sound()
+    and @knowledge.knows_constants()
   claim every index, state in @states { state is :not_started or is_cleared(self, index) }
 
 pub fn Progress.new(plan: Plan, inputs: Map<Text, Value>, take assumed: Assumptions) -> Progress {
@@ -78,6 +81,12 @@ fn Progress.is_past(self, step: Step) -> Bool {
   not is_reached or @states[step.maker] is :succeeded
 }
 
+pub spec fn is_change_due(progress: Progress, index: Int) -> Bool {
+  progress.plan.starts.get(index) is some(:change)
+    and progress.states[index] is :not_started
+    and is_cleared(progress, index)
+}
+
 // What the handler, going through its steps in source order, does next.
 pub type Turn = wait | start_change(Size) | report_failure(Size) | respond
 
@@ -110,6 +119,17 @@ pub fn Progress.turn(self) -> Turn {
   }
 }
 
+// A read starts as soon as it's cleared and has its arguments, unless it's known not to be wanted.
+pub spec fn is_read_due(progress: Progress, index: Int) -> Bool {
+  progress.plan.starts.get(index) is some(:read(read))
+    and progress.states[index] is :not_started
+    and is_cleared(progress, index)
+    and (every argument in progress.plan.steps[index].arguments {
+      progress.knowledge.knows(argument)
+    })
+    and not progress.knowledge.says(read.wanted, false)
+}
+
 pub fn Progress.may_start_read(self, index: Size) -> Bool {
   // Nothing that changes anything starts ahead of its turn.
   claim if result { @plan.steps[index].changes.is_empty() }
@@ -123,6 +143,8 @@ pub fn Progress.may_start_read(self, index: Size) -> Bool {
     }
   }
 
+  claim result == is_read_due(self, index)
+
   // The changes are searched from the end, since the latest is the likeliest not to be over.
   :read(read) = @plan.starts[index] else return false
   @states[index] is :not_started
@@ -132,8 +154,34 @@ pub fn Progress.may_start_read(self, index: Size) -> Bool {
     and @knowledge.truth(read.wanted) != false
 }
 
+// If no change to its things follows, a read that some run may yet use waits only for its arguments
+// and for the earlier changes to its things. It doesn't wait for its conditions, or any other call.
+pub proof fn a_read_waits_for_nothing_else(progress: Progress, index: Size, truths: Truths) {
+  spec all = progress.plan.steps
+
+  require index < all.size
+    and all[index].changes.is_empty()
+    and progress.states[index] is :not_started
+  require not has_later_change(all, index, all.size)
+  require progress.knowledge.agrees_with(truths) and is_used_before(all, index, all.size, truths)
+  require every argument in all[index].arguments { progress.knowledge.knows(argument) }
+  require every earlier in 0..index {
+    if changes_what_it_touches(all[earlier], all[index]) { is_over(progress, all[earlier]) }
+  }
+
+  claim is_read_due(progress, index)
+}
+
+pub spec fn Progress.has_only_started(self, before: Progress, index: Int) -> Bool {
+  identical(@plan, before.plan)
+    and identical(@knowledge, before.knowledge)
+    and 0 <= index < before.states.size
+    and @states == before.states.with_item_at(index, :running)
+}
+
 pub fn Progress.start(edit self, index: Size) {
   proved require is_cleared(self, index) and @states[index] is :not_started
+  claim @has_only_started(old self, index)
 
   @states[index] = :running
 }
