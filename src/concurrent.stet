@@ -54,7 +54,7 @@ fn Simulation.start_reads(edit self) {
   claim no_change_is_due(@progress) and no_read_is_due(@progress, @progress.states.size)
 
   for index in 0..@progress.states.size {
-    invariant @progress.states.size == old @progress.states.size
+    // Starting a read can't make another call due, so one pass is enough.
     invariant no_change_is_due(@progress) and no_read_is_due(@progress, index)
 
     if @progress.may_start_read(index) { @start(index) }

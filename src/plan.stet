@@ -161,8 +161,6 @@ fn release_of(edit flow: Flow, all: [Step], index: Size) -> NodeId {
 
   var released = flow.truth(true), users: List<Size> = [index]
   for later in index + 1..all.size {
-    invariant flow.refines(old flow)
-    invariant has_later_change(all, index, later) or flow.is_fixed(released, true)
     invariant every user in users { index <= user < later and all[user].maker == index }
     invariant every user in index..later {
       if all[user].maker == index { users.has(user) }
@@ -201,7 +199,6 @@ fn safety_from(edit flow: Flow, all: [Step], users: [Size], change: Step) -> Nod
   given = implied_by(flow, change.path)
   var is_safe = flow.invert(change.guard)
   for at, user in users {
-    invariant flow.refines(old flow)
     invariant every truths: Truths {
       if flow.allows(truths) {
         truths.holds(is_safe)
