@@ -189,6 +189,9 @@ pub fn Progress.start(edit self, index: Size) {
 // A call that has failed has no reply.
 pub fn Progress.end(edit self, index: Size, take reply: Value?) {
   require @states.get(index) == :running
+  claim @knowledge.follows(old @knowledge)
+  claim @states
+    == (old @states).with_item_at(index, if old reply is none { :failed } else { :succeeded })
 
   @states[index] = if reply is none { :failed } else { :succeeded }
   if take reply is some(known) { @knowledge.learn(@plan.flow.reply_of(index), known) }
