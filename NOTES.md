@@ -9,6 +9,11 @@
 - **May a canceled read outlive its handler?** Yes, since waiting for it would break rule 6. So one
   that's slow to stop can overlap whatever the caller does next, even a change to the same thing. Its
   reply is never used.
+- **How hard does it look for what a call doesn't need?** No compiler can see every case, so rule 6
+  goes by how things are written. A call needs whatever its arguments are computed from, even in
+  `0 * slow()`, and `not`, `and` and `or` are worked out one at a time. A read is guessed ahead of a
+  change to its things if its conditions are among the change's, or are parts of them. So one under
+  `a and b` still waits for both if the change is under `b and a`.
 - **How fine is a "thing"?** It's a declared name, such as `stock`. Two products' stock is one thing.
 - **Which languages?** SPEC.md names none. Handlers are in a small language of our own, and the
   output is Python, with asyncio.

@@ -69,29 +69,50 @@ and 3 if the versions disagreed, which would be a bug in serentak.
 
 The emitted module needs only Python's asyncio. Call `await handle_NAME(services, inputs)`, where
 `services` maps names to async functions, which mustn't alter their arguments. If a call fails, it
-raises `CallFailed`, with the `service` and the source `line`.
+raises `CallFailed`, with the `service` and the source `line`. It cancels the reads that it turns out
+not to need, and doesn't wait for them to stop.
 
 ## What's proved, and what's only tested
 
-Proved of the compiler:
+Proved of every plan:
+- Each call reads and changes what its service declares. The test that decides whether a run reaches
+  it is true exactly when all of its conditions hold.
 - A read is merged only with an earlier call of the same service with the same arguments, and only if
-  no run reaches both it and a change to its things between the two. It's always merged if there's
-  such a call and no such change is written between them.
-- Each read's plan lists every earlier change to something that it reads.
+  no run reaches both it and a change to its things between the two. It's never made a second time
+  unless such a change is written between them.
+- A read's plan lists every earlier change to its things, and no other call.
+- A read's plan lets it start in just those runs that use its reply before each later change to its
+  things that they reach.
 
-Proved of the rules by which the simulator runs a plan:
+Proved of the simulator, whatever the replies and whatever order they come in:
+- Once a call has started, no earlier one that conflicts with it is running or can start. That's so
+  whichever of the two is the change, and even for a read that was started on a wrong guess.
+- A read that's reached never takes its reply from a call that started before an earlier change to
+  its things had succeeded, if that change runs at all. That's so even if the read was merged.
 - A change is started exactly when its conditions are known to hold, and every earlier call has
   succeeded or is known to be skipped.
-- A read isn't started until each earlier change to its things has succeeded or is known to be skipped.
 - A failure is reported exactly when its call is reached, and every earlier call has succeeded or is
   known to be skipped. A page is returned exactly when that's true of every call.
+- If no change to its things follows it, a read that may yet be used waits only for its arguments and
+  for the earlier changes to its things. If one follows, it also waits to learn that its plan lets it
+  start. No time passes while a call could start.
+- Whether a condition holds never changes once it's known, and never contradicts its parts under
+  `not`, `and` and `or`.
 
-These take each call's arguments, conditions and things as given. Working those out from the source
-is only tested, and so is the rest:
+The proofs take each call's arguments and conditions as given. They don't say how soon a value
+becomes known, that the page has the right contents, or that a run ends. A run that got stuck, or had
+two replies to one call, would panic. All of that is only tested, and so is the rest:
 - On 4,000 random handlers, both versions give the same page or failure and make the same changes, no
   change overlaps a call that touches its things (even one made on a wrong guess), and the concurrent
   one is never slower. `compare` and `trace` check the same on every run.
-- Calls start as early as they may: by a model for handlers without branches, and by examples.
+- On the same handlers, with their branches, no call starts and no run ends later than a separate
+  model of what each call needs allows. Without branches, a second model gives each start exactly.
 - The slowest chain has no gaps, and no made-up run at typical delays is slower.
-- **Nothing is proved about the emitted Python.** On 300 random handlers, it makes the simulator's
-  calls at the simulator's times, and ends as the same handler does in plain Python.
+- **Nothing is proved about the emitted Python.** Two tests each run 1,300 random handlers, on 101
+  sets of services, which have up to three arguments and three things, and may have no reply or delay.
+  - In one, it makes the simulator's calls at the simulator's times, and ends as the same handler does
+    in plain Python.
+  - In the other, services answer at once, end almost together, or take 200 ms to stop. It ends as
+    plain Python does, makes the same changes after the same calls, overlaps none of them with a call
+    that touches its things, and is never slower. That's on a simulated clock, which leaves out
+    Python's own work.
