@@ -31,6 +31,13 @@ test "with many conditions, the search gets past the early returns" {
   expect case.elapsed_ms == 20 + 20 * 50 and not case.is_exhaustive
 }
 
+test "the search gets past checks that have to come out in different ways" {
+  // Any number from 20 up passes them all.
+  checks = List.filled_by(10, at => "if n == {at} \{ return 1 } if not n > {at + 10} \{ return 2 }")
+  case = slowest_of("n = quick(0) {checks.join(" ")} add(1)")
+  expect (case.elapsed_ms, steps_of(case)) == (60, [0, 1])
+}
+
 test "the chain has no gaps, and no made-up run at typical delays is slower" {
   set_time_limit(120s)
   for handler_seed in 0..250 {
