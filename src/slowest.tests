@@ -38,6 +38,53 @@ test "the search gets past checks that have to come out in different ways" {
   expect (case.elapsed_ms, steps_of(case)) == (60, [0, 1])
 }
 
+// Returns a condition on the inputs g0, g1 and so on, which has this truth if they have `truths`.
+fn check_that_is(truth: Bool, truths: [Bool], depth: Int, edit rng: random.Rng) -> Text {
+  if depth == 0 or rng.below(3) == 0 {
+    input = rng.below(truths.size)
+    return if truths[input] == truth { "g{input}" } else { "not g{input}" }
+  }
+
+  // One side is enough to make an `or` true, or an `and` false.
+  is_either = rng.below(2) == 0
+  other_truth = if is_either == truth { rng.below(2) == 0 } else { truth }
+  var sides = [truth, other_truth].map(side => check_that_is(side, truths, depth - 1, edit rng))
+  rng.shuffle(edit sides)
+  "({sides.join(if is_either { " or " } else { " and " })})"
+}
+
+// Puts a random handler's statements behind checks of new inputs, which some run passes.
+fn behind_checks(source: Str, seed: Int) -> Text {
+  var rng = random.new(seed), opening = "", closing = ""
+  truths = List.filled_by(40, _ => rng.below(2) == 0)
+  for _ in 0..20 {
+    is_nested = rng.below(3) == 0
+    opening.add("if {check_that_is(is_nested, truths, 2, edit rng)} \{\n")
+    if is_nested { closing.add("return 0 }\n") } else { opening.add("return 0 }\n") }
+  }
+
+  inputs = List.filled_by(truths.size, input => ", g{input}: bool").join("")
+  (declarations, some(body)) = source.cut_text(") \{\n") else panic("it has a handler")
+  "{declarations}{inputs}) \{\n{opening}{body}{closing}"
+}
+
+fn slowest_in(source: Str) -> SlowestCase {
+  program = checker.read_program(source)
+  find(program.services, program.handlers[0], Plan(program.services, program.handlers[0]))
+}
+
+test "checks that take no time leave the slowest chain as slow as it is without them" {
+  set_time_limit(120s)
+  for seed in 0..60 {
+    source = random_source.source(seed)
+    bare = slowest_in(source)
+    if not bare.is_exhaustive { continue }
+
+    checked = slowest_in(behind_checks(source, seed))
+    expect (seed, checked.elapsed_ms) == (seed, bare.elapsed_ms)
+  }
+}
+
 test "the chain has no gaps, and no made-up run at typical delays is slower" {
   set_time_limit(120s)
   for handler_seed in 0..250 {
