@@ -39,7 +39,8 @@
 - When an emitted handler ends, it cancels the reads that are still running, and doesn't wait for them
   to stop. A change never outlives its handler. Nothing is retried, timed out or undone.
 - The slowest chain is at typical delays, and treats different tests as independent, even `n < 0` and
-  `n > 5`. With more than 12 tests it searches, and says that a slower case may exist.
+  `n > 5`. With more than 12 tests it searches, starting from a way to reach each call, and says that
+  a slower case may exist.
 - `compare` times only the runs that give a page.
 - Nesting, or a chain of operators or `else if`s, can be about 150 deep. A written number has to fit
   in 64 bits, and a typical delay in a day.

@@ -6,10 +6,11 @@ import ./concurrent { Rehearsal }
 import ./flow { NodeId }
 import ./knowledge { Assumptions }
 import ./plan { Plan }
+import ./steering { flip }
 import ./syntax { Handler, Service }
 import ./world { Scenario, World }
 
-// With more tests than this, the search makes as many tries, but can't cover every combination.
+// With more tests than this, there are too many combinations to try, so it searches.
 const max_exhaustive_tests = 12
 
 pub data Link { step: Size, start_ms: Int, end_ms: Int }
@@ -89,9 +90,21 @@ fn try_all(plan: Plan, made_up: World, tests: [NodeId]) -> Attempt {
   worst
 }
 
+// Steers to each call in turn, and returns the slowest case on the way.
+fn tour(plan: Plan, made_up: World, tests: [NodeId], edit rng: random.Rng) -> Attempt {
+  var assumed = Map.of(tests, test => (test, false)), worst = attempt(plan, made_up, assumed)
+  for guard in Set.of(plan.steps.map(step => step.guard)) {
+    assumed = steering.steer(plan.flow, copy assumed, guard, edit rng) else continue
+    next = attempt(plan, made_up, assumed)
+    if next.cost() > worst.cost() { worst = next }
+  }
+
+  worst
+}
+
 // Flips each test in turn, sometimes with another, and keeps each flip that's no faster.
 fn climb(plan: Plan, made_up: World, tests: [NodeId]) -> Attempt {
-  var worst = attempt(plan, made_up, Map.of(tests, test => (test, false))), rng = random.new(1)
+  var rng = random.new(1), worst = tour(plan, made_up, tests, edit rng)
   for turn in 0..(1 << max_exhaustive_tests) {
     var assumed = copy worst.assumed
     flip(edit assumed, tests[turn % tests.size])
@@ -102,8 +115,6 @@ fn climb(plan: Plan, made_up: World, tests: [NodeId]) -> Attempt {
 
   worst
 }
-
-fn flip(edit assumed: Assumptions, test: NodeId) { assumed[test] = assumed.get(test) == false }
 
 // Works back from the last call that the page needs, to the call whose end let each one start.
 fn chain_of(plan: Plan, rehearsal: Rehearsal) -> List<Link> {

@@ -1,11 +1,13 @@
 import ./checker
 import ./helpers
 import ./random_source
+import ./syntax { Program }
 
-fn slowest_of(body: Str) -> SlowestCase {
-  program = helpers.program_of("{body} return 0")
+fn slowest_in(program: Program) -> SlowestCase {
   find(program.services, program.handlers[0], Plan(program.services, program.handlers[0]))
 }
+
+fn slowest_of(body: Str) -> SlowestCase { slowest_in(helpers.program_of("{body} return 0")) }
 
 fn steps_of(case: SlowestCase) -> List<Int> { case.chain.map(link => Int(link.step)) }
 
@@ -68,19 +70,15 @@ fn behind_checks(source: Str, seed: Int) -> Text {
   "{declarations}{inputs}) \{\n{opening}{body}{closing}"
 }
 
-fn slowest_in(source: Str) -> SlowestCase {
-  program = checker.read_program(source)
-  find(program.services, program.handlers[0], Plan(program.services, program.handlers[0]))
-}
-
+// It's still a search, so on other seeds it can be a little off, about once in 200.
 test "checks that take no time leave the slowest chain as slow as it is without them" {
   set_time_limit(120s)
   for seed in 0..60 {
     source = random_source.source(seed)
-    bare = slowest_in(source)
+    bare = slowest_in(checker.read_program(source))
     if not bare.is_exhaustive { continue }
 
-    checked = slowest_in(behind_checks(source, seed))
+    checked = slowest_in(checker.read_program(behind_checks(source, seed)))
     expect (seed, checked.elapsed_ms) == (seed, bare.elapsed_ms)
   }
 }
