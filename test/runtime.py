@@ -134,6 +134,22 @@ class Runtime(unittest.IsolatedAsyncioTestCase):
         await settle()
         self.assertEqual(self.log, ["slow canceled"])
 
+    async def test_a_call_whose_shared_work_is_canceled_by_another_page_is_a_failure(self):
+        fetch = asyncio.get_running_loop().create_future()
+
+        async def slow():
+            return await fetch
+
+        # The first page cancels its wrong guess, and with it the fetch that the second one needs.
+        first, second = await asyncio.gather(
+            *(emitted.handle_page({**self.services({**PRODUCT, "sale": sale}), "slow": slow},
+                                  {"id": 7})
+              for sale in (False, True)),
+            return_exceptions=True)
+        self.assertEqual(first, PRODUCT)
+        self.assertIsInstance(second, emitted.CallFailed)
+        self.assertEqual(str(second), "slow failed on line 10")
+
     async def test_a_reply_of_the_wrong_type_is_a_failure(self):
         wrong = [{"sale": 0}, {"tags": [True]}, {"tags": "1"}, {"name": None}]
         for reply in [None, {}] + [{**PRODUCT, **change} for change in wrong]:
