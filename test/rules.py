@@ -1,7 +1,7 @@
 #!/usr/bin/env python3
 # Holds the emitted code to the rules in NOTES.md, judged by plain Python and not by the simulator.
 # These services do what made-up ones don't: they answer without waiting, end a few turns of the
-# event loop apart, and take long to stop or ignore being canceled.
+# event loop apart, take long to stop or ignore being canceled, and fail with several kinds of error.
 import asyncio
 import functools
 import json
@@ -13,9 +13,8 @@ from random_handlers import BUSY_SERVICES, VARIABLES, random_services, write_han
 SEEDS = 8
 STOP_MS = 200
 
-
-class Down(Exception):
-    pass
+# A service raises CancelledError if something that it waits for is canceled.
+FAILURES = (OSError, TimeoutError, StopAsyncIteration, asyncio.CancelledError)
 
 
 def make_up(rng, kind):
@@ -58,7 +57,7 @@ class World:
             self.running.remove(service)
 
         if rng.random() < self.seed % 3 * 0.08:
-            raise Down(name)
+            raise rng.choice(FAILURES)(name)
         self.succeeded.add(request)
         for thing in service.changes:
             self.histories[thing] += 1
@@ -83,9 +82,9 @@ class World:
         try:
             outcome = json.dumps(await handler, sort_keys=True)
         except call_failed as error:
-            outcome = (error.service, error.line)
-        except Down as error:
-            outcome = (error.args[0], error.__traceback__.tb_next.tb_lineno)
+            outcome = (error.service, error.line, repr(error.__cause__))
+        except FAILURES as error:
+            outcome = (error.args[0], error.__traceback__.tb_next.tb_lineno, repr(error))
         elapsed_ms, self.has_ended = clock.now_ms - began, True
 
         await clock.sleep(2 * STOP_MS)
