@@ -36,6 +36,7 @@
 - A merged read that fails is reported at the first of its lines that's reached.
 - In emitted code, a reply that doesn't have its declared type is a failed call, and an input that
   doesn't is a TypeError. Fields that aren't declared are dropped.
+- A call that raises CancelledError has failed, unless it's the handler or the call that was canceled.
 - When an emitted handler ends, it cancels the reads that are still running, and doesn't wait for them
   to stop. A change never outlives its handler. Nothing is retried, timed out or undone.
 - The slowest chain is at typical delays, and treats different tests as independent, even `n < 0` and

@@ -67,10 +67,13 @@ and 3 if the versions disagreed, which would be a bug in serentak.
   records, where `{ price }` means `{ price: price }`. They run from left to right, and `and` and `or`
   stop early. `+` also joins texts. `/` rounds down, and a divisor has to be a written number.
 
-The emitted module needs only Python's asyncio. Call `await handle_NAME(services, inputs)`, where
+The emitted module needs only Python 3.11 or later. Call `await handle_NAME(services, inputs)`, where
 `services` maps names to async functions, which mustn't alter their arguments. If a call fails, it
-raises `CallFailed`, with the `service` and the source `line`. It cancels the reads that it turns out
-not to need, and doesn't wait for them to stop.
+raises `CallFailed`, with the `service` and the source `line`.
+
+When a handler ends, it cancels the reads that are still running, and doesn't wait for them to stop.
+**So a read has to be safe to cancel.** If several pages share one fetch, wait for it through
+`asyncio.shield`, or one page's wrong guess can make another page fail.
 
 ## What's proved, and what's only tested
 

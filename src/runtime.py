@@ -1,4 +1,4 @@
-# Generated by serentak. Edit the handlers' source, and not this file.
+# Generated by serentak, for Python 3.11 or later. Edit the handlers' source, and not this file.
 #
 # Call a handler as `await handle_NAME(services, inputs)`. `services` maps each service's name to an
 # async function, and `inputs` maps each input's name to its value.
@@ -144,6 +144,11 @@ class Call(Cell):
         try:
             reply = conform(await self._page.services[self._service](*arguments), self._shape)
         except Exception as error:
+            self._error = error
+        except asyncio.CancelledError as error:
+            if asyncio.current_task().cancelling():
+                raise
+            # This call wasn't canceled, but something that it waited for was. So it has failed.
             self._error = error
         else:
             self._learn(reply)

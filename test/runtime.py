@@ -2,6 +2,7 @@
 # Runs emitted code as a user would, with services that misbehave in ways that made-up ones don't.
 import asyncio
 import gc
+import itertools
 import os
 import subprocess
 import types
@@ -170,6 +171,26 @@ class Runtime(unittest.IsolatedAsyncioTestCase):
             await asyncio.wait_for(emitted.handle_page(services, {"id": 7}), 0.2)
         await settle()
         self.assertEqual(self.log, ["slow canceled"])
+
+    async def test_a_handler_that_is_canceled_at_any_moment_ends_as_canceled(self):
+        async def add(id):
+            self.log.append("add started")
+            await asyncio.sleep(0)
+
+        for turns in itertools.count():
+            services = {**self.services(PRODUCT), "add": add}
+            handler = asyncio.create_task(emitted.handle_page(services, {"id": 7}))
+            for _ in range(turns):
+                await asyncio.sleep(0)
+            if not handler.cancel():
+                break
+            changes = self.log.count("add started")
+            with self.assertRaises(asyncio.CancelledError):
+                await handler
+            await settle()
+            self.assertEqual(self.log.count("add started"), changes)
+        self.assertEqual(handler.result(), PRODUCT)
+        await settle()
 
     async def test_pages_that_run_at_once_share_nothing(self):
         services = self.services(PRODUCT)
