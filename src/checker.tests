@@ -50,3 +50,9 @@ test "nothing but a call can fail" {
   expect mistake_in("return n {each("/", "%")} {each("0", "n")}")
     == "a divisor has to be a written number other than 0"
 }
+
+test "a record can't be put inside itself without end" {
+  expect mistake_in("r = n {"r = \{ q: r, p: r } ".repeat(16)} return 1")
+    == "this has more than 10,000 fields, counting those inside others"
+  expect mistake_in("r = n {"r = \{ q: r } ".repeat(300)} return r") == "this is nested too deeply"
+}
