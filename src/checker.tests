@@ -1,3 +1,5 @@
+import random
+
 const declarations = """
   service get(id: int) -> \{ a: int, b: [text] } takes 1ms
   service put(item: \{ a: int, b: [text] }) takes 1ms
@@ -55,4 +57,48 @@ test "a record can't be put inside itself without end" {
   expect mistake_in("r = n {"r = \{ q: r, p: r } ".repeat(16)} return 1")
     == "this has more than 10,000 fields, counting those inside others"
   expect mistake_in("r = n {"r = \{ q: r } ".repeat(300)} return r") == "this is nested too deeply"
+}
+
+// The ways to make a type from the one before, as a declaration and as a value.
+table Wrap | declared: Str       | built: Str          | copies: Int | fields: Int {
+  list     | "[?]"               | "[?]"               | 1           | 0
+  record   | `{ a: ? }`          | `{ a: ? }`          | 1           | 1
+  wide     | `{ a: ?, b: bool }` | `{ a: ?, b: true }` | 1           | 2
+  doubled  | `{ a: ?, b: ? }`    | `{ a: ?, b: ? }`    | 2           | 2
+}
+
+fn is_accepted(source: Str) -> Bool {
+  _ = read_program(source) catch _ { return false }
+  true
+}
+
+// The first `declared` wraps are named types, and a handler builds the rest on its input.
+fn source_of(wraps: [Wrap], declared: Int) -> Text {
+  var types = "type T0 = int\n", body = "", last = 0
+  for index, wrap in wraps {
+    if index < declared {
+      last = index + 1
+      types.add("type T{last} = {wrap.declared.replace("?", "T{index}")}\n")
+    } else {
+      body.add("r = {wrap.built.replace("?", "r")}\n")
+    }
+  }
+
+  "{types}handler h(r: T{last}) \{\n{body}return r }"
+}
+
+test "a type is accepted just until it's 150 deep or has 10,000 fields, however it's built" {
+  for seed in 0..60 {
+    var rng = random.new(seed), wraps = List<Wrap>(), fields = 0
+    while wraps.size < 150 and fields <= 10_000 {
+      wrap = if rng.below(60) < seed / 2 { Wrap.doubled } else { Wrap.all[rng.below(3)] }
+      wraps.push(wrap)
+      fields = wrap.copies * fields + wrap.fields
+    }
+
+    for declared in [0, rng.below(wraps.size), wraps.size] {
+      expect is_accepted(source_of(wraps[..wraps.size - 1], declared))
+      expect not is_accepted(source_of(wraps, declared))
+    }
+  }
 }
