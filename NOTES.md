@@ -43,5 +43,6 @@
   `n > 5`. With more than 12 tests it searches, starting from a way to reach each call, and says that
   a slower case may exist.
 - `compare` times only the runs that give a page.
-- Nesting, or a chain of operators or `else if`s, can be about 150 deep. A written number has to fit
-  in 64 bits, and a typical delay in a day.
+- Nesting, or a chain of operators or `else if`s, can be about 150 deep. So can a type, however it's
+  built, and it can have 10,000 fields, counting those inside others. A written number has to fit in
+  64 bits, and a typical delay in a day.

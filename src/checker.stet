@@ -1,7 +1,9 @@
 // Checks names and types. In a program that passes, only a call can fail, so everything else can be
 // worked out early, late or not at all without changing what a handler does.
 import ./parser
-import ./syntax { Call, Expression, Mistake, Operator, Program, Service, Statement, Type }
+import ./syntax {
+  Call, Expression, Mistake, Operator, Program, Service, Statement, Type, within_limits,
+}
 
 // The variables that are set on every path. One that has different types on them maps to none.
 type Scope = Map<Text, Type?>
@@ -131,8 +133,11 @@ fn Context.type_of(self, expression: Expression) -> Type {
       :int
     }
     :binary(operator, left, right) => @type_of_operation(operator, left, right)
-    :record(fields) => :record(Map.of_pairs(fields.map((name, field) => (name, @type_of(field)))))
-    :list(items) => @type_of_list(items)
+    :record(fields) => {
+      types = Map.of_pairs(fields.map((name, field) => (name, @type_of(field))))
+      within_limits(:record(types), at)
+    }
+    :list(items) => within_limits(@type_of_list(items), at)
     :call(call) => {
       @check_arguments(call)
       service = @services[call.service]

@@ -4,11 +4,8 @@ part parser_handlers
 import scan
 import ./syntax {
   Action, Call, Delay, Expression, Form, Handler, Hint, Mistake, Operator, Precedence, Program,
-  Service, Site, Statement, Type,
+  Service, Site, Statement, Type, max_nesting, too_deep, within_limits,
 }
-
-// Nesting is limited so that no source can overflow the stack.
-const max_nesting = 150
 
 const digits = ascii_set("0123456789")
 const name_bytes = ascii_set_where(byte => byte is 'a'..='z' | 'A'..='Z' | '0'..='9' | '_')
@@ -30,7 +27,7 @@ pub fn parse(source: Str) -> Program {
   }
 
   while parser.input.skip_to_token() is not none {
-    parser.declaration() catch TooDeep {} { fail parser.mistake("this is nested too deeply") }
+    parser.declaration() catch TooDeep {} { fail too_deep(parser.here()) }
   }
 
   parser.program
@@ -107,14 +104,14 @@ fn Parser.type_declaration(edit self) {
 fn Parser.written_type(edit self) -> Type {
   max_depth max_nesting
 
-  if @eat("\{") { return :record(@typed_names("}")) }
+  at = @here()
+  if @eat("\{") { return within_limits(:record(@typed_names("}")), at) }
   if @eat("[") {
     item = @written_type()
     @need("]")
-    return :list(item)
+    return within_limits(:list(item), at)
   }
 
-  at = @here()
   name = @name()
   @types.get(name) else fail Mistake { at, message: "no type `{name}` is declared above" }
 }

@@ -3,6 +3,12 @@
 // A day is far beyond any service's delay, and keeps sums of delays from overflowing.
 pub type Delay = Int where 0 <= it <= 86_400_000
 
+// Nesting is limited so that no source can overflow the stack, or Python's parser.
+pub const max_nesting = 150
+
+// This is far beyond any page's data. Each line of a source can double a type's fields.
+const max_fields = 10_000
+
 pub type Type =
   | int
   | text
@@ -22,6 +28,33 @@ pub fn Type.spelling(self) -> Text {
     :empty_list => "[]"
     :record(fields) => "\{{fields.map((name, field) => "{name}: {field.spelling()}").join(", ")}}"
   }
+}
+
+fn Type.depth(self) -> Int {
+  match self {
+    :int | :text | :bool | :opaque | :empty_list => 1
+    :list(item) => 1 + item.depth()
+    :record(fields) => 1 + (fields.map((_, field) => field.depth()).max() else 0)
+  }
+}
+
+fn Type.field_count(self) -> Int {
+  match self {
+    :int | :text | :bool | :opaque | :empty_list => 0
+    :list(item) => item.field_count()
+    :record(fields) => fields.map((_, field) => 1 + field.field_count()).sum()
+  }
+}
+
+// Type names and variables let a type grow far beyond what's written in any one place.
+pub fn within_limits(take built: Type, at: Size) -> Type {
+  if built.depth() > max_nesting { fail too_deep(at) }
+  if built.field_count() > max_fields {
+    message = "this has more than {max_fields.with_commas()} fields, counting those inside others"
+    fail Mistake { at, message }
+  }
+
+  built
 }
 
 pub data Service {
@@ -99,3 +132,5 @@ pub data Program { services: List<Service> = [], handlers: List<Handler> = [] }
 
 // A mistake in the source, at a byte offset.
 pub data Mistake { at: Size, message: Text }
+
+pub fn too_deep(at: Size) -> Mistake { Mistake { at, message: "this is nested too deeply" } }

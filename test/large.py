@@ -1,6 +1,7 @@
 #!/usr/bin/env python3
 # Runs handlers far larger than any page through each command, and runs what's emitted for them.
 import asyncio
+import json
 import os
 import subprocess
 
@@ -36,7 +37,28 @@ def check(statement, count, slowest_ms, page):
     assert asyncio.run(emitted["handle_page"]({"get": get, "put": put}, {"a": 0})) == page
 
 
+def check_type(declared, value):
+    """Passes a value whose type is at a limit from an input, through a service, to the page."""
+    with open("in", "w") as file:
+        file.write(f"type T = {declared} service echo(x: T) -> T takes 1ms\n"
+                   "handler page(x: T) { return echo(x) }")
+
+    assert ": 1 ms, where" in serentak("plan")
+    assert "agreed in 20 runs" in serentak("compare", "--runs=20")
+
+    async def echo(x):
+        return x
+
+    emitted = {}
+    exec(serentak("compile"), emitted)
+    assert asyncio.run(emitted["handle_page"]({"echo": echo}, {"x": value})) == value
+
+
 check("b = b + get(N) - N", 1000, slowest_ms=20, page=1001)
 check("b = get(b)", 1000, slowest_ms=20020, page=1001)
 check("if get(N) > 0 { put(N) }", 100, slowest_ms=2500, page=1)
 check("if b > N { b = b + 1 }", 5000, slowest_ms=20, page=5001)
+
+check_type("{ a: " * 149 + "int" + "}" * 149, json.loads('{"a": ' * 149 + "1" + "}" * 149))
+WIDE = {f"f{n}": n for n in range(10_000)}
+check_type("{" + ", ".join(f"{name}: int" for name in WIDE) + "}", WIDE)
