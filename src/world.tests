@@ -63,3 +63,13 @@ test "a hint mostly goes to the name that it's compared with" {
 
   expect 0 < hinted < 20
 }
+
+fn made_up_input(written_type: Str, seed: Int) -> Value {
+  program = checker.read_program("handler page(input: {written_type}) \{ return 1 }")
+  scenario = Scenario { seed }
+  World(program.services, program.handlers[0], scenario).inputs()["input"]
+}
+
+test "lists inside lists don't multiply without end" {
+  expect made_up_input("[".repeat(25) + "int" + "]".repeat(25), each(1..10)).json().size < 2000
+}
