@@ -73,3 +73,24 @@ fn made_up_input(written_type: Str, seed: Int) -> Value {
 test "lists inside lists don't multiply without end" {
   expect made_up_input("[".repeat(25) + "int" + "]".repeat(25), each(1..10)).json().size < 2000
 }
+
+fn part_count(made_up: Value) -> Int {
+  1 + match made_up {
+    :list(items) => items.sum(item => part_count(item))
+    :record(fields) => fields.values().sum(field => part_count(field))
+    :int(_) | :text(_) | :bool(_) | :nothing => 0
+  }
+}
+
+test "a made-up value has at most 27 parts for each part of its type" {
+  for seed in 0..200 {
+    var rng = random.new(seed), written = "int", parts = 1
+    for _ in 0..rng.below(30) {
+      is_list = rng.below(4) > 0
+      written = if is_list { "[{written}]" } else { "\{ a: {written}, b: [text] }" }
+      parts += if is_list { 1 } else { 3 }
+    }
+
+    expect part_count(made_up_input(written, seed)) <= 27 * parts
+  }
+}
