@@ -31,6 +31,9 @@ pub type World {
 
 const words = ["batik", "kopi", "rendang", "Bandung", "Medan", "Surabaya", "sari", "tenun"]
 
+// A list has up to three items. Inside this many others it has up to one, since the sizes multiply.
+const max_long_lists = 3
+
 pub fn World.new(services: [Service], handler: Handler, scenario: Scenario) -> World {
   World { services, handler, scenario }
 }
@@ -71,15 +74,24 @@ pub fn World.apply(edit self, request: Request) {
 }
 
 // A fixed value is drawn too, so that fixing it leaves the other values as they were.
-fn World.make_up(self, wanted: Type, path: Str, edit rng: random.Rng) -> Value {
+fn World.make_up(
+  self,
+  wanted: Type,
+  path: Str,
+  edit rng: random.Rng,
+  outer_lists: Int = 0,
+) -> Value {
   drawn: Value = match wanted {
     :int => value.of_int(@make_up_int(path, edit rng))
     :text | :opaque => :text(@make_up_text(path, edit rng))
     :bool => :bool(rng.below(2) == 1)
-    :list(item) => :list(List.filled_by(rng.below(4), _ => @make_up(item, "", edit rng)))
+    :list(item) => {
+      count = rng.below(if outer_lists < max_long_lists { 4 } else { 2 })
+      :list(List.filled_by(count, _ => @make_up(item, "", edit rng, outer_lists + 1)))
+    }
     :empty_list => :list([])
     :record(fields) => :record(Map.of_pairs(fields.map((name, field) => {
-      (name, @make_up(field, "{path}.{name}", edit rng))
+      (name, @make_up(field, "{path}.{name}", edit rng, outer_lists))
     })))
   }
 

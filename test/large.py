@@ -60,5 +60,6 @@ check("if get(N) > 0 { put(N) }", 100, slowest_ms=2500, page=1)
 check("if b > N { b = b + 1 }", 5000, slowest_ms=20, page=5001)
 
 check_type("{ a: " * 149 + "int" + "}" * 149, json.loads('{"a": ' * 149 + "1" + "}" * 149))
+check_type("[" * 149 + "int" + "]" * 149, json.loads("[" * 149 + "1" + "]" * 149))
 WIDE = {f"f{n}": n for n in range(10_000)}
 check_type("{" + ", ".join(f"{name}: int" for name in WIDE) + "}", WIDE)
