@@ -71,6 +71,17 @@ test "a read in a condition is guessed if the change can't be reached without it
     == "no()@0 reserve(1)@30 => 0 @70"
 }
 
+test "the order of the sides of an `and` costs no time" {
+  expect run_of(
+    "a = yes() b = slow(0) > 0 if a and b \{ count(1) } if b and a \{ reserve(1) } return 0"
+  ) == "yes()@0 slow(0)@0 count(1)@0 reserve(1)@100 => 0 @140"
+}
+
+test "the order of a record's fields costs no call" {
+  expect run_of("fee(\{ from: 1, to: 2 }) fee(\{ to: 2, from: 1 }) return 0")
+    == `fee({"from": 1, "to": 2})@0 => 0 @10`
+}
+
 test "the failure that's reported is the earliest in the source that's reached" {
   expect run_of("slow(0) \n quick(0) return 0", ["quick", "slow"])
     == "slow(0)@0 quick(0)@0 => slow on line 1 @100"
