@@ -12,8 +12,9 @@
 - **How hard does it look for what a call doesn't need?** No compiler can see every case, so rule 6
   goes by how things are written. A call needs whatever its arguments are computed from, even in
   `0 * slow()`, and `not`, `and` and `or` are worked out one at a time. A read is guessed ahead of a
-  change to its things if its conditions are among the change's, or are parts of them. So one under
-  `a and b` still waits for both if the change is under `b and a`.
+  change to its things if its conditions are among the change's, or are parts of them. The order
+  of two sides doesn't matter, but their grouping does. So one under `a and b and c` still waits for
+  all three if the change is under `c and b and a`.
 - **How fine is a "thing"?** It's a declared name, such as `stock`. Two products' stock is one thing.
 - **Which languages?** SPEC.md names none. Handlers are in a small language of our own, and the
   output is Python, with asyncio.
@@ -31,6 +32,7 @@
 - A read that's known to be in a branch that isn't taken doesn't start.
 - Two reads have the same arguments if those are computed in the same way from the same inputs and
   replies. Arguments that only turn out equal in a run aren't merged.
+- The order of a record's fields means nothing, and a page may have them in another than was written.
 - A read is made again after any change to its things that might have run, even in a run that skips
   that change.
 - A merged read that fails is reported at the first of its lines that's reached.

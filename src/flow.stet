@@ -20,8 +20,8 @@ pub type Flow {
   users: List<List<NodeId>> = [],
   ids: Map<Node, NodeId> = Map(),
 }
-  claim every node, id in @ids {
-    @nodes.get(Int(id)) is some(stored) and identical(stored, node)
+  claim every key, id in @ids {
+    @nodes.get(Int(id)) is some(stored) and identical(stored.in_standard_order(), key)
   }
   // A node comes after its operands.
   claim @users.size == @nodes.size
@@ -88,6 +88,16 @@ pub fn Node.is_logic(self) -> Bool {
   self is :constant(:bool(_)) | :unary(:invert, _) | :binary(:both | :either, _, _)
 }
 
+// Order means nothing among a record's fields. Nor does it for the sides of an `and` or an `or`,
+// since a call on the right has the left side in its own path.
+fn Node.in_standard_order(self) -> Node {
+  match self {
+    :record(fields) => :record(fields.sorted())
+    :binary(operator, a, b) if operator is :both | :either and b < a => :binary(operator, b, a)
+    else => self
+  }
+}
+
 // Returns the nodes that have this one as an operand.
 pub fn Flow.users_of(self, id: NodeId) -> [NodeId] { @users[Int(id)] }
 
@@ -126,13 +136,14 @@ pub fn Flow.add(edit self, take node: Node) -> NodeId {
   claim if old node is :constant(:bool(truth)) { @is_fixed(result, truth) }
 
   if @simplify(node) is some(simpler) { return simpler }
-  if @ids.get(node) is some(existing) { return existing }
+  key = node.in_standard_order()
+  if @ids.get(key) is some(existing) { return existing }
 
   @nodes.push(node)
   id = NodeId.at(@nodes, @nodes.size - 1)
   for operand in node.operands() { @users[Int(operand)].push(id) }
   @users.push([])
-  @ids[node] = id
+  @ids[key] = id
   id
 }
 

@@ -12,10 +12,10 @@ const declarations = [
   "service slow(n: int) -> int takes 100ms",
   "service yes() -> bool takes 30ms",
   "service no() -> bool takes 30ms",
-  "service fee(route: \{ from: int, to: int }) -> int takes 10ms",
   "service count(n: int) -> int takes 20ms reads stock",
   "service reserve(n: int) -> int takes 40ms changes stock",
   "service add(n: int) takes 50ms changes cart",
+  "service fee(route: \{ from: int, to: int }) -> int takes 10ms",
 ]
 
 pub fn program_of(body: Str) -> Program {
