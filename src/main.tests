@@ -23,6 +23,12 @@ test "a mistake is reported with its place, and a missing file with its name" wi
   })
 }
 
+test "a file from a Windows editor is read like any other" with scenarios {
+  with_source("\u{feff}{marketplace.replace("\n", "\r\n")}", () => {
+    expect run_command("check in") == CommandResult { stdout: "No mistakes in 2 handlers.\n" }
+  })
+}
+
 const small = """
   things cart
   service product(id: int) -> \{ price: int, rare: bool } takes 40ms
