@@ -16,6 +16,8 @@ import ./syntax { Handler, Mistake, Program }
 import ./timeline { Trace }
 import ./world { Percent, Scenario, World }
 
+const byte_order_mark = "\u{feff}"
+
 // Turns sequential page handlers into service calls that start as early as they can.
 data Options {
   handler: Text?,  // use only this handler
@@ -83,7 +85,8 @@ fn describe(mistake: Mistake, file: cli.File, source: Str) -> Text {
 
 // Returns the file's program, with only the handler that was asked for, if one was.
 fn load(file: cli.File, only: Text?) -> Program {
-  source = io.read_text(file.path()) catch e { fail bad_input("{e.unquoted()}") }
+  contents = io.read_text(file.path()) catch e { fail bad_input("{e.unquoted()}") }
+  source = contents.trim_prefix(byte_order_mark)
   var program = checker.read_program(source) catch mistake {
     fail Stop { failure: :bad_source, message: describe(mistake, file, source) }
   }
