@@ -15,12 +15,22 @@ def serentak(*arguments):
     return subprocess.check_output([os.environ["PROGRAM"], *arguments, "in"], text=True)
 
 
+def run_emitted(services, inputs):
+    emitted = {}
+    exec(serentak("compile"), emitted)
+    return asyncio.run(asyncio.wait_for(emitted["handle_page"](services, inputs), 30))
+
+
 async def get(n):
     return n + 1
 
 
 async def put(n):
     pass
+
+
+async def echo(x):
+    return x
 
 
 def check(statement, count, slowest_ms, page):
@@ -31,10 +41,7 @@ def check(statement, count, slowest_ms, page):
     assert f": {slowest_ms} ms, where" in serentak("plan")
     assert "agreed in 20 runs, on 20 pages" in serentak("compare", "--runs=20", "--failures=0")
     assert "Both return" in serentak("trace")
-
-    emitted = {}
-    exec(serentak("compile"), emitted)
-    assert asyncio.run(emitted["handle_page"]({"get": get, "put": put}, {"a": 0})) == page
+    assert run_emitted({"get": get, "put": put}, {"a": 0}) == page
 
 
 def check_type(declared, value):
@@ -45,13 +52,7 @@ def check_type(declared, value):
 
     assert ": 1 ms, where" in serentak("plan")
     assert "agreed in 20 runs" in serentak("compare", "--runs=20")
-
-    async def echo(x):
-        return x
-
-    emitted = {}
-    exec(serentak("compile"), emitted)
-    assert asyncio.run(emitted["handle_page"]({"echo": echo}, {"x": value})) == value
+    assert run_emitted({"echo": echo}, {"x": value}) == value
 
 
 check("b = b + get(N) - N", 1000, slowest_ms=20, page=1001)

@@ -1,6 +1,7 @@
 #!/usr/bin/env python3
 # Runs emitted code as a user would, with services that misbehave in ways that made-up ones don't.
 import asyncio
+import faulthandler
 import gc
 import itertools
 import os
@@ -207,4 +208,6 @@ class Runtime(unittest.IsolatedAsyncioTestCase):
         self.assertEqual(page, {"def": "\"\\\né' {!", "inputs": 3})
 
 
+# These tests take under a second, unless a handler waits forever.
+faulthandler.dump_traceback_later(30, exit=True)
 unittest.main()
