@@ -25,6 +25,11 @@ test "a service has parameters, a reply, a delay and effects" {
   ]
 }
 
+test "a service keeps every thing that it lists" {
+  service = parse("things a, b, c service s() takes 1ms reads a, b, a changes c, b").services[0]
+  expect service.reads == ["a", "b"] and service.changes == ["c", "b"]
+}
+
 test "mistakes in declarations" {
   expect mistake_in("things stock service a() takes 1ms changes stok")
     == "44: no thing `stok` is declared above"
