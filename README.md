@@ -23,6 +23,9 @@ Build it with `stet build`, which writes tmp/main. Then:
     13  history.add      160  to  175 ms
     14  history.recent   175  to  195 ms
 
+It treats different tests as independent, so it may join branches that no run takes together, such as
+`n == 1` and `n == 2`. With more than 12 tests it searches, and says that a slower case may exist.
+
 `compare` runs both versions 1,000 times on made-up replies, with uneven delays and some failures:
 
     product_page: both versions agreed in 1,000 runs, on 765 pages and 235 failures.
@@ -94,28 +97,31 @@ Proved of the simulator, whatever the replies and whatever order they come in:
   its things had succeeded, if that change runs at all. That's so even if the read was merged.
 - A change is started exactly when its conditions are known to hold, and every earlier call has
   succeeded or is known to be skipped.
-- A failure is reported exactly when its call is reached, and every earlier call has succeeded or is
-  known to be skipped. A page is returned exactly when that's true of every call.
+- It decides to report a failure exactly when its call is reached, and every earlier call has succeeded
+  or is known to be skipped. It decides to return a page exactly when every call has succeeded or is
+  known to be skipped. That it then reports that failure, or ends there, is only tested.
 - If no change to its things follows it, a read that may yet be used waits only for its arguments and
   for the earlier changes to its things. If one follows, it also waits to learn that its plan lets it
   start. No time passes while a call could start.
 - Whether a condition holds never changes once it's known, and never contradicts its parts under
   `not`, `and` and `or`.
 
-The proofs take each call's arguments and conditions as given. They don't say how soon a value
-becomes known, that the page has the right contents, or that a run ends. A run that got stuck, or had
-two replies to one call, would panic. All of that is only tested, and so is the rest:
+The proofs take the declarations, and each call's arguments and conditions, as given: reading those
+from the source isn't proved. They don't say how soon a value becomes known, that the page has the
+right contents, that the times shown are right, or that a run ends. A run that got stuck, or had two
+replies to one call, would panic. All of that is only tested, and so is the rest:
 - On 4,000 random handlers, both versions give the same page or failure and make the same changes, no
   change overlaps a call that touches its things (even one made on a wrong guess), and the concurrent
   one is never slower. `compare` and `trace` check the same on every run.
 - On the same handlers, with their branches, no call starts and no run ends later than a separate
   model of what each call needs allows. Without branches, a second model gives each start exactly.
-- The slowest chain has no gaps, and no made-up run at typical delays is slower.
+- The slowest chain has no gaps. With up to 12 tests, no made-up run at typical delays is slower. With
+  more, the search still finds the known answer for 58 handlers behind 20 random checks.
 - **Nothing is proved about the emitted Python.** Two tests each run 1,300 random handlers, on 101
   sets of services, which have up to three arguments and three things, and may have no reply or delay.
   - In one, it makes the simulator's calls at the simulator's times, and ends as the same handler does
     in plain Python.
-  - In the other, services answer at once, end almost together, or take 200 ms to stop. It ends as
-    plain Python does, makes the same changes after the same calls, overlaps none of them with a call
-    that touches its things, and is never slower. That's on a simulated clock, which leaves out
-    Python's own work.
+  - In the other, services answer at once, end almost together, take 200 ms to stop, or fail with
+    several kinds of error. It ends as plain Python does, makes the same changes after the same calls,
+    overlaps none of them with a call that touches its things, and is never slower. That's on a
+    simulated clock, which leaves out Python's own work, and with services that never queue their calls.
