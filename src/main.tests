@@ -131,6 +131,98 @@ test "trace can print JSON" with scenarios {
   })
 }
 
+const cached = """
+  service cache.has(id: int) -> bool takes 5ms
+  service search.similar(id: int) -> int takes 200ms
+  service price.of(id: int) -> int takes 10ms
+  handler page(id: int) \{
+    similar = 0
+    if not cache.has(id) \{ similar = search.similar(id) }
+    return \{ similar, price: price.of(id) }
+  }
+  """
+
+test "trace ends a wrong guess's row when it's known to be wrong" with scenarios {
+  with_source(cached, () => {
+    expect run_command("trace in --set id=7 --set cache.has=true --set price.of=900").stdout == """
+      page(id: 7)
+
+      Sequential: 15 ms
+        0   5  ##########....................  cache.has(7)
+        5  15  ..........####################  price.of(7)
+
+      Concurrent: 10 ms
+        0   5  ##########....................  cache.has(7)
+        0   5  ##########....................  search.similar(7) (not needed, canceled)
+        0  10  ####################..........  price.of(7)
+
+      Both return \{"price": 900, "similar": 0}
+
+      """
+  })
+}
+
+const two_slots = """
+  service flags.top(id: int) -> bool takes 10ms
+  service flags.bottom(id: int) -> bool takes 30ms
+  service search.similar(id: int) -> int takes 200ms
+  service ads.pick(id: int) -> int takes 10ms
+  service price.of(id: int) -> int takes 60ms
+  handler page(id: int) \{
+    top = 0
+    bottom = 0
+    if flags.top(id) \{ top = search.similar(id) + ads.pick(id) }
+    if flags.bottom(id) \{ bottom = search.similar(id) }
+    return \{ top, bottom, price: price.of(id) }
+  }
+  """
+
+fn call_json(service: Str, start_ms: Int, end_ms: Int, reply: Str) -> Text {
+  "\{\"arguments\": [7], \"end_ms\": {end_ms}, \"reply\": {reply}, "
+    + "\"service\": \"{service}\", \"start_ms\": {start_ms}}"
+}
+
+test "a merged guess runs until its last line is skipped, and a reply at that moment counts"
+    with scenarios {
+  with_source(two_slots, () => {
+    fast = [
+      call_json("flags.top", 0, 10, "false"),
+      `{"arguments": [7], "canceled": true, "end_ms": 30, "service": "search.similar", "start_ms": 0}`,
+      call_json("ads.pick", 0, 10, "3"),
+      call_json("flags.bottom", 0, 30, "false"),
+      call_json("price.of", 0, 60, "900"),
+    ].join(", ")
+    written = [
+      call_json("flags.top", 0, 10, "false"),
+      call_json("flags.bottom", 10, 40, "false"),
+      call_json("price.of", 40, 100, "900"),
+    ].join(", ")
+    page = `"page": {"bottom": 0, "price": 900, "top": 0}`
+    flags = "--set flags.top=false --set flags.bottom=false"
+    expect run_command(
+      "trace in --json --set id=7 {flags} --set ads.pick=3 --set price.of=900"
+    ).stdout
+      == "\{\"concurrent\": \{\"calls\": [{fast}], \"elapsed_ms\": 60, {page}}, "
+        + `"handler": "page", "inputs": {"id": 7}, `
+        + "\"sequential\": \{\"calls\": [{written}], \"elapsed_ms\": 100, {page}}}\n"
+  })
+}
+
+test "in JSON, a call that's running when its handler ends is canceled then" with scenarios {
+  with_source(small, () => {
+    expect run_command("trace in --json --set id=7 --fail product --fail reviews").stdout.contains(
+      `{"arguments": [7], "canceled": true, "end_ms": 40, "service": "reviews", "start_ms": 0}`
+    )
+  })
+}
+
+test "a canceled call counts among the calls per page" with scenarios {
+  with_source(cached, () => {
+    expect run_command("compare in --runs 5 --failures 0 --set cache.has=true").stdout
+      .contains("calls per page          2.0         3.0\n")
+  })
+}
+
 test "compile prints a module, with every handler or the one that's asked for" with scenarios {
   with_source(marketplace, () => {
     expect run_command("compile in").stdout.count("async def handle_") == 2
