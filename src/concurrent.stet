@@ -100,8 +100,9 @@ fn Simulation.start(edit self, index: Size) {
 
 // Moves the clock on to the next reply, and takes in all that arrive at that moment.
 fn Simulation.land_next_calls(edit self) {
-  // No time passes while a call could start.
+  // No time passes while a call could start, or while one runs that's known to be needless.
   proved require no_change_is_due(@progress) and no_read_is_due(@progress, @progress.states.size)
+  proved require @progress.runs_no_wrong_guess()
 
   @now_ms = @flights.peek()?.end_ms else panic("a handler that waits has a call running")
   while @flights.peek()?.end_ms == @now_ms and @flights.pop(lands_before) is some(flight) {

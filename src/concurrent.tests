@@ -152,6 +152,27 @@ test "with branches, no call waits for something that it doesn't need" {
   expect checked > 100_000 and just_in_time * 100 >= checked * 95
 }
 
+test "no call runs on once all its lines are known to be skipped, or its handler has ended" {
+  set_time_limit(120s)
+  for handler_seed in 0..4000 {
+    source = random_source.source(handler_seed)
+    program = checker.read_program(source)
+    handler = program.handlers[0]
+    plan = Plan(program.services, handler)
+    for seed in 0..3 {
+      scenario = world.Scenario { seed, jitter: seed % 2 * 100, failure_rate: seed % 3 * 10 }
+      made_up = World(program.services, handler, scenario)
+      run = simulate(plan, made_up)
+      made = exchanges_by_site(plan, run)
+      due = needs.deadlines(program.services, handler, made_up.inputs(), made)
+      for call in run.exchanges {
+        stop_ms = min(due.stops_ms[call.site.at], run.elapsed_ms)
+        if call.end_ms > stop_ms { panic("a late stop with seed {seed} in\n{source}") }
+      }
+    }
+  }
+}
+
 table Modeled | delay_ms: Int | is_change: Bool | is_about_stock: Bool {
   quick       | 10            | false           | false
   slow        | 100           | false           | false

@@ -1,6 +1,6 @@
 // A model of rule 6. It goes through a handler's source, works out when each value is known in a
-// given run, and from that, the latest moment at which each call may start. It shares nothing with
-// the planner, and is told only which call was made for each one in the source.
+// given run, and from that, the latest moment at which each call may start or stop. It shares
+// nothing with the planner, and is told only which call was made for each one in the source.
 //
 // It reasons less than the planner does, which also knows that `c or not c` is true. So a call may
 // be earlier than this says, and it's for the audit to say if one is too early.
@@ -255,8 +255,9 @@ fn Model.end_ms(self) -> Int {
   end_ms
 }
 
-// `starts_ms` is by offset in the source, and leaves out a call that's known to be skipped in time.
-pub data Deadlines { starts_ms: Map<Size, Int>, end_ms: Int }
+// Both maps are by offset in the source. `starts_ms` leaves out a call that's known to be skipped
+// in time. `stops_ms` has when all the lines that would use a call are known to be skipped.
+pub data Deadlines { starts_ms: Map<Size, Int>, stops_ms: Map<Size, Int>, end_ms: Int }
 
 pub fn deadlines(
   services: [Service],
@@ -264,13 +265,16 @@ pub fn deadlines(
   inputs: Map<Text, Value>,
   made: Map<Size, Exchange>,
 ) -> Deadlines {
-  var model = Model { services, made }, starts_ms = Map<Size, Int>()
+  var model = Model { services, made }, starts_ms = Map<Size, Int>(), stops_ms = Map<Size, Int>()
   variables = Map.of_pairs(inputs.map((name, input) => (name, Timed.of(input, 0))))
   _ = model.block(handler.body, Place { variables })
   for index, written in model.calls {
     due_ms = model.due_ms(index)
     if due_ms < shut_ms(written.gates) { starts_ms[written.call.site.at] = due_ms }
+    exchange = made.get(written.call.site.at) else continue
+    edit stop_ms = stops_ms.get_or_insert(exchange.site.at, 0)
+    stop_ms = max(stop_ms, shut_ms(written.gates))
   }
 
-  Deadlines { starts_ms, end_ms: model.end_ms() }
+  Deadlines { starts_ms, stops_ms, end_ms: model.end_ms() }
 }

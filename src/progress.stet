@@ -172,6 +172,16 @@ pub proof fn a_read_waits_for_nothing_else(progress: Progress, index: Size, trut
   claim is_read_due(progress, index)
 }
 
+// Every line that would use this read's reply is known to be skipped.
+pub spec fn is_wrong_guess(progress: Progress, index: Int) -> Bool {
+  progress.plan.starts.get(index) is some(:read(read))
+    and progress.knowledge.says(read.wanted, false)
+}
+
+pub spec fn Progress.runs_no_wrong_guess(self) -> Bool {
+  every index, state in @states { not (state is :running and is_wrong_guess(self, index)) }
+}
+
 pub spec fn Progress.has_only_started(self, before: Progress, index: Int) -> Bool {
   identical(@plan, before.plan)
     and identical(@knowledge, before.knowledge)

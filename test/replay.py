@@ -2,7 +2,7 @@
 # Shows that the emitted code does what the simulator says, so that what is tested, proved and
 # measured there carries over. A random handler's plain Python is run on the trace's sequential
 # calls, and its emitted code on the concurrent ones. Each has to make just those calls, at just
-# those times, and end in the same way.
+# those times, cancel just those that the trace does, at its times, and end in the same way.
 import asyncio
 import functools
 import json
@@ -12,6 +12,7 @@ from made_up_time import clock, loop
 from random_handlers import BUSY_SERVICES, random_services, serentak, write_handlers
 
 SEEDS = 12
+HOUR_MS = 3_600_000
 
 
 class Down(Exception):
@@ -21,6 +22,7 @@ class Down(Exception):
 async def replay(run, handler, services, emitted):
     """Runs `handler(call)` on the calls of `run`, and compares the two."""
     began, expected, unexpected = clock.now_ms, list(run["calls"]), []
+    canceled = []
 
     async def call(service, *arguments):
         # Unlike ==, JSON tells True from 1.
@@ -31,7 +33,11 @@ async def replay(run, handler, services, emitted):
             unexpected.append(json.loads(key))
             await asyncio.Event().wait()
         expected.remove(found)
-        await clock.sleep(found["end_ms"] - found["start_ms"])
+        try:
+            await clock.sleep(HOUR_MS if "canceled" in found else found["end_ms"] - found["start_ms"])
+        except asyncio.CancelledError:
+            canceled.append({**found, "end_ms": clock.now_ms - began})
+            raise
         if "failed" in found:
             raise Down(service)
         return found["reply"]
@@ -49,6 +55,10 @@ async def replay(run, handler, services, emitted):
                   if "page" in outcome or key[2] < run["elapsed_ms"] or key[0] in changers]
     assert not expected and not unexpected, f"not called: {expected}, unexpected: {unexpected}"
     assert {**outcome, "elapsed_ms": clock.now_ms - began, "calls": run["calls"]} == run, outcome
+
+    await clock.sleep(0)  # A call hears that it's canceled a turn later.
+    due = [call for call in run["calls"] if "canceled" in call]
+    assert sorted(map(json.dumps, canceled)) == sorted(map(json.dumps, due)), f"canceled: {canceled}"
 
 
 def check_trace(trace, services, plain, emitted):
