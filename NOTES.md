@@ -12,7 +12,9 @@
    wasn't taken.
 5. Merging two reads never gives me a reply from before a change.
 6. No call waits for something that it doesn't need, so my page is never slower than it was.
-7. A service that's never guessed is never called for a branch that isn't taken.
+7. A read is canceled once all its lines are known to be skipped, and otherwise only when its handler
+   ends.
+8. A service that's never guessed is never called for a branch that isn't taken.
 
 ## Other rules
 - A read may start before its branch is known, as a guess. If the branch isn't taken, its reply or
@@ -42,8 +44,12 @@
 - In emitted code, a reply that doesn't have its declared type is a failed call, and an input that
   doesn't is a TypeError. Fields that aren't declared are dropped.
 - A call that raises CancelledError has failed, unless it's the handler or the call that was canceled.
-- When an emitted handler ends, it cancels the reads that are still running, and doesn't wait for them
-  to stop. A change never outlives its handler. Nothing is retried, timed out or undone.
+- A read is canceled just once. Nothing waits for it to stop, and it never fails the page. A reply or
+  failure that arrives at that very moment counts as arrived. In emitted code, that's in the same turn
+  of the event loop.
+- `trace` ends a canceled call when it's canceled. In JSON it has `"canceled": true`, and no `reply` or
+  `failed`. It still counts in "calls per page".
+- A change never outlives its handler. Nothing is retried, timed out or undone.
 - The slowest chain is at typical delays. A search for it starts from a way to reach each call.
 - `compare` times only the runs that give a page.
 - A made-up list has at most three items, unless `--set 'size(PATH)=N'` gives it exactly N, from 0 to

@@ -74,7 +74,8 @@ The emitted module needs only Python 3.11 or later. Call `await handle_NAME(serv
 `services` maps names to async functions, which mustn't alter their arguments. If a call fails, it
 raises `CallFailed`, with the `service` and the source `line`.
 
-When a handler ends, it cancels the reads that are still running, and doesn't wait for them to stop.
+A running read is canceled as soon as every line that would use its reply is known to be skipped, or
+else when its handler ends. Nothing waits for it to stop.
 **So a read has to be safe to cancel.** If several pages share one fetch, wait for it through
 `asyncio.shield`, or one page's wrong guess can make another page fail.
 
@@ -103,6 +104,9 @@ Proved of the simulator, whatever the replies and whatever order they come in:
 - If no change to its things follows it, a read that may yet be used waits only for its arguments and
   for the earlier changes to its things. If one follows, it also waits to learn that its plan lets it
   start. No time passes while a call could start.
+- No time passes while a read runs that's known to be unwanted. Until the handler ends, only such a
+  read is marked as canceled, and never one for a line that the run may yet reach. That its timeline
+  then shows it so is only tested.
 - Whether a condition holds never changes once it's known, and never contradicts its parts under
   `not`, `and` and `or`.
 
@@ -113,15 +117,16 @@ replies to one call, would panic. All of that is only tested, and so is the rest
 - On 4,000 random handlers, both versions give the same page or failure and make the same changes, no
   change overlaps a call that touches its things (even one made on a wrong guess), and the concurrent
   one is never slower. `compare` and `trace` check the same on every run.
-- On the same handlers, with their branches, no call starts and no run ends later than a separate
-  model of what each call needs allows. Without branches, a second model gives each start exactly.
+- On the same handlers, with their branches, no call starts or stops, and no run ends, later than a
+  separate model of what each call needs allows. Without branches, a second model gives each start exactly.
 - The slowest chain has no gaps. With up to 12 tests, no made-up run at typical delays is slower. With
   more, the search still finds the known answer for 58 handlers behind 20 random checks.
 - **Nothing is proved about the emitted Python.** Two tests each run 1,300 random handlers, on 101
   sets of services, which have up to three arguments and three things, and may have no reply or delay.
-  - In one, it makes the simulator's calls at the simulator's times, and ends as the same handler does
-    in plain Python.
+  - In one, it makes and cancels the simulator's calls at the simulator's times, and ends as the same
+    handler does in plain Python.
   - In the other, services answer at once, end almost together, take 200 ms to stop, or fail with
     several kinds of error. It ends as plain Python does, makes the same changes after the same calls,
     overlaps none of them with a call that touches its things, and is never slower. That's on a
     simulated clock, which leaves out Python's own work, and with services that never queue their calls.
+  - One more handler is run with its services on one connection, which its wrong guess has to give up.

@@ -56,11 +56,12 @@ fn Audit.disturbs(self, change: Exchange, call: Exchange) -> Bool {
   })
 }
 
-// This counts calls that were started on a wrong guess too.
+// This counts calls that were started on a wrong guess too. One that's canceled may be slow to
+// stop, so it counts as running from then on.
 fn Audit.has_overlap(self, calls: [Exchange]) -> Bool {
   for index, first in calls {
     for second in calls[index + 1..] {
-      if second.start_ms >= first.end_ms { break }
+      if second.start_ms >= first.end_ms and first.ending is not :canceled { break }
       if @disturbs(first, second) or @disturbs(second, first) { return true }
     }
   }
@@ -77,6 +78,6 @@ fn Audit.has_read(self, fast: Run, read: Exchange, earlier: [Exchange], next: Ex
     from_ms <= call.start_ms
       and call.end_ms <= to_ms
       and call.request == read.request
-      and call.reply == read.reply
+      and call.ending == read.ending
   })
 }

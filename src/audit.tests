@@ -9,7 +9,13 @@ const add = 6
 
 fn call(service: Size, start_ms: Int, end_ms: Int) -> Exchange {
   request = world.Request { service, arguments: [] }
-  Exchange { site: syntax.Site { at: 0, line: 1 }, request, reply: :nothing, start_ms, end_ms }
+  Exchange {
+    site: syntax.Site { at: 0, line: 1 },
+    request,
+    ending: :replied(:nothing),
+    start_ms,
+    end_ms,
+  }
 }
 
 fn run_of(calls: [Exchange], elapsed_ms: Int = 40) -> Run {
@@ -33,4 +39,11 @@ test "each kind of breach is noticed" {
   expect breach_in(run_of([call(count, 0, 10), call(reserve, 10, 20), good[2]])) == :late_read
   expect breach_in(run_of([good[0], good[2]])) == :late_read
   expect breach_in(run_of(good, 41)) == :slower
+}
+
+test "a canceled read may still be running, and is no answer" {
+  good = [call(reserve, 0, 10), call(count, 10, 20), call(add, 20, 30)]
+  expect breach_in(run_of([Exchange { ..call(count, 0, 0), ending: :canceled }] + good)) == :overlap
+  expect breach_in(run_of([good[0], Exchange { ..good[1], ending: :canceled }, good[2]]))
+    == :late_read
 }

@@ -2,7 +2,7 @@
 import ./knowledge { Assumptions }
 import ./plan { Plan }
 import ./progress { Progress, is_change_due, is_cleared, is_read_due }
-import ./run { Exchange, Failure, Outcome, Run }
+import ./run { Ending, Exchange, Failure, Outcome, Run }
 import ./world { Request, World }
 
 // A call that has started and not ended, by its positions in the steps and in the exchanges.
@@ -27,6 +27,7 @@ pub data Rehearsal { run: Run, is_reached: List<Bool> }
 pub fn rehearse(plan: Plan, world: World, take assumed: Assumptions) -> Rehearsal {
   var simulation = Simulation { plan, world, progress: Progress(plan, world.inputs(), assumed) }
   outcome = simulation.finish()
+  simulation.cancel_flights(_ => true)
   is_reached = plan.steps.map(step => simulation.progress.knowledge.truth(step.guard) == true)
   run = Run { exchanges: simulation.exchanges, outcome, elapsed_ms: simulation.now_ms }
   Rehearsal { run, is_reached }
@@ -34,6 +35,7 @@ pub fn rehearse(plan: Plan, world: World, take assumed: Assumptions) -> Rehearsa
 
 fn Simulation.finish(edit self) -> Outcome {
   loop {
+    @cancel_wrong_guesses()
     match @progress.turn() {
       :respond => return @page()
       :report_failure(index) => {
@@ -49,13 +51,33 @@ fn Simulation.finish(edit self) -> Outcome {
   }
 }
 
+fn Simulation.cancel_wrong_guesses(edit self) {
+  claim @progress.runs_no_wrong_guess()
+
+  wrong = @progress.cancel_wrong_guesses()
+  if not wrong.is_empty() { @cancel_flights(flight => wrong.has(flight.step)) }
+}
+
+fn Simulation.cancel_flights(edit self, is_canceled: fn(Flight) -> Bool) {
+  for flight in @flights.unordered() {
+    if not is_canceled(flight) { continue }
+    edit exchange = @exchanges[flight.exchange]
+    exchange.ending = :canceled
+    exchange.end_ms = @now_ms
+  }
+
+  @flights.retain(flight => not is_canceled(flight), lands_before)
+}
+
 fn Simulation.start_reads(edit self) {
-  proved require no_change_is_due(@progress)
+  proved require no_change_is_due(@progress) and @progress.runs_no_wrong_guess()
   claim no_change_is_due(@progress) and no_read_is_due(@progress, @progress.states.size)
+  claim @progress.runs_no_wrong_guess()
 
   for index in 0..@progress.states.size {
     // Starting a read can't make another call due, so one pass is enough.
     invariant no_change_is_due(@progress) and no_read_is_due(@progress, index)
+    invariant @progress.runs_no_wrong_guess()
 
     if @progress.may_start_read(index) { @start(index) }
   }
@@ -90,7 +112,7 @@ fn Simulation.start(edit self, index: Size) {
   @exchanges.push(Exchange {
     site: step.site,
     request,
-    reply: answer.reply,
+    ending: Ending.of(answer.reply),
     start_ms: @now_ms,
     end_ms,
   })
@@ -107,7 +129,7 @@ fn Simulation.land_next_calls(edit self) {
   @now_ms = @flights.peek()?.end_ms else panic("a handler that waits has a call running")
   while @flights.peek()?.end_ms == @now_ms and @flights.pop(lands_before) is some(flight) {
     exchange = @exchanges[flight.exchange]
-    if exchange.reply is not none { @world.apply(exchange.request) }
-    @progress.end(flight.step, exchange.reply)
+    if exchange.ending is :replied(_) { @world.apply(exchange.request) }
+    @progress.end(flight.step, exchange.reply())
   }
 }

@@ -154,6 +154,7 @@ test "with branches, no call waits for something that it doesn't need" {
 
 test "no call runs on once all its lines are known to be skipped, or its handler has ended" {
   set_time_limit(120s)
+  var canceled = 0, just_in_time = 0
   for handler_seed in 0..4000 {
     source = random_source.source(handler_seed)
     program = checker.read_program(source)
@@ -168,9 +169,15 @@ test "no call runs on once all its lines are known to be skipped, or its handler
       for call in run.exchanges {
         stop_ms = min(due.stops_ms[call.site.at], run.elapsed_ms)
         if call.end_ms > stop_ms { panic("a late stop with seed {seed} in\n{source}") }
+        if call.ending is not :canceled or call.end_ms == run.elapsed_ms { continue }
+        canceled += 1
+        if call.end_ms == stop_ms { just_in_time += 1 }
       }
     }
   }
+
+  // The audit sees to it that a call which is canceled wasn't needed.
+  expect canceled > 1000 and just_in_time * 100 >= canceled * 95
 }
 
 table Modeled | delay_ms: Int | is_change: Bool | is_about_stock: Bool {

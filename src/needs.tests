@@ -149,7 +149,7 @@ fn Model.call(edit self, call: Call, place: Place) -> Timed {
   arguments_ms = latest(call.arguments.map(argument => @evaluate(argument, place)))
   @calls.push(WrittenCall { call, gates: place.gates, arguments_ms })
   exchange = @made.get(call.site.at) else return :unknown
-  Timed.of(exchange.reply else return :unknown, exchange.end_ms)
+  Timed.of(exchange.reply() else return :unknown, exchange.end_ms)
 }
 
 // Goes through both sides of every `if`. Returns none if the block always returns.
@@ -211,7 +211,7 @@ fn Model.disturbs(self, change: WrittenCall, read: WrittenCall) -> Bool {
 // Returns when a call is known to be skipped, or to be reached and to have succeeded.
 fn Model.over_ms(self, written: WrittenCall) -> Int {
   exchange = @made.get(written.call.site.at)
-  success_ms = if exchange is some(made) and made.reply is not none {
+  success_ms = if exchange is some(made) and made.ending is :replied(_) {
     made.end_ms
   } else {
     never_ms
@@ -247,7 +247,7 @@ fn Model.due_ms(self, index: Size) -> Int {
 fn Model.end_ms(self) -> Int {
   var end_ms = @turn_ms(@calls.size)
   for index, written in @calls {
-    if @made.get(written.call.site.at) is some(exchange) and exchange.reply is none {
+    if @made.get(written.call.site.at) is some(exchange) and exchange.ending is :failed {
       end_ms = min(end_ms, max(exchange.end_ms, max(open_ms(written.gates), @turn_ms(index))))
     }
   }

@@ -5,7 +5,7 @@ import ./plan { Plan, has_later_change, is_used_before }
 import ./steps { Step, changes_what_it_touches }
 import ./value { Value }
 
-pub type CallState = not_started | running | succeeded | failed
+pub type CallState = not_started | running | succeeded | failed | canceled
 
 // There's one state for each step. A merged step has its maker's.
 pub type Progress {
@@ -18,6 +18,7 @@ pub type Progress {
     and @knowledge.is_sound()
     and @knowledge.knows_constants()
   claim every index, state in @states { state is :not_started or is_cleared(self, index) }
+  claim every index, state in @states { state is not :canceled or is_wrong_guess(self, index) }
 
 pub fn Progress.new(plan: Plan, inputs: Map<Text, Value>, take assumed: Assumptions) -> Progress {
   knowledge = Knowledge(plan.flow, inputs, assumed)
@@ -47,8 +48,8 @@ pub spec fn is_cleared(progress: Progress, index: Int) -> Bool {
   }
 }
 
-// Once a call has started, no earlier one that it conflicts with is running or has failed, even one
-// that was started on a wrong guess. As this is always so, none can start afterward either.
+// Once a call has started, no earlier one that it conflicts with is running, has failed or was
+// canceled, even one that was a wrong guess. As this is always so, none can start afterward either.
 pub proof fn conflicting_calls_keep_their_order(progress: Progress, first: Size, second: Size) {
   require first < second < progress.plan.steps.size
   require changes_what_it_touches(progress.plan.steps[first], progress.plan.steps[second])
@@ -180,6 +181,31 @@ pub spec fn is_wrong_guess(progress: Progress, index: Int) -> Bool {
 
 pub spec fn Progress.runs_no_wrong_guess(self) -> Bool {
   every index, state in @states { not (state is :running and is_wrong_guess(self, index)) }
+}
+
+// Cancels the running reads that are known not to be wanted, and returns their positions.
+pub fn Progress.cancel_wrong_guesses(edit self) -> Set<Size> {
+  claim @runs_no_wrong_guess()
+
+  var wrong = Set<Size>()
+  for index in 0..@states.size {
+    if @states[index] is :running
+        and @plan.starts[index] is :read(read)
+        and @knowledge.truth(read.wanted) == false {
+      @states[index] = :canceled
+      wrong.add(index)
+    }
+  }
+
+  wrong
+}
+
+// No run that's still possible reaches a line whose call has been canceled.
+pub proof fn no_needed_call_is_canceled(progress: Progress, line: Size, truths: Truths) {
+  require line < progress.plan.steps.size
+  require progress.knowledge.agrees_with(truths)
+    and steps.is_reached(progress.plan.steps[line], truths)
+  claim progress.states[progress.plan.steps[line].maker] is not :canceled
 }
 
 pub spec fn Progress.has_only_started(self, before: Progress, index: Int) -> Bool {

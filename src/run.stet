@@ -3,9 +3,17 @@ import ./syntax { Site }
 import ./value { Value }
 import ./world { Request }
 
-// One call of a service. One that fails has no reply. If the handler ends first, the call is
-// abandoned, and this says how it would have ended.
-pub data Exchange { site: Site, request: Request, reply: Value?, start_ms: Int, end_ms: Int }
+pub type Ending = replied(Value) | failed | canceled
+
+// A call that fails has no reply.
+pub fn Ending.of(take reply: Value?) -> Ending { :replied(reply else return :failed) }
+
+// One call of a service. One that's canceled ends at that moment, though it may be slow to stop.
+pub data Exchange { site: Site, request: Request, ending: Ending, start_ms: Int, end_ms: Int }
+
+pub fn Exchange.reply(self) -> Value? {
+  if @ending is :replied(reply) { reply } else { none }
+}
 
 // `service` is a position in the program's services.
 pub data Failure { service: Size, site: Site }

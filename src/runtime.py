@@ -123,7 +123,7 @@ class Call(Cell):
 
     def start(self, after=(), only_if=None, guess=None):
         """Makes the call once all of `after` are known and `only_if` is true, unless `guess` is
-        known to be false by then."""
+        known to be false by then. If it turns out false later, the call is canceled."""
         self._task = asyncio.create_task(self._run(after, only_if, guess))
         self._page.tasks.append(self._task)
 
@@ -139,6 +139,8 @@ class Call(Cell):
             await only_if.arrival()
         if any(cell is not None and cell.value is False for cell in (only_if, guess)):
             return
+        if guess is not None:
+            derive([guess], lambda: self._cancel_unless(guess.value))
 
         arguments = self._arguments()
         try:
@@ -153,9 +155,21 @@ class Call(Cell):
         else:
             self._learn(reply)
 
+    def _cancel_unless(self, is_wanted):
+        # This takes a turn of the loop, so that a reply that arrives at the same moment still counts.
+        if not is_wanted:
+            asyncio.get_running_loop().call_soon(cancel, self._task)
+
 
 # Canceled reads that haven't stopped yet. The event loop only refers weakly to its tasks.
 STOPPING = set()
+
+
+def cancel(task):
+    """Cancels a task just once, since a second time would cut short its cleaning up."""
+    if task not in STOPPING and task.cancel():
+        STOPPING.add(task)
+        task.add_done_callback(STOPPING.discard)
 
 
 class Page:
@@ -174,6 +188,4 @@ class Page:
 
     async def __aexit__(self, *_):
         for task in self.tasks:
-            if task.cancel():
-                STOPPING.add(task)
-                task.add_done_callback(STOPPING.discard)
+            cancel(task)

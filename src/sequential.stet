@@ -1,6 +1,6 @@
 // Runs a handler as it's written, one call at a time. This defines what a handler means, so it
 // works on the syntax and shares nothing with the compiler.
-import ./run { Exchange, Failure, Outcome, Run }
+import ./run { Ending, Exchange, Failure, Outcome, Run }
 import ./syntax { Call, Expression, Handler, Statement }
 import ./value { Value }
 import ./world { Request, World }
@@ -66,7 +66,7 @@ fn Interpreter.call(edit self, call: Call) -> Value {
   @exchanges.push(Exchange {
     site: call.site,
     request,
-    reply: answer.reply,
+    ending: Ending.of(answer.reply),
     start_ms: @now_ms,
     end_ms,
   })

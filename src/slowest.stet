@@ -120,7 +120,8 @@ fn climb(plan: Plan, made_up: World, tests: [NodeId]) -> Attempt {
 fn chain_of(plan: Plan, rehearsal: Rehearsal) -> List<Link> {
   step_at =
     Map.of_pairs(List.filled_by(plan.steps.size, index => (plan.steps[index].site.at, index)))
-  links = rehearsal.run.exchanges.map(call => {
+  links = rehearsal.run.exchanges.filter_map(call => {
+    if call.ending is :canceled { return none }  // Nothing waits for it.
     step = step_at.get(call.site.at) else panic("every call comes from a step")
     Link { step, start_ms: call.start_ms, end_ms: call.end_ms }
   })

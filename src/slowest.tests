@@ -17,6 +17,11 @@ test "the chain follows data, changes and conditions" {
   expect steps_of(slowest_of("if yes() \{ count(1) } reserve(1)")) == [0, 1, 2]
 }
 
+test "a guess that's canceled just as a call starts isn't in the chain" {
+  case = slowest_of("c = yes() n = 1 if c \{ n = slow(0) } m = slow(n) if not c \{ slow(m + 1) }")
+  expect (case.elapsed_ms, steps_of(case)) == (230, [0, 2, 3])
+}
+
 test "the slowest branch is found, however rarely it's taken" {
   case = slowest_of("if quick(0) * 3 == 999_999 \{ add(1) } else \{ count(1) }")
   expect (case.elapsed_ms, case.sequential_ms, steps_of(case)) == (60, 60, [0, 1])

@@ -28,30 +28,26 @@ pub fn Trace.chart(self) -> Text {
 }
 
 fn Trace.rows(self, run: Run) -> Text {
-  rows: List<List<Text>> = run.exchanges.map(call => {
-    // A call that's still running when the handler ends is canceled.
-    end_ms = min(call.end_ms, run.elapsed_ms)
-    [
-      "{call.start_ms}",
-      "{end_ms}",
-      bar(call.start_ms, end_ms, @written.elapsed_ms),
-      "{call.request.spelling(@services)}{@remark(call, run)}",
-    ]
-  })
+  rows: List<List<Text>> = run.exchanges.map(call => [
+    "{call.start_ms}",
+    "{call.end_ms}",
+    bar(call.start_ms, call.end_ms, @written.elapsed_ms),
+    "{call.request.spelling(@services)}{@remark(call)}",
+  ])
 
   aligned = unicode.format_table(rows, [:right, :right])
   aligned.lines().map(line => "  {line}\n").join("")
 }
 
-fn Trace.remark(self, call: Exchange, run: Run) -> Str {
-  if call.end_ms > run.elapsed_ms { return " (not needed, canceled)" }
+fn Trace.remark(self, call: Exchange) -> Str {
   is_needed =
-    @written.exchanges.any(made => made.request == call.request and made.reply == call.reply)
-  match (is_needed, call.reply) {
-    (true, some(_)) => ""
-    (true, none) => " (failed)"
-    (false, some(_)) => " (not needed)"
-    (false, none) => " (not needed, failed)"
+    @written.exchanges.any(made => made.request == call.request and made.ending == call.ending)
+  match (is_needed, call.ending) {
+    (_, :canceled) => " (not needed, canceled)"
+    (true, :replied(_)) => ""
+    (true, :failed) => " (failed)"
+    (false, :replied(_)) => " (not needed)"
+    (false, :failed) => " (not needed, failed)"
   }
 }
 
@@ -93,7 +89,11 @@ fn Trace.run_record(self, run: Run) -> Value {
     ("arguments", :list(call.request.arguments)),
     ("start_ms", value.of_int(call.start_ms)),
     ("end_ms", value.of_int(call.end_ms)),
-    if call.reply is some(reply) { ("reply", reply) } else { ("failed", :bool(true)) },
+    match call.ending {
+      :replied(reply) => ("reply", reply)
+      :failed => ("failed", :bool(true))
+      :canceled => ("canceled", :bool(true))
+    },
   ]))
 
   record([outcome, ("calls", :list(calls)), ("elapsed_ms", value.of_int(run.elapsed_ms))])

@@ -19,24 +19,31 @@ class Down(Exception):
     pass
 
 
+def key_of(call):
+    # Unlike ==, JSON tells True from 1.
+    return json.dumps([call["service"], call["arguments"], call["start_ms"]])
+
+
 async def replay(run, handler, services, emitted):
     """Runs `handler(call)` on the calls of `run`, and compares the two."""
     began, expected, unexpected = clock.now_ms, list(run["calls"]), []
     canceled = []
 
     async def call(service, *arguments):
-        # Unlike ==, JSON tells True from 1.
         key = json.dumps([service, arguments, clock.now_ms - began], sort_keys=True)
-        found = next((c for c in expected
-                      if json.dumps([c["service"], c["arguments"], c["start_ms"]]) == key), None)
+        found = next((c for c in expected if key_of(c) == key), None)
         if found is None:
             unexpected.append(json.loads(key))
             await asyncio.Event().wait()
         expected.remove(found)
+        if "canceled" in found:
+            # Two equal calls that start together can't be told apart, so both get any answer.
+            twins = (c for c in run["calls"] if key_of(c) == key and c["end_ms"] > found["end_ms"])
+            found = next((c for c in twins if "canceled" not in c), {**found, "end_ms": HOUR_MS})
         try:
-            await clock.sleep(HOUR_MS if "canceled" in found else found["end_ms"] - found["start_ms"])
+            await clock.sleep(found["end_ms"] - found["start_ms"])
         except asyncio.CancelledError:
-            canceled.append({**found, "end_ms": clock.now_ms - began})
+            canceled.append((key, clock.now_ms - began))
             raise
         if "failed" in found:
             raise Down(service)
@@ -57,8 +64,8 @@ async def replay(run, handler, services, emitted):
     assert {**outcome, "elapsed_ms": clock.now_ms - began, "calls": run["calls"]} == run, outcome
 
     await clock.sleep(0)  # A call hears that it's canceled a turn later.
-    due = [call for call in run["calls"] if "canceled" in call]
-    assert sorted(map(json.dumps, canceled)) == sorted(map(json.dumps, due)), f"canceled: {canceled}"
+    due = [(key_of(call), call["end_ms"]) for call in run["calls"] if "canceled" in call]
+    assert sorted(canceled) == sorted(due), f"canceled: {canceled}"
 
 
 def check_trace(trace, services, plain, emitted):

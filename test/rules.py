@@ -3,6 +3,7 @@
 # These services do what made-up ones don't: they answer without waiting, end a few turns of the
 # event loop apart, take long to stop or ignore being canceled, and fail with several kinds of error.
 import asyncio
+import collections
 import functools
 import json
 import random
@@ -31,6 +32,7 @@ class World:
         self.seed = seed
         self.histories = dict.fromkeys("xyz", 0)
         self.running = []
+        self.kept = collections.Counter()  # Calls that weren't canceled before the handler ended.
         self.succeeded = set()
         self.changes = []  # Each change, with the calls that had succeeded when it started.
         self.breaches = []  # These aren't raised, since a wrong guess's error would be dropped.
@@ -50,9 +52,10 @@ class World:
             self.changes.append((request, set(self.succeeded)))
 
         rng = random.Random(f"{self.seed} {request}")
+        self.kept[request] += 1
         self.running.append(service)
         try:
-            await self.take_time(service, rng)
+            await self.take_time(service, rng, request)
         finally:
             self.running.remove(service)
 
@@ -63,15 +66,17 @@ class World:
             self.histories[thing] += 1
         return make_up(rng, service.reply)
 
-    async def take_time(self, service, rng):
+    async def take_time(self, service, rng, request):
         try:
             if rng.random() < 0.6:
                 await clock.sleep(service.delay_ms * rng.choice([1, 1, 5]))
             for _ in range(rng.choice([0, 0, 1, 2, 5])):
                 await asyncio.sleep(0)
         except asyncio.CancelledError:
-            if service.changes or not self.has_ended:
+            if service.changes:
                 self.breaches.append(f"{service.name} was canceled")
+            if not self.has_ended:
+                self.kept[request] -= 1
             await clock.sleep(STOP_MS)
             if rng.random() < 0.5:
                 raise
@@ -106,6 +111,7 @@ async def check_run(name, services, plain, emitted, seed):
     for (change, done), (_, earlier) in zip(fast.changes, written.changes):
         assert done >= earlier, f"{change} started before {earlier - done} had succeeded"
     assert fast.succeeded >= written.succeeded, "a call was left out, or moved past a change"
+    assert all(fast.kept[request] for request in written.kept), "a call that's needed was canceled"
     assert fast_ms <= written_ms, f"{fast_ms} ms in place of {written_ms}"
 
 

@@ -69,7 +69,7 @@ class Runtime(unittest.IsolatedAsyncioTestCase):
         page = await emitted.handle_page(self.services({**PRODUCT, "cost": 1}), {"id": 7})
         self.assertEqual(page, PRODUCT)
         await settle()
-        self.assertEqual(self.log, ["add 7", "slow canceled"])
+        self.assertEqual(self.log, ["slow canceled", "add 7"])
 
     def slow_to_stop(self, reply):
         """Returns services whose `slow` goes on after it's canceled, until `may_stop` is set."""
@@ -89,7 +89,7 @@ class Runtime(unittest.IsolatedAsyncioTestCase):
         page = await asyncio.wait_for(emitted.handle_page(self.slow_to_stop(PRODUCT), {"id": 7}), 5)
         self.assertEqual(page, PRODUCT)
         await settle()
-        self.assertEqual(self.log, ["add 7", "slow canceled"])
+        self.assertEqual(self.log, ["slow canceled", "add 7"])
         self.may_stop.set()
         await settle()
 
