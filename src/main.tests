@@ -223,6 +223,74 @@ test "a canceled call counts among the calls per page" with scenarios {
   })
 }
 
+const tiers = """
+  things points
+  service members.tier(id: int) -> text takes 30ms
+  service points.gold(id: int) takes 100ms changes points
+  service points.silver(id: int) takes 80ms changes points
+  handler page(id: int) \{
+    tier = members.tier(id)
+    if tier == "gold" \{ points.gold(id) }
+    if tier == "silver" \{ points.silver(id) }
+    return tier
+  }
+  """
+
+test "the slowest chain takes one text for a value" with scenarios {
+  with_source(tiers, () => {
+    expect run_command("plan in").stdout == """
+      page: 3 calls, 3 after merging
+
+      #  line  call            takes  conditions from  waits for
+      1     6  members.tier    30 ms                   nothing
+      2     7  points.gold    100 ms  1                all earlier calls, as it changes points
+      3     8  points.silver   80 ms  1                all earlier calls, as it changes points
+
+      Slowest chain: 130 ms, where the same branches take 130 ms in sequence
+      1  members.tier   0  to   30 ms
+      2  points.gold   30  to  130 ms
+      Those branches skip 3.
+
+      """
+  })
+}
+
+const alerts = """
+  things alerts
+  service stock.count(id: int) -> int takes 20ms
+  service alerts.low(id: int) takes 50ms changes alerts
+  service alerts.plenty(id: int) takes 70ms changes alerts
+  service alerts.out(id: int) takes 40ms changes alerts
+  handler page(id: int) \{
+    left = stock.count(id)
+    if left < 5 \{ alerts.low(id) }
+    if 4 < left \{ alerts.plenty(id) }
+    if left == 0 \{ alerts.out(id) }
+    return left
+  }
+  """
+
+test "the slowest chain takes one whole number for a value" with scenarios {
+  with_source(alerts, () => {
+    expect run_command("plan in").stdout == """
+      page: 4 calls, 4 after merging
+
+      #  line  call           takes  conditions from  waits for
+      1     7  stock.count    20 ms                   nothing
+      2     8  alerts.low     50 ms  1                all earlier calls, as it changes alerts
+      3     9  alerts.plenty  70 ms  1                all earlier calls, as it changes alerts
+      4    10  alerts.out     40 ms  1                all earlier calls, as it changes alerts
+
+      Slowest chain: 110 ms, where the same branches take 110 ms in sequence
+      1  stock.count   0  to   20 ms
+      2  alerts.low   20  to   70 ms
+      4  alerts.out   70  to  110 ms
+      Those branches skip 3.
+
+      """
+  })
+}
+
 test "compile prints a module, with every handler or the one that's asked for" with scenarios {
   with_source(marketplace, () => {
     expect run_command("compile in").stdout.count("async def handle_") == 2

@@ -32,6 +32,11 @@ test "a chain doesn't join calls that exclude each other" {
   expect slowest_of("if on \{ add(1) } reserve(1) if not on \{ add(2) }").elapsed_ms == 90
 }
 
+test "the search takes one number for a value too" {
+  case = slowest_of(List.filled_by(20, n => "if quick(0) == {n} \{ add({n}) }").join(" "))
+  expect case.elapsed_ms == 10 + 50 and not case.is_exhaustive
+}
+
 test "with many conditions, the search gets past the early returns" {
   body = List.filled_by(20, n => "if quick({n}) > 0 \{ return 1 } if count({n}) > 0 \{ add({n}) }")
   case = slowest_of(body.join(" "))
