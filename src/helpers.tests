@@ -18,8 +18,8 @@ const declarations = [
   "service fee(route: \{ from: int, to: int }) -> int takes 10ms",
 ]
 
-pub fn program_of(body: Str) -> Program {
-  checker.read_program("{declarations.join(" ")} handler page(on: bool, off: bool) \{ {body} }")
+pub fn program_of(body: Str, inputs: Str = "on: bool, off: bool") -> Program {
+  checker.read_program("{declarations.join(" ")} handler page({inputs}) \{ {body} }")
 }
 
 // Every bool is what its name says, and every number is fixed.

@@ -1,7 +1,9 @@
 import ./checker
 import ./helpers
 import ./random_source
+import ./sequential
 import ./syntax { Program }
+import ./value
 
 fn slowest_in(program: Program) -> SlowestCase {
   find(program.services, program.handlers[0], Plan(program.services, program.handlers[0]))
@@ -110,4 +112,66 @@ test "the chain has no gaps, and no made-up run at typical delays is slower" {
       expect run.elapsed_ms <= case.elapsed_ms
     }
   }
+}
+
+// Returns a test of `on`, or one that compares a number or a text with a written one.
+fn random_test(edit rng: random.Rng) -> Text {
+  if rng.below(8) == 0 { return "on" }
+  is_text = rng.below(4) == 0
+  symbol = ["==", "!=", "<", "<=", ">", ">="][rng.below(if is_text { 2 } else { 6 })]
+  var sides: List<Text> = if is_text {
+    ["tier", "\"{rng.below(3)}\""]
+  } else {
+    [["quick(0)", "quick(0)", "n"][rng.below(3)], "{[-1, 0, 1, 3, 6][rng.below(5)]}"]
+  }
+
+  rng.shuffle(edit sides)
+  sides.join(" {symbol} ")
+}
+
+fn random_branch(at: Int, edit rng: random.Rng) -> Text {
+  var condition = random_test(edit rng)
+  if rng.below(2) == 0 {
+    condition.add([" and ", " or "][rng.below(2)] + random_test(edit rng))
+  }
+
+  call = ["add", "reserve", "count", "slow"][rng.below(4)]
+  "if {condition} \{ {call}({at}) {if rng.below(6) == 0 { "return 1" } else { "" }} }"
+}
+
+// Returns the times of each version, for values that answer those tests in every possible way.
+fn times_of_every_run(program: Program) -> List<(Int, Int)> {
+  handler = program.handlers[0]
+  plan = Plan(program.services, handler)
+  var times = List<(Int, Int)>()
+  for choice in 0..800 {
+    fixed: Map<Text, value.Value> = Map.of_pairs([
+      ("quick", value.of_int(choice % 10 - 2)),
+      ("n", value.of_int(choice / 10 % 10 - 2)),
+      ("tier", :text("{choice / 100 % 4}")),
+      ("on", :bool(choice >= 400)),
+    ])
+    scenario = Scenario { fixed }
+    made_up = World(program.services, handler, scenario)
+    fast = concurrent.simulate(plan, made_up)
+    times.push((fast.elapsed_ms, sequential.simulate(handler, made_up).elapsed_ms))
+  }
+
+  times
+}
+
+test "if tests compare values with written ones, the chain is that of the slowest real run" {
+  set_time_limit(120s)
+  var searches = 0
+  for seed in 0..120 {
+    var rng = random.new(seed)
+    body = List.filled_by(1 + seed % 20, at => random_branch(at, edit rng)).join(" ")
+    program = helpers.program_of("{body} return 0", "on: bool, n: int, tier: text")
+    case = slowest_in(program)
+    expect (body, some((case.elapsed_ms, case.sequential_ms)))
+      == (body, times_of_every_run(program).max())
+    if not case.is_exhaustive { searches += 1 }
+  }
+
+  expect searches > 40
 }
