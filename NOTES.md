@@ -51,6 +51,9 @@
   `failed`. It still counts in "calls per page".
 - A change never outlives its handler. Nothing is retried, timed out or undone.
 - The slowest chain is at typical delays. A search for it starts from a way to reach each call.
+- Where tests compare the same value with a written number or text, on either side, the slowest chain
+  takes only answers that one whole number or text could give together. "The same value" means what it
+  does for arguments. If that value is written too, as in `1 > 2`, the test has its real answer.
 - `compare` times only the runs that give a page.
 - A made-up list has at most three items, unless `--set 'size(PATH)=N'` gives it exactly N, from 0 to
   1,000. Any other N, or a path that isn't a list, is a bad option.

@@ -23,8 +23,11 @@ Build it with `stet build`, which writes tmp/main. Then:
     13  history.add      160  to  175 ms
     14  history.recent   175  to  195 ms
 
-It treats different tests as independent, so it may join branches that no run takes together, such as
-`n == 1` and `n == 2`. With more than 12 tests it searches, and says that a slower case may exist.
+Where tests compare the same value with a written number or text, as `n == 1` and `5 < n` do, it takes
+only answers that one whole number or text could give together. Values are the same if they're computed
+in the same way from the same inputs and replies. **Other tests count as independent,** so it may still
+join branches that no run takes together, such as `a < b` and `b < a`, or `n == 1` and `n + 1 == 5`.
+With more than 12 tests it searches, by the same rule, and says that a slower case may exist.
 
 `compare` runs both versions 1,000 times on made-up replies, with uneven delays and some failures:
 
@@ -110,6 +113,10 @@ Proved of the simulator, whatever the replies and whatever order they come in:
 - Whether a condition holds never changes once it's known, and never contradicts its parts under
   `not`, `and` and `or`.
 
+Proved of the slowest chain: if some number gives all the answers that are asked of a value's tests,
+then so does the number that's picked for it. Finding those tests, and answering them from that number,
+is only tested.
+
 The proofs take the declarations, and each call's arguments and conditions, as given: reading those
 from the source isn't proved. They don't say how soon a value becomes known, that the page has the
 right contents, that the times shown are right, or that a run ends. A run that got stuck, or had two
@@ -121,6 +128,8 @@ replies to one call, would panic. All of that is only tested, and so is the rest
   separate model of what each call needs allows. Without branches, a second model gives each start exactly.
 - The slowest chain has no gaps. With up to 12 tests, no made-up run at typical delays is slower. With
   more, the search still finds the known answer for 58 handlers behind 20 random checks.
+- On 120 random handlers that compare values with written numbers and texts, the slowest chain takes
+  just as long as the slowest real run, whether or not it's found by a search.
 - **Nothing is proved about the emitted Python.** Two tests each run 1,300 random handlers, on 101
   sets of services, which have up to three arguments and three things, and may have no reply or delay.
   - In one, it makes and cancels the simulator's calls at the simulator's times, and ends as the same

@@ -1,12 +1,13 @@
 // Finds the branches that make a plan slowest at its typical delays, and the chain of calls that
 // sets that time. The longest path in the graph won't do, as it may join calls that exclude each
-// other. So this runs the plan, with its conditions forced each way.
+// other. So this runs the plan, with its tests forced each way that they can go together.
 import random
+import ./answers { Answers }
 import ./concurrent { Rehearsal }
 import ./flow { NodeId }
 import ./knowledge { Assumptions }
 import ./plan { Plan }
-import ./steering { flip }
+import ./steering
 import ./syntax { Handler, Service }
 import ./world { Scenario, World }
 
@@ -23,19 +24,19 @@ pub data SlowestCase {
   is_exhaustive: Bool,
 }
 
-type Attempt { assumed: Assumptions, rehearsal: Rehearsal, sequential_ms: Int }
+type Attempt { answers: Answers, rehearsal: Rehearsal, sequential_ms: Int }
 
 // Of two cases that take as long, the one with more to do is the better illustration.
 fn Attempt.cost(self) -> (Int, Int) { (@rehearsal.run.elapsed_ms, @sequential_ms) }
 
-fn attempt(plan: Plan, made_up: World, assumed: Assumptions) -> Attempt {
-  rehearsal = concurrent.rehearse(plan, made_up, copy assumed)
+fn attempt(plan: Plan, made_up: World, answers: Answers) -> Attempt {
+  rehearsal = concurrent.rehearse(plan, made_up, copy answers.assumed)
   var sequential_ms = 0
   for index, step in plan.steps {
     if rehearsal.is_reached[index] { sequential_ms += made_up.services[step.service].typical_ms }
   }
 
-  Attempt { assumed, rehearsal, sequential_ms }
+  Attempt { answers, rehearsal, sequential_ms }
 }
 
 pub fn find(services: [Service], handler: Handler, plan: Plan) -> SlowestCase {
@@ -79,23 +80,27 @@ fn tests_in(plan: Plan) -> List<NodeId> {
 }
 
 fn try_all(plan: Plan, made_up: World, tests: [NodeId]) -> Attempt {
-  var worst = attempt(plan, made_up, Map.of(tests, test => (test, false)))
-  for combination in 1..(1 << tests.size) {
+  var worst: Attempt? = none
+  for combination in 0..(1 << tests.size) {
     var assumed = Assumptions()
     for bit, test in tests { assumed[test] = ((combination >> bit) & 1) == 1 }
-    next = attempt(plan, made_up, assumed)
-    if next.cost() > worst.cost() { worst = next }
+    answers = Answers(plan.flow, copy assumed)
+    if answers.assumed != assumed { continue }
+
+    next = attempt(plan, made_up, answers)
+    if worst is not some(so_far) or next.cost() > so_far.cost() { worst = next }
   }
 
-  worst
+  worst else panic("any values answer the tests in some way")
 }
 
 // Steers to each call in turn, and returns the slowest case on the way.
 fn tour(plan: Plan, made_up: World, tests: [NodeId], edit rng: random.Rng) -> Attempt {
-  var assumed = Map.of(tests, test => (test, false)), worst = attempt(plan, made_up, assumed)
+  var answers = Answers(plan.flow, Map.of(tests, test => (test, false)))
+  var worst = attempt(plan, made_up, answers)
   for guard in Set.of(plan.steps.map(step => step.guard)) {
-    assumed = steering.steer(plan.flow, copy assumed, guard, edit rng) else continue
-    next = attempt(plan, made_up, assumed)
+    answers = steering.steer(plan.flow, copy answers, guard, edit rng) else continue
+    next = attempt(plan, made_up, answers)
     if next.cost() > worst.cost() { worst = next }
   }
 
@@ -106,10 +111,13 @@ fn tour(plan: Plan, made_up: World, tests: [NodeId], edit rng: random.Rng) -> At
 fn climb(plan: Plan, made_up: World, tests: [NodeId]) -> Attempt {
   var rng = random.new(1), worst = tour(plan, made_up, tests, edit rng)
   for turn in 0..(1 << max_exhaustive_tests) {
-    var assumed = copy worst.assumed
-    flip(edit assumed, tests[turn % tests.size])
-    if turn >= tests.size and rng.below(2) == 0 { flip(edit assumed, tests[rng.below(tests.size)]) }
-    next = attempt(plan, made_up, assumed)
+    var answers = copy worst.answers
+    answers.flip(plan.flow, tests[turn % tests.size])
+    if turn >= tests.size and rng.below(2) == 0 {
+      answers.flip(plan.flow, tests[rng.below(tests.size)])
+    }
+
+    next = attempt(plan, made_up, answers)
     if next.cost() >= worst.cost() { worst = next }
   }
 

@@ -39,6 +39,37 @@ test "the search takes one number for a value too" {
   expect case.elapsed_ms == 10 + 50 and not case.is_exhaustive
 }
 
+const most = "9223372036854775807"
+
+table Pair         | first: Str            | second: Str           | can_both_hold: Bool {
+  no_gap           | "quick(0) > 4"        | "5 > quick(0)"        | false
+  one_between      | "quick(0) > 4"        | "6 > quick(0)"        | true
+  opposite         | "quick(0) == -1"      | "-1 != quick(0)"      | false
+  beyond_64_bits   | "quick(0) >= {most}"  | "quick(0) != {most}"  | true
+  same_arithmetic  | "quick(0) + 1 == 1"   | "quick(0) + 1 == 2"   | false
+  both_written     | "1 == 1"              | "2 == 1"              | false
+  written_texts    | `"a" == "a"`          | `"a" != "b"`          | true
+  other_arguments  | "quick(0) == 1"       | "quick(1) == 2"       | true
+  other_arithmetic | "quick(0) == 1"       | "quick(0) + 0 == 2"   | true
+  neither_written  | "quick(0) < quick(1)" | "quick(1) < quick(0)" | true
+}
+
+test "tests of the same value go together, and others are independent" {
+  pair = each(Pair.all)
+  case = slowest_of("if {pair.first} \{ add(1) } if {pair.second} \{ add(2) }")
+  expect case.skipped.is_empty() == pair.can_both_hold
+}
+
+test "a read that's made again after a change is another value" {
+  expect slowest_of("if count(0) == 1 \{ reserve(1) } if count(0) == 2 \{ add(1) }").skipped == []
+}
+
+test "the search finds the one number that gets past every check" {
+  checks = List.filled_by(200, at => if at == 137 { "" } else { "if n == {at} \{ return 1 }" })
+  case = slowest_of("n = quick(0) if n < 0 or n > 199 \{ return 1 } {checks.join(" ")} add(1)")
+  expect (case.elapsed_ms, steps_of(case)) == (60, [0, 1])
+}
+
 test "with many conditions, the search gets past the early returns" {
   body = List.filled_by(20, n => "if quick({n}) > 0 \{ return 1 } if count({n}) > 0 \{ add({n}) }")
   case = slowest_of(body.join(" "))
@@ -160,6 +191,7 @@ fn times_of_every_run(program: Program) -> List<(Int, Int)> {
   times
 }
 
+// On other seeds a search can come out low, about once in 500.
 test "if tests compare values with written ones, the chain is that of the slowest real run" {
   set_time_limit(120s)
   var searches = 0

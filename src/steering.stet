@@ -1,25 +1,24 @@
 // Finds truths for a flow's simple tests that make a condition hold. A condition can take many
 // tests at once, such as all the checks before a call, so blind flips would never get there.
 import random
+import ./answers { Answers }
 import ./flow { Flow, NodeId }
 import ./knowledge { Assumptions }
 
 // A condition that still doesn't hold after a flip for each test, and this many more, is given up.
 const spare_flips = 500
 
-pub fn flip(edit assumed: Assumptions, test: NodeId) { assumed[test] = assumed.get(test) == false }
-
 // Flips only tests that are in the way. Returns none if it gives up, as it must if no run will do.
 pub fn steer(
   flow: Flow,
-  take assumed: Assumptions,
+  take answers: Answers,
   condition: NodeId,
   edit rng: random.Rng,
-) -> Assumptions? {
-  for _ in 0..assumed.size + spare_flips {
-    truths = truths_under(flow, assumed)
-    if truths[Int(condition)] { return assumed }
-    if cause_of(flow, truths, condition, edit rng) is some(test) { flip(edit assumed, test) }
+) -> Answers? {
+  for _ in 0..answers.assumed.size + spare_flips {
+    truths = truths_under(flow, answers.assumed)
+    if truths[Int(condition)] { return answers }
+    if cause_of(flow, truths, condition, edit rng) is some(test) { answers.flip(flow, test) }
   }
 
   none
