@@ -1,8 +1,8 @@
 # Notes
 
 ## Open questions
-- **May a read that's never guessed start at once if it's on both sides of an `if`?** We say yes. It's
-  known that one of its lines is reached, though not which, so waiting would break rule 6.
+- **May a read that's never guessed start at once if it's on both sides of an `if`?** We say no. Neither
+  line is known to be reached yet, and if the condition's call fails, neither is.
 
 ## Rules that must always hold
 1. The faster handler gives me the same page, and makes the same changes, as the one I wrote.

@@ -66,6 +66,11 @@ and 3 if the versions disagreed, which would be a bug in serentak.
 
 - Declare things, types and services above their uses. **The result is only as right as `reads` and
   `changes` are.** A service without `changes` may be called early, needlessly, or once for two uses.
+- A service's declaration may end with `never guessed`, after any `reads` and `changes`. Its read then
+  starts only once a line that uses it is known to be reached. It's still merged, and doesn't wait for
+  earlier calls that it doesn't need, so one of those may yet fail. **So a permission check has to be
+  written as a condition,** as in `if not auth.valid(member) { return { status: 401 } }`. A call that
+  only fails when it refuses doesn't hold the read back. On a change, the words do nothing.
 - Types are `int` (of any size), `text`, `bool`, lists such as `[int]`, records, and `opaque` for
   data that's only passed on.
 - Statements are assignments, calls, `if` with `else` or `else if`, and `return`. There are no loops.
@@ -92,7 +97,7 @@ Proved of every plan:
   unless such a change is written between them.
 - A read's plan lists every earlier change to its things, and no other call.
 - A read's plan lets it start in just those runs that use its reply before each later change to its
-  things that they reach.
+  things that they reach. If it's never guessed, they also have to use it.
 
 Proved of the simulator, whatever the replies and whatever order they come in:
 - Once a call has started, no earlier one that conflicts with it is running or can start. That's so
@@ -105,8 +110,10 @@ Proved of the simulator, whatever the replies and whatever order they come in:
   or is known to be skipped. It decides to return a page exactly when every call has succeeded or is
   known to be skipped. That it then reports that failure, or ends there, is only tested.
 - If no change to its things follows it, a read that may yet be used waits only for its arguments and
-  for the earlier changes to its things. If one follows, it also waits to learn that its plan lets it
-  start. No time passes while a call could start.
+  for the earlier changes to its things. If one follows, or it's never guessed, it also waits to learn
+  that its plan lets it start. No time passes while a call could start.
+- A service that's never guessed is called only when it's known that the branches lead to a line that
+  uses that call. That it also waits to learn which line is only tested.
 - No time passes while a read runs that's known to be unwanted. Until the handler ends, only such a
   read is marked as canceled, and never one for a line that the run may yet reach. That its timeline
   then shows it so is only tested.

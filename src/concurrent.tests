@@ -71,6 +71,26 @@ test "a read in a condition is guessed if the change can't be reached without it
     == "no()@0 reserve(1)@30 => 0 @70"
 }
 
+test "a read that's never guessed starts once a line that uses it is known to be reached" {
+  expect run_of("if no() \{ secret(1) } return 0") == "no()@0 => 0 @30"
+  expect run_of("if yes() \{ secret(1) } return 0") == "yes()@0 secret(1)@30 => 0 @55"
+  expect run_of("c = no() and secret(1) > 0 return 0") == "no()@0 => 0 @30"
+  expect run_of("if slow(0) > 0 \{ secret(1) } if yes() \{ secret(1) } return 0")
+    == "slow(0)@0 yes()@0 secret(1)@30 => 0 @100"
+  expect run_of("if no() \{ secret(1) } else \{ secret(1) } return 0")
+    == "no()@0 secret(1)@30 => 0 @55"
+  expect run_of("if no() \{ secret(1) } else \{ secret(1) } return 0", ["no"])
+    == "no()@0 => no on line 1 @30"
+}
+
+test "in all else it's an ordinary read, and the words do nothing to a change" {
+  expect run_of("slow(0) secret(1) return 0", ["slow"])
+    == "slow(0)@0 secret(1)@0 => slow on line 1 @100"
+  expect run_of("reserve(1) secret(1) return 0") == "reserve(1)@0 secret(1)@40 => 0 @65"
+  expect run_of("quick(0) if yes() \{ pay(1) pay(1) } return 0")
+    == "quick(0)@0 yes()@0 pay(1)@30 pay(1)@80 => 0 @130"
+}
+
 test "the order of the sides of an `and` costs no time" {
   expect run_of(
     "a = yes() b = slow(0) > 0 if a and b \{ count(1) } if b and a \{ reserve(1) } return 0"

@@ -130,12 +130,21 @@ pub fn Flow.invert(edit self, id: NodeId) -> NodeId { @add(:unary(:invert, id)) 
 pub fn Flow.both(edit self, a: NodeId, b: NodeId) -> NodeId { @add(:binary(:both, a, b)) }
 pub fn Flow.either(edit self, a: NodeId, b: NodeId) -> NodeId { @add(:binary(:either, a, b)) }
 
+// Like `either`, but it isn't known to be true until one side is, even if they're opposites.
+pub fn Flow.one_of(edit self, a: NodeId, b: NodeId) -> NodeId {
+  if @are_opposite(a, b) { @add_as_written(:binary(:either, a, b)) } else { @either(a, b) }
+}
+
 // Returns a node with this one's value, which is new only if it has to be.
 pub fn Flow.add(edit self, take node: Node) -> NodeId {
   claim @refines(old self) and @means(result, old node)
   claim if old node is :constant(:bool(truth)) { @is_fixed(result, truth) }
 
   if @simplify(node) is some(simpler) { return simpler }
+  @add_as_written(node)
+}
+
+fn Flow.add_as_written(edit self, take node: Node) -> NodeId {
   key = node.in_standard_order()
   if @ids.get(key) is some(existing) { return existing }
 
@@ -177,8 +186,11 @@ fn Flow.simplify_logic(edit self, left: NodeId, right: NodeId, decisive: Bool) -
     return if truth == decisive { right } else { left }
   }
 
-  are_opposite = @nodes[left] == :unary(:invert, right) or @nodes[right] == :unary(:invert, left)
-  if are_opposite { @truth(decisive) } else { none }
+  if @are_opposite(left, right) { @truth(decisive) } else { none }
+}
+
+fn Flow.are_opposite(self, a: NodeId, b: NodeId) -> Bool {
+  @nodes[a] == :unary(:invert, b) or @nodes[b] == :unary(:invert, a)
 }
 
 fn Flow.simplify_choice(

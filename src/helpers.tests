@@ -16,6 +16,8 @@ const declarations = [
   "service reserve(n: int) -> int takes 40ms changes stock",
   "service add(n: int) takes 50ms changes cart",
   "service fee(route: \{ from: int, to: int }) -> int takes 10ms",
+  "service secret(n: int) -> int takes 25ms reads stock never guessed",
+  "service pay(n: int) takes 50ms changes cart never guessed",
 ]
 
 pub fn program_of(body: Str, inputs: Str = "on: bool, off: bool") -> Program {

@@ -153,6 +153,7 @@ fn Lowering.call(edit self, call: Call, place: Place) -> NodeId {
     arguments,
     reads: service.reads,
     changes: service.changes,
+    is_never_guessed: service.is_never_guessed,
     path: place.path,
     guard: conjunction(edit @flow, place.path),
     maker: @steps.size,

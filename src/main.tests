@@ -291,6 +291,52 @@ test "the slowest chain takes one whole number for a value" with scenarios {
   })
 }
 
+const sign_in = """
+  things addresses
+  service catalog.name(id: int) -> text takes 40ms
+  service auth.valid(member: int) -> bool takes 30ms
+  service members.address(member: int) -> text takes 25ms reads addresses never guessed
+  handler page(member: int, id: int) \{
+    name = catalog.name(id)
+    if not auth.valid(member) \{ return \{ status: 401 } }
+    ship_to = members.address(member)
+    return \{ status: 200, name, ship_to, bill_to: members.address(member) }
+  }
+  """
+
+test "an address that's never guessed waits for the sign-in check" with scenarios {
+  with_source(sign_in, () => {
+    expect run_command("plan in").stdout == """
+      page: 4 calls, 3 after merging
+
+      #  line  call             takes  conditions from  waits for
+      1     6  catalog.name     40 ms                   nothing
+      2     7  auth.valid       30 ms                   nothing
+      3     8  members.address  25 ms  2                its conditions, as it's never guessed
+      4     9  members.address         2                (merged with 3)
+
+      Slowest chain: 55 ms, where the same branches take 120 ms in sequence
+      2  auth.valid        0  to  30 ms
+      3  members.address  30  to  55 ms
+
+      """
+    expect run_command("trace in --set member=3 --set id=7 --set auth.valid=false").stdout == """
+      page(member: 3, id: 7)
+
+      Sequential: 70 ms
+         0  40  #################.............  catalog.name(7)
+        40  70  .................#############  auth.valid(3)
+
+      Concurrent: 40 ms
+        0  40  #################.............  catalog.name(7)
+        0  30  ############..................  auth.valid(3)
+
+      Both return \{"status": 401}
+
+      """
+  })
+}
+
 test "compile prints a module, with every handler or the one that's asked for" with scenarios {
   with_source(marketplace, () => {
     expect run_command("compile in").stdout.count("async def handle_") == 2

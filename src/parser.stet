@@ -142,7 +142,17 @@ fn Parser.service_declaration(edit self) {
   typical_ms = @delay()
   reads = @things_after("reads")
   changes = @things_after("changes")
-  @program.services.push(Service { name, parameters, reply, typical_ms, reads, changes })
+  is_never_guessed = @eat_keyword("never")
+  if is_never_guessed and not @eat_keyword("guessed") { fail @mistake("expected `guessed`") }
+  @program.services.push(Service {
+    name,
+    parameters,
+    reply,
+    typical_ms,
+    reads,
+    changes,
+    is_never_guessed,
+  })
 }
 
 fn Parser.delay(edit self) -> Delay {

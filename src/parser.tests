@@ -30,7 +30,22 @@ test "a service keeps every thing that it lists" {
   expect service.reads == ["a", "b"] and service.changes == ["c", "b"]
 }
 
+test "a service may end with `never guessed`, whose words are still free as names" {
+  program = parse("""
+    things never, guessed
+    type never = int
+    service never(guessed: never) -> never takes 1ms reads never never guessed
+    service guessed() takes 1ms reads guessed changes never
+    service both() takes 1ms reads never changes guessed never guessed
+    service plain() takes 1ms never guessed
+    handler never(never: int) \{ guessed = never(never) return guessed }
+    """)
+  expect program.services.map(service => service.is_never_guessed) == [true, false, true, true]
+}
+
 test "mistakes in declarations" {
+  expect mistake_in("service a() takes 1ms never") == "28: expected `guessed`"
+  expect mistake_in("things x service a() takes 1ms never guessed reads x").starts_with("46: ")
   expect mistake_in("things stock service a() takes 1ms changes stok")
     == "44: no thing `stok` is declared above"
   expect mistake_in("things a, a") == "11: `a` is declared twice"

@@ -18,7 +18,8 @@ pub data Read {
   // false, so it may start on a guess.
   wanted: NodeId,
 
-  // This has to be true first. It keeps a wrong guess from running into a change to its things.
+  // This has to be true first. It keeps a wrong guess from running into a change to its things,
+  // and a service that's never guessed from being called until it's wanted.
   released: NodeId,
 }
 
@@ -83,14 +84,20 @@ pub spec fn has_later_change(all: [Step], index: Int, end: Int) -> Bool {
   }
 }
 
-// A read is wanted in just the runs that use it, and released in just those where it's safe. If no
-// change to its things follows, it's released from the start.
+// A read is wanted in just the runs that use it, and released in just those where it's safe and,
+// if it's never guessed, used. Any other is released from the start if no change to its things
+// follows.
 pub spec fn is_guessed_rightly(flow: Flow, all: [Step], index: Int, read: Read) -> Bool {
-  (has_later_change(all, index, all.size) or flow.is_fixed(read.released, true))
+  step = all.get(index) else return false
+  (has_later_change(all, index, all.size)
+      or flow.is_fixed(read.released, true)
+      or step.is_never_guessed)
     and every truths: Truths {
       if flow.allows(truths) {
         truths.holds(read.wanted) == is_used_before(all, index, all.size, truths)
-          and truths.holds(read.released) == is_safe_before(all, index, all.size, truths)
+          and truths.holds(read.released)
+            == (is_safe_before(all, index, all.size, truths)
+              and (truths.holds(read.wanted) or not step.is_never_guessed))
       }
     }
 }
@@ -114,7 +121,8 @@ fn start_of(edit flow: Flow, all: [Step], index: Size) -> Start {
   if all[index].maker != index { return :merged }
 
   wanted = demand_for(edit flow, all, index)
-  released = release_of(edit flow, all, index)
+  is_safe = release_of(edit flow, all, index)
+  released = if all[index].is_never_guessed { flow.both(is_safe, wanted) } else { is_safe }
   :read(Read { after: steps.earlier_disturbers(all, index), wanted, released })
 }
 
@@ -137,7 +145,16 @@ fn demand_for(edit flow: Flow, all: [Step], index: Size) -> NodeId {
       }
     }
 
-    if all[user].maker == index { wanted = flow.either(wanted, all[user].guard) }
+    if all[user].maker != index { continue }
+
+    // A read that's never guessed waits for one of its lines, even if it's on both sides of an
+    // `if`.
+    guard = all[user].guard
+    wanted = if all[index].is_never_guessed {
+      flow.one_of(wanted, guard)
+    } else {
+      flow.either(wanted, guard)
+    }
   }
 
   wanted

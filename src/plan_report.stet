@@ -89,7 +89,9 @@ fn waits_of_read(plan: Plan, step: Step, read: Read) -> Text {
   suppliers = plan.flow.calls_behind(step.arguments)
   if not suppliers.is_empty() { waits.push("data from {numbers(suppliers)}") }
   if not read.after.is_empty() { waits.push("what {numbers(read.after)} may change") }
-  if not plan.flow.calls_behind([read.released]).is_empty() {
+  if step.is_never_guessed and not plan.flow.calls_behind([read.wanted]).is_empty() {
+    waits.push("its conditions, as it's never guessed")
+  } else if not plan.flow.calls_behind([read.released]).is_empty() {
     waits.push("its conditions, as a change may follow")
   }
 

@@ -36,4 +36,16 @@ test "each call is listed with what it waits for, and then comes the slowest cha
   expect report_of("return 1") == "page: 0 calls, 0 after merging\n"
 }
 
+test "a read that's never guessed says so, if it waits for a call on that account" {
+  expect report_of("if yes() \{ secret(quick(0)) } reserve(1) return 0")
+    .contains("  data from 2; its conditions, as it's never guessed\n")
+  body = each(
+    "secret(1)",
+    "if on \{ secret(1) }",
+    "if yes() \{ secret(1) } secret(1)",
+    "if yes() \{ pay(1) }",
+  )
+  expect not report_of("{body} return 0").contains("its conditions")
+}
+
 expect numbers([0, 2, 3, 4, 6, 7]) == "1, 3-5, 7, 8"

@@ -156,14 +156,15 @@ pub fn Progress.may_start_read(self, index: Size) -> Bool {
 }
 
 // If no change to its things follows, a read that some run may yet use waits only for its arguments
-// and for the earlier changes to its things. It doesn't wait for its conditions, or any other call.
+// and for the earlier changes to its things. It doesn't wait for any other call, or for its
+// conditions, unless it's never guessed.
 pub proof fn a_read_waits_for_nothing_else(progress: Progress, index: Size, truths: Truths) {
   spec all = progress.plan.steps
 
   require index < all.size
     and all[index].changes.is_empty()
     and progress.states[index] is :not_started
-  require not has_later_change(all, index, all.size)
+  require not has_later_change(all, index, all.size) and not all[index].is_never_guessed
   require progress.knowledge.agrees_with(truths) and is_used_before(all, index, all.size, truths)
   require every argument in all[index].arguments { progress.knowledge.knows(argument) }
   require every earlier in 0..index {
@@ -171,6 +172,17 @@ pub proof fn a_read_waits_for_nothing_else(progress: Progress, index: Size, trut
   }
 
   claim is_read_due(progress, index)
+}
+
+// Once a service that's never guessed has been called, every run that's still possible reaches a
+// line that uses that call.
+pub proof fn never_guessed_means_reached(progress: Progress, index: Size, truths: Truths) {
+  spec all = progress.plan.steps
+
+  require index < all.size and all[index].is_never_guessed
+  require progress.states[index] is not :not_started and progress.knowledge.agrees_with(truths)
+
+  claim is_used_before(all, index, all.size, truths)
 }
 
 // Every line that would use this read's reply is known to be skipped.

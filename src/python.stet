@@ -211,7 +211,8 @@ fn Writer.start_options(self, index: Size, read: Read) -> List<Text> {
 
   if not after.is_empty() { options.push("after=[{after.join(", ")}]") }
   if not @is_always(read.released) { options.push("only_if={@cell(read.released)}") }
-  if not @is_always(read.wanted) { options.push("guess={@cell(read.wanted)}") }
+  is_guess = not @is_always(read.wanted) and not @plan.steps[index].is_never_guessed
+  if is_guess { options.push("guess={@cell(read.wanted)}") }
   options
 }
 

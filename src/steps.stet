@@ -12,6 +12,7 @@ pub data Step {
   arguments: List<NodeId>,
   reads: List<Text>,
   changes: List<Text>,
+  is_never_guessed: Bool,
   path: List<Condition>,  // The handler reaches the step if all of these hold.
   guard: NodeId,  // This is true if they all hold.
   maker: Size,  // The step that makes the call: this one, or an earlier one that it's merged with.
@@ -19,11 +20,12 @@ pub data Step {
 
 pub fn Step.is_change(self) -> Bool { not @changes.is_empty() }
 
-// The step reads and changes just what its service declares.
+// The step reads and changes just what its service declares, and may be guessed if that may.
 pub spec fn is_as_declared(step: Step, services: [Service]) -> Bool {
   services.get(step.service) is some(service)
     and step.reads == service.reads
     and step.changes == service.changes
+    and step.is_never_guessed == service.is_never_guessed
 }
 
 pub spec fn touches(step: Step, thing: Text) -> Bool {

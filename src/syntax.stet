@@ -64,6 +64,7 @@ pub data Service {
   typical_ms: Delay,
   reads: List<Text> = [],
   changes: List<Text> = [],
+  is_never_guessed: Bool = false,
 }
 
 pub type Constant = int(Int) | text(Text) | bool(Bool)
