@@ -128,9 +128,10 @@ The proofs take the declarations, and each call's arguments and conditions, as g
 from the source isn't proved. They don't say how soon a value becomes known, that the page has the
 right contents, that the times shown are right, or that a run ends. A run that got stuck, or had two
 replies to one call, would panic. All of that is only tested, and so is the rest:
-- On 4,000 random handlers, both versions give the same page or failure and make the same changes, no
+- On 5,000 random handlers, both versions give the same page or failure and make the same changes, no
   change overlaps a call that touches its things (even one made on a wrong guess), and the concurrent
-  one is never slower. `compare` and `trace` check the same on every run.
+  one is never slower. `compare` and `trace` check the same on every run. On each that gives a page, they
+  also check that no service was guessed that never may be. Another test checks that when calls fail.
 - On the same handlers, with their branches, no call starts or stops, and no run ends, later than a
   separate model of what each call needs allows. Without branches, a second model gives each start exactly.
 - The slowest chain has no gaps. With up to 12 tests, no made-up run at typical delays is slower. With
@@ -138,7 +139,8 @@ replies to one call, would panic. All of that is only tested, and so is the rest
 - On 120 random handlers that compare values with written numbers and texts, the slowest chain takes
   just as long as the slowest real run, whether or not it's found by a search.
 - **Nothing is proved about the emitted Python.** Two tests each run 1,300 random handlers, on 101
-  sets of services, which have up to three arguments and three things, and may have no reply or delay.
+  sets of services, which have up to three arguments and three things, and may have no reply or delay,
+  or be never guessed.
   - In one, it makes and cancels the simulator's calls at the simulator's times, and ends as the same
     handler does in plain Python.
   - In the other, services answer at once, end almost together, take 200 ms to stop, or fail with

@@ -9,6 +9,7 @@ pub table Breach | description: Str {
   overlap        | "a change overlapped a call that touches the same thing"
   early_change   | "a change started before an earlier one had succeeded"
   late_read      | "a read was missing, or on the wrong side of a change"
+  guessed        | "a service that's never guessed was called for a branch that wasn't taken"
   slower         | "it was slower"
 }
 
@@ -32,6 +33,7 @@ pub fn find_breach(services: [Service], written: Run, fast: Run) -> Breach? {
     }
   }
 
+  if audit.has_forbidden_guess(written, fast) { return :guessed }
   if fast.elapsed_ms > written.elapsed_ms { :slower } else { none }
 }
 
@@ -79,5 +81,15 @@ fn Audit.has_read(self, fast: Run, read: Exchange, earlier: [Exchange], next: Ex
       and call.end_ms <= to_ms
       and call.request == read.request
       and call.ending == read.ending
+  })
+}
+
+// A run that fails doesn't show which branches lay ahead, so only a page is judged.
+fn Audit.has_forbidden_guess(self, written: Run, fast: Run) -> Bool {
+  written.outcome is :page(_) and fast.exchanges.any(call => {
+    @services[call.request.service].is_never_guessed
+      and not written.exchanges.any(
+        made => made.request == call.request and made.ending == call.ending
+      )
   })
 }

@@ -6,6 +6,7 @@ import ./world
 const count = 4
 const reserve = 5
 const add = 6
+const secret = 8
 
 fn call(service: Size, start_ms: Int, end_ms: Int) -> Exchange {
   request = world.Request { service, arguments: [] }
@@ -38,6 +39,7 @@ test "each kind of breach is noticed" {
   expect breach_in(run_of([good[0], good[1], call(add, 19, 29)])) == :late_read
   expect breach_in(run_of([call(count, 0, 10), call(reserve, 10, 20), good[2]])) == :late_read
   expect breach_in(run_of([good[0], good[2]])) == :late_read
+  expect breach_in(run_of(good + [call(secret, 20, 30)])) == :guessed
   expect breach_in(run_of(good, 41)) == :slower
 }
 

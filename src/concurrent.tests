@@ -120,8 +120,8 @@ test "a variable may have different types in two branches, if it isn't used afte
 
 test "random handlers keep every rule, whatever fails and whatever is slow" {
   set_time_limit(120s)
-  for handler_seed in 0..4000 {
-    source = random_source.source(handler_seed)
+  for handler_seed in 0..5000 {
+    source = random_source.source(handler_seed, marks_some: handler_seed >= 4000)
     program = checker.read_program(source)
     handler = program.handlers[0]
     plan = Plan(program.services, handler)
@@ -135,6 +135,32 @@ test "random handlers keep every rule, whatever fails and whatever is slow" {
   }
 }
 
+// A made-up reply is the same whether or not other calls fail, so a run without failures shows
+// which branches a run with them would have taken.
+test "a service that's never guessed isn't called for a branch that isn't taken, whatever fails" {
+  set_time_limit(120s)
+  var checked = 0
+  for seed in 0..3000 {
+    source = random_source.source(seed, marks_some: true)
+    program = checker.read_program(source)
+    handler = program.handlers[0]
+    (calm, stormy) =
+      (world.Scenario { seed }, world.Scenario { seed, jitter: 100, failure_rate: 20 })
+    taken = sequential.simulate(handler, World(program.services, handler, calm)).exchanges
+    run = simulate(Plan(program.services, handler), World(program.services, handler, stormy))
+    for call in run.exchanges {
+      if not program.services[call.request.service].is_never_guessed { continue }
+      if not taken.any(made => made.request == call.request) {
+        panic("a guess with seed {seed} in\n{source}")
+      }
+
+      checked += 1
+    }
+  }
+
+  expect checked > 1000
+}
+
 // Returns the exchange that was made for each call in the source, by its offset.
 fn exchanges_by_site(plan: Plan, run: Run) -> Map<Size, Exchange> {
   Map.of_pairs(plan.steps.filter_map(step => {
@@ -145,8 +171,8 @@ fn exchanges_by_site(plan: Plan, run: Run) -> Map<Size, Exchange> {
 test "with branches, no call waits for something that it doesn't need" {
   set_time_limit(120s)
   var checked = 0, just_in_time = 0
-  for handler_seed in 0..4000 {
-    source = random_source.source(handler_seed)
+  for handler_seed in 0..5000 {
+    source = random_source.source(handler_seed, marks_some: handler_seed >= 4000)
     program = checker.read_program(source)
     handler = program.handlers[0]
     plan = Plan(program.services, handler)
@@ -175,8 +201,8 @@ test "with branches, no call waits for something that it doesn't need" {
 test "no call runs on once all its lines are known to be skipped, or its handler has ended" {
   set_time_limit(120s)
   var canceled = 0, just_in_time = 0
-  for handler_seed in 0..4000 {
-    source = random_source.source(handler_seed)
+  for handler_seed in 0..5000 {
+    source = random_source.source(handler_seed, marks_some: handler_seed >= 4000)
     program = checker.read_program(source)
     handler = program.handlers[0]
     plan = Plan(program.services, handler)

@@ -231,6 +231,10 @@ fn Model.due_ms(self, index: Size) -> Int {
   }
 
   var due_ms = written.arguments_ms
+  if @services[written.call.service].is_never_guessed {
+    due_ms = max(due_ms, open_ms(written.gates))
+  }
+
   for other_index, other in @calls {
     if not @disturbs(other, written) { continue }
 

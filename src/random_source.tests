@@ -5,8 +5,9 @@ import random
 type Writer { rng: random.Rng }
 
 // The handler has the variables a and b, which are ints, the bool c and the record r. It never uses
-// `unused`, which may have any type.
-pub fn source(seed: Int) -> Text {
+// `unused`, which may have any type. With `marks_some`, about half of the services are never
+// guessed.
+pub fn source(seed: Int, marks_some: Bool = false) -> Text {
   var writer = Writer { rng: random.new(seed) }, text = "things x, y\n"
   for declaration in [
     "pure(n: int) -> int takes ?",
@@ -17,7 +18,8 @@ pub fn source(seed: Int) -> Text {
     "set_x(n: int) -> int takes ? changes x",
     "set_y(n: int) -> bool takes ? reads x changes y",
   ] {
-    text.add("service {declaration.replace("?", "{10 * writer.rng.below(8)}ms")}\n")
+    mark = if marks_some and writer.rng.below(2) == 0 { " never guessed" } else { "" }
+    text.add("service {declaration.replace("?", "{10 * writer.rng.below(8)}ms")}{mark}\n")
   }
 
   "{text}handler page(a: int, b: int, c: bool, r: \{ p: int, q: int }) \{\n"

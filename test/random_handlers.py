@@ -8,7 +8,8 @@ import subprocess
 TYPES = {"I": "int", "B": "bool", "T": "text", "R": "{ p: int, q: [text] }", "L": "[text]",
          "O": "opaque"}
 VARIABLES = {"a": "I", "b": "I", "c": "B", "t": "T", "r": "R", "o": "O"}
-Service = collections.namedtuple("Service", "name parameters reply delay_ms reads changes")
+Service = collections.namedtuple("Service", "name parameters reply delay_ms reads changes never_guessed",
+                                 defaults=[False])
 
 # These are few, so that their calls often conflict or repeat.
 BUSY_SERVICES = [
@@ -46,14 +47,16 @@ def random_services(rng):
                     reply=reply,
                     delay_ms=rng.choice([0, 0, 1, 10, 20, 30, 70]),
                     reads=things(0, 1, 1, 2, 3),
-                    changes=things(1, 2, 2, 3) if rng.random() < (0.3 if reply else 0.7) else "")
+                    changes=things(1, 2, 2, 3) if rng.random() < (0.3 if reply else 0.7) else "",
+                    never_guessed=rng.random() < 0.25)
             for number, reply in enumerate(replies)]
 
 
 def declaration(service):
     parameters = ", ".join(f"n{at}: {TYPES[kind]}" for at, kind in enumerate(service.parameters))
     clauses = [("->", TYPES.get(service.reply)), ("takes", f"{service.delay_ms}ms"),
-               ("reads", ", ".join(service.reads)), ("changes", ", ".join(service.changes))]
+               ("reads", ", ".join(service.reads)), ("changes", ", ".join(service.changes)),
+               ("never", "guessed" if service.never_guessed else "")]
     return f"service {service.name}({parameters}) " + " ".join(
         f"{keyword} {rest}" for keyword, rest in clauses if rest)
 

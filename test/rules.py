@@ -112,6 +112,9 @@ async def check_run(name, services, plain, emitted, seed):
         assert done >= earlier, f"{change} started before {earlier - done} had succeeded"
     assert fast.succeeded >= written.succeeded, "a call was left out, or moved past a change"
     assert all(fast.kept[request] for request in written.kept), "a call that's needed was canceled"
+    if isinstance(expected, str):  # It's a page, so plain Python got to every line that's reached.
+        for request in fast.kept.keys() - written.kept.keys():
+            assert not fast.services[json.loads(request)[0]].never_guessed, f"guessed {request}"
     assert fast_ms <= written_ms, f"{fast_ms} ms in place of {written_ms}"
 
 
