@@ -40,10 +40,11 @@ With more than 12 tests it searches, by the same rule, and says that a slower ca
     calls per page         13.5        12.5
 
 A made-up bool is true half of the time, so use `--set` to fix an input or a part of a reply, and
-`--fail SERVICE` to take a service down. `trace` has the same options, and shows the same run for the
-same `--seed`, `--jitter` and `--failures`. `--handler NAME` picks one handler, and `--help` after a
-command lists the rest. The exit code is 1 for a mistake in the source, 2 for a bad option or file,
-and 3 if the versions disagreed, which would be a bug in serentak.
+`--fail SERVICE` to take a service down. A made-up list has at most three items, and
+`--set 'size(cart.get.items)=12'` gives it any number from 0 to 1,000. `trace` has the same options, and
+shows the same run for the same `--seed`, `--jitter` and `--failures`. `--handler NAME` picks one handler,
+and `--help` after a command lists the rest. The exit code is 1 for a mistake in the source, 2 for a bad
+option or file, and 3 if the versions disagreed, which would be a bug in serentak.
 
 ## Writing handlers
 

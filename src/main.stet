@@ -39,7 +39,7 @@ data CompareOptions {
   jitter: Percent = 25,       // how far a delay may be from the typical one
   failures: Percent = 2,      // how many calls fail
   failing: List<Text>,        // make every call of this service fail
-  fixed: List<(Text, Text)>,  // fix an input or a reply, or a field of one
+  fixed: List<(Text, Text)>,  // fix an input, a reply, a field of one, or size(PATH) of a list
 }
 
 data TraceOptions {
@@ -47,7 +47,7 @@ data TraceOptions {
   jitter: Percent = 0,        // how far a delay may be from the typical one
   failures: Percent = 0,      // how many calls fail
   failing: List<Text>,        // make every call of this service fail
-  fixed: List<(Text, Text)>,  // fix an input or a reply, or a field of one
+  fixed: List<(Text, Text)>,  // fix an input, a reply, a field of one, or size(PATH) of a list
   json: Bool,                 // print a line of JSON for each handler, with the replies
 }
 
@@ -106,8 +106,8 @@ fn load(file: cli.File, only: Text?) -> Program {
 fn scenario_for(program: Program, failing: [Text], settings: [(Text, Text)]) -> Scenario {
   {
     overrides.check_failing(program.services, failing)
-    fixed = overrides.fixed_values(program.services, program.handlers, settings)
-    Scenario { failing: copy failing, fixed }
+    scenario = overrides.read_settings(program.services, program.handlers, settings)
+    Scenario { ..scenario, failing: copy failing }
   } catch e {
     fail bad_input(e.message)
   }

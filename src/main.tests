@@ -59,13 +59,17 @@ test "compare sums up both versions, and names the calls that it never reached" 
   })
 }
 
-table BadOption | arguments: Str         | message: Str {
-  handler       | "--handler x"          | "--handler x: there's no such handler"
-  service       | "--fail x"             | "--fail x: there's no such service"
-  path          | "--set product.x=1"    | "--set product.x: no input or reply has that name"
-  number        | "--set id=x"           | "--set id: expected an int"
-  truth         | "--set product.rare=1" | "--set product.rare: expected true or false"
-  list          | "--set reviews=1"      | "--set reviews: a list or a record can't be set"
+table BadOption  | arguments: Str          | message: Str {
+  handler        | "--handler x"           | "--handler x: there's no such handler"
+  service        | "--fail x"              | "--fail x: there's no such service"
+  path           | "--set product.x=1"     | "--set product.x: no input or reply has that name"
+  number         | "--set id=x"            | "--set id: expected an int"
+  truth          | "--set product.rare=1"  | "--set product.rare: expected true or false"
+  list           | "--set reviews=1"       | "--set reviews: a list or a record can't be set"
+  size_of_none   | "--set size(x)=1"       | "--set size(x): no input or reply has that name"
+  size_of_int    | "--set size(id)=1"      | "--set size(id): it isn't a list"
+  size_of_record | "--set size(product)=1" | "--set size(product): it isn't a list"
+  unclosed       | "--set size(reviews=1"  | "--set size(reviews: no input or reply has that name"
 }
 
 test "an option that names nothing, or has the wrong type, is refused" with scenarios {
@@ -74,6 +78,54 @@ test "an option that names nothing, or has the wrong type, is refused" with scen
       expect run_command("compare in {option.arguments}")
         == CommandResult { exit_code: 2, stderr: "serentak: {option.message}\n" }
     }
+  })
+}
+
+const bulk = """
+  service cart.get(member: int) -> \{ items: [int], city: text } takes 15ms
+  service shipping.bulk(member: int) -> int takes 80ms
+  handler page(member: int) \{
+    if size(cart.get(member).items) == 12 \{ return shipping.bulk(member) }
+    return 0
+  }
+  """
+
+test "compare reaches a call that takes a long list, once its size is set" with scenarios {
+  with_source(bulk, () => {
+    expect run_command(
+      "compare in --runs 20 --jitter 0 --failures 0 --set size(cart.get.items)=12"
+    ).stdout == """
+      page: both versions agreed in 20 runs, on 20 pages and 0 failures.
+
+                       sequential  concurrent  speedup
+      median                95 ms       80 ms     1.2x
+      95th percentile       95 ms       80 ms     1.2x
+      slowest               95 ms       80 ms     1.2x
+      calls per page          2.0         2.0
+
+      """
+  })
+}
+
+test "a size is a whole number from 0 to 1,000" with scenarios {
+  with_source(bulk, () => {
+    stderr = "serentak: --set size(cart.get.items): expected a size from 0 to 1,000\n"
+    for size in ["1001", "-1", "1.5", "x", "", "99999999999999999999"] {
+      expect run_command("trace in --set size(cart.get.items)={size}")
+        == CommandResult { exit_code: 2, stderr }
+    }
+  })
+}
+
+test "a size goes to every list at its path, whatever it holds" with scenarios {
+  source = """
+    service tags() -> [text] takes 1ms
+    handler a(ids: [int], size: int) \{ return [size(ids), size(tags()), size] }
+    handler b(ids: [[text]]) \{ return size(ids) }
+    """
+  with_source(source, () => {
+    traced = run_command("trace in --set size(ids)=1000 --set size(tags)=0 --set size=5").stdout
+    expect traced.contains("Both return [1000, 0, 5]\n") and traced.ends_with("Both return 1000\n")
   })
 }
 

@@ -2,6 +2,7 @@
 import big { Integer }
 import ./syntax { Handler, Service, Type }
 import ./value { Value }
+import ./world { ListSize, Scenario }
 
 pub data BadOverride { message: Text }
 
@@ -14,30 +15,40 @@ pub fn check_failing(services: [Service], names: [Text]) {
 }
 
 // A path starts with the name of a service, or of an input of one of the handlers, and goes on with
-// any fields.
-pub fn fixed_values(
+// any fields. A setting's name is a path, or `size(PATH)`.
+pub fn read_settings(
   services: [Service],
   handlers: [Handler],
   settings: [(Text, Text)],
-) -> Map<Text, Value> {
+) -> Scenario {
   var roots = services.filter_map(service => (service.name, try service.reply))
   for handler in handlers {
     roots.append(handler.inputs.map((name, input) => (name, input)))
   }
 
-  var fixed = Map<Text, Value>()
-  for (path, written) in settings {
+  var scenario = Scenario {}
+  for (name, written) in settings {
+    list = name.strip_prefix("size(")?.strip_suffix(")")
+    path = list else name
     types = roots.filter_map(((root, root_type)) => type_at(path, root, root_type))
-    wanted = types.first() else fail bad_setting(path, "no input or reply has that name")
-    if types.any(other => other != wanted) { fail bad_setting(path, "it has more than one type") }
-    fixed[path] = read_value(path, wanted, written)
+    wanted = types.first() else fail bad_setting(name, "no input or reply has that name")
+    if list is not none {
+      if types.any(found => found is not :list(_)) { fail bad_setting(name, "it isn't a list") }
+      scenario.sizes[path] =
+        read_size(written) else fail bad_setting(name, "expected a size from 0 to 1,000")
+    } else {
+      if types.any(other => other != wanted) { fail bad_setting(name, "it has more than one type") }
+      scenario.fixed[path] = read_value(path, wanted, written)
+    }
   }
 
-  fixed
+  scenario
 }
 
-fn bad_setting(path: Str, reason: Str) -> BadOverride {
-  BadOverride { message: "--set {path}: {reason}" }
+fn read_size(written: Str) -> ListSize? { ListSize.of(try written.to_int()) }
+
+fn bad_setting(name: Str, reason: Str) -> BadOverride {
+  BadOverride { message: "--set {name}: {reason}" }
 }
 
 fn type_at(path: Str, root: Str, root_type: Type) -> Type? {

@@ -7,13 +7,15 @@ import ./syntax { Constant, Handler, Service, Type }
 import ./value { Value }
 
 pub type Percent = Int where 0 <= it <= 100
+pub type ListSize = Int where 0 <= it <= 1000
 
 pub data Scenario {
   seed: Int = 1,
   jitter: Percent = 0,  // How far a delay may be from the typical one.
   failure_rate: Percent = 0,
-  failing: List<Text> = [],         // Services whose calls always fail.
-  fixed: Map<Text, Value> = Map(),  // Values by path, such as `id` or `catalog.product.listed`.
+  failing: List<Text> = [],            // Services whose calls always fail.
+  fixed: Map<Text, Value> = Map(),     // Values by path, such as `id` or `catalog.product.listed`.
+  sizes: Map<Text, ListSize> = Map(),  // The sizes of lists, by path.
 }
 
 // `service` is a position in the program's services.
@@ -31,7 +33,8 @@ pub type World {
 
 const words = ["batik", "kopi", "rendang", "Bandung", "Medan", "Surabaya", "sari", "tenun"]
 
-// A list has up to three items. Inside this many others it has up to one, since the sizes multiply.
+// Unless its size is set, a list has up to three items. Inside this many others it has up to one,
+// since the sizes multiply.
 const max_long_lists = 3
 
 pub fn World.new(services: [Service], handler: Handler, scenario: Scenario) -> World {
@@ -73,7 +76,7 @@ pub fn World.apply(edit self, request: Request) {
   for thing in @services[request.service].changes { @histories[thing] = fingerprint }
 }
 
-// A fixed value is drawn too, so that fixing it leaves the other values as they were.
+// A fixed value or size is drawn too, so that fixing it leaves the other values as they were.
 fn World.make_up(
   self,
   wanted: Type,
@@ -87,7 +90,14 @@ fn World.make_up(
     :bool => :bool(rng.below(2) == 1)
     :list(item) => {
       count = rng.below(if outer_lists < max_long_lists { 4 } else { 2 })
-      :list(List.filled_by(count, _ => @make_up(item, "", edit rng, outer_lists + 1)))
+      var items = List.filled_by(count, _ => @make_up(item, "", edit rng, outer_lists + 1))
+      if @scenario.sizes.get(path) is some(size) {
+        var spare = copy rng
+        items.truncate(size)
+        while items.size < size { items.push(@make_up(item, "", edit spare, outer_lists + 1)) }
+      }
+
+      :list(items)
     }
     :empty_list => :list([])
     :record(fields) => :record(Map.of_pairs(fields.map((name, field) => {

@@ -44,6 +44,20 @@ test "calls can be made to fail, and values can be fixed" {
   })
 }
 
+test "a list has the size that's set, and the other values stay as they were" (
+  seed: Int,
+  size: ListSize,
+) {
+  in_world(Scenario { seed }, plain => {
+    in_world(Scenario { seed, sizes: Map.of_pairs([("count.left", size)]) }, sized => {
+      before = plain.answer(count).reply else panic("no call fails")
+      after = sized.answer(count).reply else panic("no call fails")
+      expect after.field("left") is :list(items) and items.size == size
+      expect ["batch", "shelf", "sold"].all(name => after.field(name) == before.field(name))
+    })
+  })
+}
+
 test "values that the handler looks for turn up" {
   var seen = List<Value>()
   for seed in 0..100 {

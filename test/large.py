@@ -55,6 +55,16 @@ def check_type(declared, value):
     assert run_emitted({"echo": echo}, {"x": value}) == value
 
 
+def check_longest_list():
+    with open("in", "w") as file:
+        file.write("type T = [{ id: int, tags: [[text]] }] service echo(x: T) -> T takes 1ms\n"
+                   "handler page(x: T) { return size(x) + size(echo(x)) }")
+
+    sizes = ["--set=size(x)=1000", "--set=size(echo)=1000"]
+    assert "agreed in 20 runs" in serentak("compare", "--runs=20", *sizes)
+    assert serentak("trace", *sizes).endswith("Both return 2000\n")
+
+
 check("b = b + get(N) - N", 1000, slowest_ms=20, page=1001)
 check("b = get(b)", 1000, slowest_ms=20020, page=1001)
 check("if get(N) > 0 { put(N) }", 100, slowest_ms=2500, page=1)
@@ -64,3 +74,4 @@ check_type("{ a: " * 149 + "int" + "}" * 149, json.loads('{"a": ' * 149 + "1" + 
 check_type("[" * 149 + "int" + "]" * 149, json.loads("[" * 149 + "1" + "]" * 149))
 WIDE = {f"f{n}": n for n in range(10_000)}
 check_type("{" + ", ".join(f"{name}: int" for name in WIDE) + "}", WIDE)
+check_longest_list()
