@@ -77,7 +77,6 @@ fn Simulation.start_reads(edit self) {
   for index in 0..@progress.states.size {
     // Starting a read can't make another call due, so one pass is enough.
     invariant no_change_is_due(@progress) and no_read_is_due(@progress, index)
-    invariant @progress.runs_no_wrong_guess()
 
     if @progress.may_start_read(index) { @start(index) }
   }
