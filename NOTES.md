@@ -21,9 +21,7 @@
   failure is ignored. A read that's known to be in a branch that isn't taken doesn't start.
 - A guess keeps its order with changes. So that it can never overlap or hold up a change to the same
   thing, a read isn't guessed where that could happen.
-- A read of a service that's `never guessed` starts only once a line that uses it is known to be
-  reached. It's still merged, and doesn't wait for earlier calls that it doesn't need. On a service that
-  changes something, the words do nothing. `never` and `guessed` aren't reserved.
+- `never` and `guessed` are free as names.
 - A canceled read may outlive its handler. So one that's slow to stop can overlap whatever the caller
   does next, even a change to the same thing. Its reply is never used.
 - Needless waits are judged by how things are written. A call needs whatever its arguments are computed
@@ -51,12 +49,9 @@
   `failed`. It still counts in "calls per page".
 - A change never outlives its handler. Nothing is retried, timed out or undone.
 - The slowest chain is at typical delays. A search for it starts from a way to reach each call.
-- Where tests compare the same value with a written number or text, on either side, the slowest chain
-  takes only answers that one whole number or text could give together. "The same value" means what it
-  does for arguments. If that value is written too, as in `1 > 2`, the test has its real answer.
+- In the slowest chain, a test of two written numbers or texts, such as `1 > 2`, has its real answer.
 - `compare` times only the runs that give a page.
-- A made-up list has at most three items, unless `--set 'size(PATH)=N'` gives it exactly N, from 0 to
-  1,000. Any other N, or a path that isn't a list, is a bad option.
+- `--set 'size(PATH)=N'` is a bad option unless N is from 0 to 1,000, and all that's at PATH is a list.
 - Values have no size limit. Arithmetic may be worked out even in a branch that isn't taken, so forty
   lines of `n = n * n` there make `trace` hang.
 - Nesting, or a chain of operators or `else if`s, can be about 150 deep. So can a type, however it's

@@ -42,9 +42,9 @@ With more than 12 tests it searches, by the same rule, and says that a slower ca
 A made-up bool is true half of the time, so use `--set` to fix an input or a part of a reply, and
 `--fail SERVICE` to take a service down. A made-up list has at most three items, and
 `--set 'size(cart.get.items)=12'` gives it any number from 0 to 1,000. `trace` has the same options, and
-shows the same run for the same `--seed`, `--jitter` and `--failures`. `--handler NAME` picks one handler,
-and `--help` after a command lists the rest. The exit code is 1 for a mistake in the source, 2 for a bad
-option or file, and 3 if the versions disagreed, which would be a bug in serentak.
+shows the same run for the same `--seed`, `--jitter` and `--failures`. `--handler NAME` picks one
+handler, and `--help` after a command lists the rest. The exit code is 1 for a mistake in the source, 2
+for a bad option or file, and 3 if the versions disagreed, which would be a bug in serentak.
 
 ## Writing handlers
 
@@ -121,9 +121,9 @@ Proved of the simulator, whatever the replies and whatever order they come in:
 - Whether a condition holds never changes once it's known, and never contradicts its parts under
   `not`, `and` and `or`.
 
-Proved of the slowest chain: if some number gives all the answers that are asked of a value's tests,
-then so does the number that's picked for it. Finding those tests, and answering them from that number,
-is only tested.
+Proved of the slowest chain: if any of the numbers that are considered for a value gives all the answers
+that are asked of its tests, so does the one that's picked. Finding those tests, which numbers are
+considered, and answering the tests from that number are only tested.
 
 The proofs take the declarations, and each call's arguments and conditions, as given: reading those
 from the source isn't proved. They don't say how soon a value becomes known, that the page has the
@@ -131,10 +131,11 @@ right contents, that the times shown are right, or that a run ends. A run that g
 replies to one call, would panic. All of that is only tested, and so is the rest:
 - On 5,000 random handlers, both versions give the same page or failure and make the same changes, no
   change overlaps a call that touches its things (even one made on a wrong guess), and the concurrent
-  one is never slower. `compare` and `trace` check the same on every run. On each that gives a page, they
-  also check that no service was guessed that never may be. Another test checks that when calls fail.
+  one is never slower. `compare` and `trace` check the same on every run. If it gives a page, they also
+  check that each call of a service that's never guessed was needed. Another test covers runs that fail.
 - On the same handlers, with their branches, no call starts or stops, and no run ends, later than a
-  separate model of what each call needs allows. Without branches, a second model gives each start exactly.
+  separate model of what each call needs allows. Without branches, a second model gives each start
+  exactly.
 - The slowest chain has no gaps. With up to 12 tests, no made-up run at typical delays is slower. With
   more, the search still finds the known answer for 58 handlers behind 20 random checks.
 - On 120 random handlers that compare values with written numbers and texts, the slowest chain takes
