@@ -1,8 +1,9 @@
 # Notes
 
 ## Open questions
-- **May a read that's never guessed start at once if it's on both sides of an `if`?** We say no. Neither
-  line is known to be reached yet, and if the condition's call fails, neither is.
+- **May an earlier round's `return` hold back a read, if the rounds written out would wait for it?** We
+  say no. It comes up when the loop is inside an `if` or another loop, and a change to the read's things
+  follows that. A `return` in the read's own round does hold it back there, as it would if written out.
 
 ## Rules that must always hold
 1. The faster handler gives me the same page, and makes the same changes, as the one I wrote.
@@ -15,13 +16,24 @@
 7. A read is canceled once all its lines are known to be skipped, and otherwise only when its handler
    ends.
 8. A service that's never guessed is never called for a branch that isn't taken.
+9. A loop gives the same page, changes and failure as running its rounds one after another.
+10. No call is made for an item that isn't among the list's first N, even as a guess.
 
 ## Other rules
 - A read may start before its branch is known, as a guess. If the branch isn't taken, its reply or
   failure is ignored. A read that's known to be in a branch that isn't taken doesn't start.
 - A guess keeps its order with changes. So that it can never overlap or hold up a change to the same
   thing, a read isn't guessed where that could happen.
-- `never` and `guessed` are free as names.
+- A read that's never guessed waits for the condition even if it's on both sides of an `if`.
+- `never`, `guessed`, `for`, `in`, `first` and `of` are free as names.
+- Every rule applies to a loop as if its rounds were written out, with round k under its own
+  `if size(LIST) >= k`. So `plan` lists all N rounds, even of a written list that's shorter.
+- The same position of the same list is the same value, even in another loop. An item of a written list
+  is what's written there, so it doesn't wait for the others, and the reads for `[4, 4]` are merged.
+- A loop may go over `[]`. Its item then fits any type.
+- A list that gains an item type in one round has it in the next, so the body has to fit that too.
+- If several rounds fail, the earliest is reported, whatever the lines.
+- `compare` counts a call in a loop as reached if any round reached it.
 - A canceled read may outlive its handler. So one that's slow to stop can overlap whatever the caller
   does next, even a change to the same thing. Its reply is never used.
 - Needless waits are judged by how things are written. A call needs whatever its arguments are computed
@@ -50,6 +62,9 @@
 - A change never outlives its handler. Nothing is retried, timed out or undone.
 - The slowest chain is at typical delays. A search for it starts from a way to reach each call.
 - In the slowest chain, a test of two written numbers or texts, such as `1 > 2`, has its real answer.
+  A list's size is never below 0.
+- `plan` searches only if the tests can be answered together in more than 4,096 ways. Each list that's
+  looped over counts on its own, even an item of another, and so does a test in each round.
 - `compare` times only the runs that give a page.
 - `--set 'size(PATH)=N'` is a bad option unless N is from 0 to 1,000, and all that's at PATH is a list.
 - Values have no size limit. Arithmetic may be worked out even in a branch that isn't taken, so forty
