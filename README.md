@@ -77,7 +77,8 @@ for a bad option or file, and 3 if the versions disagreed, which would be a bug 
 - Statements are assignments, calls, `if` with `else` or `else if`, and `return`. There are no loops.
 - Expressions have `or and not == != < <= > >= + - * / %`, `size(list)`, `.field`, calls, lists and
   records, where `{ price }` means `{ price: price }`. They run from left to right, and `and` and `or`
-  stop early. `+` also joins texts. `/` rounds down, and a divisor has to be a written number.
+  stop early. `+` also joins two texts, or two lists of one type. `/` rounds down, and a divisor has to
+  be a written number.
 
 The emitted module needs only Python 3.11 or later. Call `await handle_NAME(services, inputs)`, where
 `services` maps names to async functions, which mustn't alter their arguments. If a call fails, it

@@ -162,23 +162,27 @@ fn Context.type_of_operation(
   left: Expression,
   right: Expression,
 ) -> Type {
-  operands = @type_of(left)
-  allowed: List<Type> = match operator {
-    :either | :both => [:bool]
-    :equal | :unequal => [:int, :text, :bool]
-    :add => [:int, :text]
-    :at_most | :at_least | :less | :greater | :subtract | :multiply | :divide | :remainder => [:int]
-  }
-
-  if not allowed.has(operands) {
-    fail mismatch(left.at, allowed.map(each_type => each_type.spelling()).join(" or "), operands)
-  }
-
-  @need(right, operands)
+  first = @type_of(left)
+  check_operand(operator, left.at, first)
+  second = @type_of(right)
+  operands = common_type(first, second) else fail mismatch(right.at, first.spelling(), second)
   is_safe_divisor = right.form is :constant(:int(divisor)) and divisor != 0
   if operator is :divide | :remainder and not is_safe_divisor {
     fail Mistake { at: right.at, message: "a divisor has to be a written number other than 0" }
   }
 
-  if operator.precedence is :comparison { :bool } else { operands }
+  if operator.precedence is :comparison { :bool } else { within_limits(operands, right.at) }
+}
+
+fn check_operand(operator: Operator, at: Size, found: Type) {
+  (fits, wanted): (Bool, Str) = match operator {
+    :either | :both => (found is :bool, "bool")
+    :equal | :unequal => (found is :int | :text | :bool, "int or text or bool")
+    :add => (found is :int | :text | :list(_) | :empty_list, "int or text or a list")
+    :at_most | :at_least | :less | :greater | :subtract | :multiply | :divide | :remainder => {
+      (found is :int, "int")
+    }
+  }
+
+  if not fits { fail mismatch(at, wanted, found) }
 }

@@ -53,6 +53,14 @@ test "nothing but a call can fail" {
     == "a divisor has to be a written number other than 0"
 }
 
+test "`+` joins two lists of one type" {
+  expect mistake_in("put(\{ a: 1, b: [] + get(1).b + [\"x\"] + [] }) return [[]] + [[1]]") == "none"
+  expect mistake_in("return [] + [1] + get(1).b") == "expected [int], but this is [text]"
+  expect mistake_in("return [1] + 1") == "expected [int], but this is int"
+  expect mistake_in("return c + c") == "expected int or text or a list, but this is bool"
+  expect mistake_in("return [1] - [1]") == "expected int, but this is [int]"
+}
+
 test "a record can't be put inside itself without end" {
   expect mistake_in("r = n {"r = \{ q: r, p: r } ".repeat(16)} return 1")
     == "this has more than 10,000 fields, counting those inside others"

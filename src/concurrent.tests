@@ -97,6 +97,10 @@ test "the order of the sides of an `and` costs no time" {
   ) == "yes()@0 slow(0)@0 count(1)@0 reserve(1)@100 => 0 @140"
 }
 
+test "lists are joined in order" {
+  expect run_of("return [slow(0)] + [] + [quick(0), 7]") == "slow(0)@0 quick(0)@0 => [2, 1, 7] @100"
+}
+
 test "the order of a record's fields costs no call" {
   expect run_of("fee(\{ from: 1, to: 2 }) fee(\{ to: 2, from: 1 }) return 0")
     == `fee({"from": 1, "to": 2})@0 => 0 @10`

@@ -68,6 +68,7 @@ pub fn binary(operator: Operator, left: Value, right: Value) -> Value {
     (:less, :int(a), :int(b)) => :bool(a.compare(b) < 0)
     (:greater, :int(a), :int(b)) => :bool(a.compare(b) > 0)
     (:add, :text(a), :text(b)) => :text(a + b)
+    (:add, :list(a), :list(b)) => :list(a + b)
     (:add, :int(a), :int(b)) => :int(a.add(b))
     (:subtract, :int(a), :int(b)) => :int(a.sub(b))
     (:multiply, :int(a), :int(b)) => :int(a.mul(b))

@@ -31,7 +31,7 @@ FORMS = {
           "(I < I)", "(I <= 1)", "(I > I)", "(I >= 1)", "(I == I)", "(B != B)", "(T == T)"],
     "T": ["t", '"kopi"', r'"\\/é\n\""', "(T + T)"],
     "R": ["r", "r", ("{ q: L, p: I }", "{'q': L, 'p': I}")],
-    "L": ["[]", "[T]", "[T, T]", ("R.q", "R['q']")],
+    "L": ["[]", "[T]", "[T, T]", "(L + L)", ("R.q", "R['q']")],
     "O": ["o"],
 }
 
