@@ -27,7 +27,8 @@ Where tests compare the same value with a written number or text, as `n == 1` an
 only answers that one whole number or text could give together. Values are the same if they're computed
 in the same way from the same inputs and replies. **Other tests count as independent,** so it may still
 join branches that no run takes together, such as `a < b` and `b < a`, or `n == 1` and `n + 1 == 5`.
-With more than 12 tests it searches, by the same rule, and says that a slower case may exist.
+If the tests can be answered together in more than 4,096 ways, it searches, by the same rule, and says
+that a slower case may exist.
 
 `compare` runs both versions 1,000 times on made-up replies, with uneven delays and some failures:
 
@@ -137,8 +138,8 @@ replies to one call, would panic. All of that is only tested, and so is the rest
 - On the same handlers, with their branches, no call starts or stops, and no run ends, later than a
   separate model of what each call needs allows. Without branches, a second model gives each start
   exactly.
-- The slowest chain has no gaps. With up to 12 tests, no made-up run at typical delays is slower. With
-  more, the search still finds the known answer for 58 handlers behind 20 random checks.
+- The slowest chain has no gaps. If every way was tried, no made-up run at typical delays is slower.
+  The search still finds the known answer for 58 handlers behind 20 random checks.
 - On 120 random handlers that compare values with written numbers and texts, the slowest chain takes
   just as long as the slowest real run, whether or not it's found by a search.
 - **Nothing is proved about the emitted Python.** Two tests each run 1,300 random handlers, on 101

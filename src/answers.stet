@@ -51,7 +51,8 @@ type Candidates { low: i128, high: i128, excluded: Set<i128> = Set() }
 // A number that's further out than these answers every test as one of them does.
 fn Candidates.of(flow: Flow, value: NodeId) -> Candidates {
   if written_number(flow, value) is some(only) { return Candidates { low: only, high: only } }
-  Candidates { low: i128(Int.min_value()) - 1, high: i128(Int.max_value()) + 1 }
+  low: i128 = if flow.nodes[value] is :unary(:size, _) { 0 } else { i128(Int.min_value()) - 1 }
+  Candidates { low, high: i128(Int.max_value()) + 1 }
 }
 
 fn Candidates.has(self, number: i128) -> Bool {
@@ -144,4 +145,64 @@ fn Answers.settle(edit self, flow: Flow, value: NodeId) {
 
   number = best_number(Candidates.of(flow, value), wishes)
   for (comparison, _) in wishes { @assumed[comparison.test] = comparison.answer(number) }
+}
+
+// The tests of one value, and a number for each way in which they can be answered together.
+data TestedValue { comparisons: List<Comparison>, numbers: List<i128> }
+
+fn TestedValue.of(flow: Flow, value: NodeId, take comparisons: List<Comparison>) -> TestedValue {
+  candidates = Candidates.of(flow, value)
+  var numbers = turning_points(candidates.low, comparisons), seen = Set<List<Bool>>()
+  numbers.retain(number => {
+    candidates.has(number) and seen.add(comparisons.map(comparison => comparison.answer(number)))
+  })
+
+  TestedValue { comparisons, numbers }
+}
+
+// Going up from `low`, an answer can change only at a written number or just after it.
+fn turning_points(low: i128, comparisons: [Comparison]) -> List<i128> {
+  var numbers: List<i128> = [low]
+  for comparison in comparisons { numbers.extend([comparison.written, comparison.written + 1]) }
+  numbers
+}
+
+// All the ways in which some tests can be answered together.
+pub type Ways { pub readonly count: Int, values: List<TestedValue>, independent: List<NodeId> }
+
+// Returns none if there are more than `most`.
+pub fn Ways.of(flow: Flow, tests: [NodeId], most: Int) -> Ways? {
+  var by_value = Map<NodeId, List<Comparison>>(), independent = List<NodeId>()
+  for test in tests {
+    match comparison_of(flow, test) {
+      some(comparison) => by_value.get_or_insert(comparison.value, []).push(comparison)
+      none => independent.push(test)
+    }
+  }
+
+  values = by_value.map((value, comparisons) => TestedValue.of(flow, value, comparisons))
+  var count = 1
+  for choices in values.map(value => Int(value.numbers.size)) + independent.map(_ => 2) {
+    count *= choices
+    if count > most { return none }
+  }
+
+  Ways { count, values, independent }
+}
+
+pub fn Ways.get(self, index: Int) -> Answers {
+  require 0 <= index < @count
+
+  var answers = Answers { assumed: Map(), comparisons: [] }, rest = index
+  for value in @values {
+    number = value.numbers[rest % value.numbers.size]
+    rest /= value.numbers.size
+    for comparison in value.comparisons {
+      answers.assumed[comparison.test] = comparison.answer(number)
+      answers.comparisons.push(comparison)
+    }
+  }
+
+  for bit, test in @independent { answers.assumed[test] = ((rest >> bit) & 1) == 1 }
+  answers
 }

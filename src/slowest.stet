@@ -2,17 +2,16 @@
 // sets that time. The longest path in the graph won't do, as it may join calls that exclude each
 // other. So this runs the plan, with its tests forced each way that they can go together.
 import random
-import ./answers { Answers }
+import ./answers { Answers, Ways }
 import ./concurrent { Rehearsal }
 import ./flow { NodeId }
-import ./knowledge { Assumptions }
 import ./plan { Plan }
 import ./steering
 import ./syntax { Handler, Service }
 import ./world { Scenario, World }
 
-// With more tests than this, there are too many combinations to try, so it searches.
-const max_exhaustive_tests = 12
+// If the tests can be answered together in more ways than this, it searches with as many tries.
+const max_tries = 4096
 
 pub data Link { step: Size, start_ms: Int, end_ms: Int }
 
@@ -39,12 +38,20 @@ fn attempt(plan: Plan, made_up: World, answers: Answers) -> Attempt {
   Attempt { answers, rehearsal, sequential_ms }
 }
 
-pub fn find(services: [Service], handler: Handler, plan: Plan) -> SlowestCase {
+pub fn find(
+  services: [Service],
+  handler: Handler,
+  plan: Plan,
+  max_ways: Int = max_tries,
+) -> SlowestCase {
   scenario = Scenario {}
   made_up = World(services, handler, scenario)
   tests = tests_in(plan)
-  is_exhaustive = tests.size <= max_exhaustive_tests
-  worst = if is_exhaustive { try_all(plan, made_up, tests) } else { climb(plan, made_up, tests) }
+  (worst, is_exhaustive) = match Ways.of(plan.flow, tests, max_ways) {
+    some(ways) => (try_all(plan, made_up, tests, ways), true)
+    none => (climb(plan, made_up, tests), false)
+  }
+
   var skipped = List<Size>()
   for index, is_reached in worst.rehearsal.is_reached {
     if not is_reached { skipped.push(index) }
@@ -79,19 +86,19 @@ fn tests_in(plan: Plan) -> List<NodeId> {
   tests.reversed()
 }
 
-fn try_all(plan: Plan, made_up: World, tests: [NodeId]) -> Attempt {
-  var worst: Attempt? = none
-  for combination in 0..(1 << tests.size) {
-    var assumed = Assumptions()
-    for bit, test in tests { assumed[test] = ((combination >> bit) & 1) == 1 }
-    answers = Answers(plan.flow, copy assumed)
-    if answers.assumed != assumed { continue }
-
-    next = attempt(plan, made_up, answers)
-    if worst is not some(so_far) or next.cost() > so_far.cost() { worst = next }
+// Of cases that cost the same, this takes the one whose later tests are false.
+fn try_all(plan: Plan, made_up: World, tests: [NodeId], ways: Ways) -> Attempt {
+  var worst = attempt(plan, made_up, ways.get(0))
+  for index in 1..ways.count {
+    next = attempt(plan, made_up, ways.get(index))
+    if next.rank(tests) > worst.rank(tests) { worst = next }
   }
 
-  worst else panic("any values answer the tests in some way")
+  worst
+}
+
+fn Attempt.rank(self, tests: [NodeId]) -> ((Int, Int), List<Bool>) {
+  (@cost(), tests.reversed().map(test => not @answers.assumed[test]))
 }
 
 // Steers to each call in turn, and returns the slowest case on the way.
@@ -110,7 +117,7 @@ fn tour(plan: Plan, made_up: World, tests: [NodeId], edit rng: random.Rng) -> At
 // Flips each test in turn, sometimes with another, and keeps each flip that's no faster.
 fn climb(plan: Plan, made_up: World, tests: [NodeId]) -> Attempt {
   var rng = random.new(1), worst = tour(plan, made_up, tests, edit rng)
-  for turn in 0..(1 << max_exhaustive_tests) {
+  for turn in 0..max_tries {
     var answers = copy worst.answers
     answers.flip(plan.flow, tests[turn % tests.size])
     if turn >= tests.size and rng.below(2) == 0 {

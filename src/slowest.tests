@@ -11,6 +11,14 @@ fn slowest_in(program: Program) -> SlowestCase {
 
 fn slowest_of(body: Str) -> SlowestCase { slowest_in(helpers.program_of("{body} return 0")) }
 
+// Searches, even if there are few enough ways to try them all.
+fn search_in(program: Program) -> SlowestCase {
+  handler = program.handlers[0]
+  find(program.services, handler, Plan(program.services, handler), max_ways: 1)
+}
+
+fn search_of(body: Str) -> SlowestCase { search_in(helpers.program_of("{body} return 0")) }
+
 fn steps_of(case: SlowestCase) -> List<Int> { case.chain.map(link => Int(link.step)) }
 
 test "the chain follows data, changes and conditions" {
@@ -35,8 +43,33 @@ test "a chain doesn't join calls that exclude each other" {
 }
 
 test "the search takes one number for a value too" {
-  case = slowest_of(List.filled_by(20, n => "if quick(0) == {n} \{ add({n}) }").join(" "))
+  case = search_of(List.filled_by(20, n => "if quick(0) == {n} \{ add({n}) }").join(" "))
   expect case.elapsed_ms == 10 + 50 and not case.is_exhaustive
+}
+
+// Each of these values has one way more than it has tests.
+fn tests_of_values(counts: [Int]) -> Text {
+  var body = ""
+  for value, count in counts {
+    for n in 0..count { body.add("if quick({value}) > {n} \{ slow({value}) } ") }
+  }
+
+  body
+}
+
+test "it searches only if the tests can be answered together in more than 4,096 ways" {
+  set_time_limit(120s)
+  expect slowest_of(tests_of_values([15, 15, 15])).is_exhaustive
+  expect slowest_of(tests_of_values([15, 15, 7]) + "if on \{ add(1) }").is_exhaustive
+  expect not slowest_of(tests_of_values([15, 15, 8]) + "if on \{ add(1) }").is_exhaustive
+  expect not slowest_of(tests_of_values([16, 240])).is_exhaustive
+}
+
+test "a list's size is never below 0" {
+  body = "if size(ids) == 0 \{ return 1 } if size(ids) > 0 \{ return 2 } add(1) return 0"
+  program = helpers.program_of(body, "ids: [int]")
+  expect slowest_in(program).skipped == [0]
+  expect search_in(program).skipped == [0]
 }
 
 const most = "9223372036854775807"
@@ -66,7 +99,7 @@ test "a read that's made again after a change is another value" {
 
 test "the search finds the one number that gets past every check" {
   checks = List.filled_by(200, at => if at == 137 { "" } else { "if n == {at} \{ return 1 }" })
-  case = slowest_of("n = quick(0) if n < 0 or n > 199 \{ return 1 } {checks.join(" ")} add(1)")
+  case = search_of("n = quick(0) if n < 0 or n > 199 \{ return 1 } {checks.join(" ")} add(1)")
   expect (case.elapsed_ms, steps_of(case)) == (60, [0, 1])
 }
 
@@ -79,7 +112,7 @@ test "with many conditions, the search gets past the early returns" {
 test "the search gets past checks that have to come out in different ways" {
   // Any number from 20 up passes them all.
   checks = List.filled_by(10, at => "if n == {at} \{ return 1 } if not n > {at + 10} \{ return 2 }")
-  case = slowest_of("n = quick(0) {checks.join(" ")} add(1)")
+  case = search_of("n = quick(0) {checks.join(" ")} add(1)")
   expect (case.elapsed_ms, steps_of(case)) == (60, [0, 1])
 }
 
@@ -200,11 +233,12 @@ test "if tests compare values with written ones, the chain is that of the slowes
     var rng = random.new(seed)
     body = List.filled_by(1 + seed % 20, at => random_branch(at, edit rng)).join(" ")
     program = helpers.program_of("{body} return 0", "on: bool, n: int, tier: text")
-    case = slowest_in(program)
-    expect (body, some((case.elapsed_ms, case.sequential_ms)))
-      == (body, times_of_every_run(program).max())
-    if not case.is_exhaustive { searches += 1 }
+    slowest_run = times_of_every_run(program).max()
+    for case in [slowest_in(program), search_in(program)] {
+      expect (body, some((case.elapsed_ms, case.sequential_ms))) == (body, slowest_run)
+      if not case.is_exhaustive { searches += 1 }
+    }
   }
 
-  expect searches > 40
+  expect 40 < searches <= 120
 }
