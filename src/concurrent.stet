@@ -19,12 +19,13 @@ type Simulation {
   now_ms: Int = 0,
 }
 
-pub fn simulate(plan: Plan, world: World) -> Run { rehearse(plan, world, Map()).run }
+pub fn simulate(plan: Plan, world: World) -> Run { rehearse(plan, world, none).run }
 
-// A run, and for each step, whether its conditions held.
+// A run, and for each step, whether its conditions held. Under assumptions, its values mean
+// nothing.
 pub data Rehearsal { run: Run, is_reached: List<Bool> }
 
-pub fn rehearse(plan: Plan, world: World, take assumed: Assumptions) -> Rehearsal {
+pub fn rehearse(plan: Plan, world: World, take assumed: Assumptions?) -> Rehearsal {
   var simulation = Simulation { plan, world, progress: Progress(plan, world.inputs(), assumed) }
   outcome = simulation.finish()
   simulation.cancel_flights(_ => true)

@@ -2,16 +2,20 @@
 import ./flow { Flow, Node, NodeId, Truths }
 import ./value { Value }
 
-pub type Knowledge { pub readonly flow: read Flow, assumed: Assumptions, values: List<Value?> }
+// A real run has no assumptions.
+pub type Knowledge { pub readonly flow: read Flow, assumed: Assumptions?, values: List<Value?> }
 
 // Truths that some simple tests take in place of their own, to force a handler down certain
-// branches. Such a node still becomes known only when its real value would.
+// branches. Real values may not fit those branches, so a rehearsal doesn't compute any. It has
+// `stand_in` for each, which still becomes known only when the real value would.
 pub type Assumptions = Map<NodeId, Bool>
+
+const stand_in: Value = :bool(false)
 
 pub fn Knowledge.new(
   flow: Flow,
   inputs: Map<Text, Value>,
-  take assumed: Assumptions = Map(),
+  take assumed: Assumptions? = none,
 ) -> Knowledge {
   claim identical(result.flow, flow) and result.is_sound() and result.knows_constants()
 
@@ -117,7 +121,7 @@ pub fn Knowledge.truth(self, id: NodeId) -> Bool? {
 }
 
 fn Knowledge.set(edit self, id: NodeId, take known: Value) {
-  @values[Int(id)] = match @assumed.get(id) {
+  @values[Int(id)] = match @assumed?.get(id) {
     some(truth) if not @flow.nodes[id].is_logic() => :bool(truth)
     else => known
   }
@@ -141,9 +145,18 @@ pub fn Knowledge.learn(edit self, reply: NodeId, take known: Value) {
   }
 }
 
+// Returns whether the node's value is made from all of its operands, and isn't a matter of logic.
+fn is_computed(node: Node) -> Bool {
+  not node.is_logic() and node is not :input(_) | :reply(_) | :choice(_, _, _)
+}
+
 // A choice needs only the side that it chooses, and either side can settle an `and` or an `or`.
 fn Knowledge.work_out(self, node: Node) -> Value? {
   claim if result is some(:bool(truth)) { @bears_out(node, truth) }
+
+  if @assumed is not none and is_computed(node) {
+    return if node.operands().all(operand => @has(operand)) { stand_in } else { none }
+  }
 
   match node {
     :input(_) | :reply(_) => none

@@ -20,7 +20,7 @@ pub type Progress {
   claim every index, state in @states { state is :not_started or is_cleared(self, index) }
   claim every index, state in @states { state is not :canceled or is_wrong_guess(self, index) }
 
-pub fn Progress.new(plan: Plan, inputs: Map<Text, Value>, take assumed: Assumptions) -> Progress {
+pub fn Progress.new(plan: Plan, inputs: Map<Text, Value>, take assumed: Assumptions?) -> Progress {
   knowledge = Knowledge(plan.flow, inputs, assumed)
   Progress { plan, knowledge, states: List.filled(plan.steps.size, CallState.not_started) }
 }

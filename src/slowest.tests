@@ -38,6 +38,10 @@ test "the slowest branch is found, however rarely it's taken" {
   expect case.skipped == [2] and case.is_exhaustive
 }
 
+test "no value is worked out, however large" {
+  expect slowest_of("n = quick(0) + 2 {"n = n * n ".repeat(60)} slow(n)").elapsed_ms == 110
+}
+
 test "a chain doesn't join calls that exclude each other" {
   expect slowest_of("if on \{ add(1) } reserve(1) if not on \{ add(2) }").elapsed_ms == 90
 }
