@@ -69,8 +69,8 @@ fn join(first: Scope, second: Scope) -> Scope {
 // Returns the type that values of both types have. Only an empty list makes that differ from `==`.
 fn common_type(first: Type, second: Type) -> Type? {
   match (first, second) {
-    (:empty_list, :list(_)) => second
-    (:list(_), :empty_list) => first
+    (:no_item, _) => second
+    (_, :no_item) => first
     (:list(a), :list(b)) => :list(try common_type(a, b))
     (:record(a), :record(b)) if a.size == b.size => {
       var fields = Map<Text, Type>()
@@ -129,7 +129,7 @@ fn Context.type_of(self, expression: Expression) -> Type {
     }
     :unary(:size, operand) => {
       found = @type_of(operand)
-      if found is not :list(_) | :empty_list { fail mismatch(operand.at, "a list", found) }
+      if found is not :list(_) { fail mismatch(operand.at, "a list", found) }
       :int
     }
     :binary(operator, left, right) => @type_of_operation(operator, left, right)
@@ -147,8 +147,8 @@ fn Context.type_of(self, expression: Expression) -> Type {
 }
 
 fn Context.type_of_list(self, items: [Expression]) -> Type {
-  var common = @type_of(items.first() else return :empty_list)
-  for item in items[1..] {
+  var common = Type.no_item
+  for item in items {
     found = @type_of(item)
     common = common_type(common, found) else fail mismatch(item.at, common.spelling(), found)
   }
@@ -178,7 +178,7 @@ fn check_operand(operator: Operator, at: Size, found: Type) {
   (fits, wanted): (Bool, Str) = match operator {
     :either | :both => (found is :bool, "bool")
     :equal | :unequal => (found is :int | :text | :bool, "int or text or bool")
-    :add => (found is :int | :text | :list(_) | :empty_list, "int or text or a list")
+    :add => (found is :int | :text | :list(_), "int or text or a list")
     :at_most | :at_least | :less | :greater | :subtract | :multiply | :divide | :remainder => {
       (found is :int, "int")
     }

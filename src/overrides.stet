@@ -64,6 +64,6 @@ fn read_value(path: Str, wanted: Type, written: Str) -> Value {
     :bool if written is "true" | "false" => :bool(written == "true")
     :bool => fail bad_setting(path, "expected true or false")
     :text | :opaque => :text(written)
-    :list(_) | :empty_list | :record(_) => fail bad_setting(path, "a list or a record can't be set")
+    :list(_) | :no_item | :record(_) => fail bad_setting(path, "a list or a record can't be set")
   }
 }

@@ -58,7 +58,7 @@ fn shape(declared: Type) -> Text {
     :bool => "bool"
     :opaque => "object"
     :list(item) => "[{shape(item)}]"
-    :empty_list => panic("no declaration has the type of an empty list")
+    :no_item => panic("no declaration has the type of an empty list")
     :record(fields) => dictionary(fields.map((name, field) => (name, shape(field))))
   }
 }

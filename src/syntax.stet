@@ -15,7 +15,7 @@ pub type Type =
   | bool
   | opaque  // Data that a handler passes on without looking inside it.
   | list(Type)
-  | empty_list  // The type of `[]`, which fits wherever a list does.
+  | no_item  // The type of the items of `[]`. As there are none, it fits anywhere.
   | record(Map<Text, Type>)
 
 pub fn Type.spelling(self) -> Text {
@@ -24,15 +24,17 @@ pub fn Type.spelling(self) -> Text {
     :text => "text"
     :bool => "bool"
     :opaque => "opaque"
+    :list(:no_item) => "[]"
     :list(item) => "[{item.spelling()}]"
-    :empty_list => "[]"
+    :no_item => "an item of []"
     :record(fields) => "\{{fields.map((name, field) => "{name}: {field.spelling()}").join(", ")}}"
   }
 }
 
 fn Type.depth(self) -> Int {
   match self {
-    :int | :text | :bool | :opaque | :empty_list => 1
+    :no_item => 0
+    :int | :text | :bool | :opaque => 1
     :list(item) => 1 + item.depth()
     :record(fields) => 1 + (fields.map((_, field) => field.depth()).max() else 0)
   }
@@ -40,7 +42,7 @@ fn Type.depth(self) -> Int {
 
 fn Type.field_count(self) -> Int {
   match self {
-    :int | :text | :bool | :opaque | :empty_list => 0
+    :int | :text | :bool | :opaque | :no_item => 0
     :list(item) => item.field_count()
     :record(fields) => fields.map((_, field) => 1 + field.field_count()).sum()
   }

@@ -99,7 +99,7 @@ fn World.make_up(
 
       :list(items)
     }
-    :empty_list => :list([])
+    :no_item => panic("no declaration has the type of an empty list")
     :record(fields) => :record(Map.of_pairs(fields.map((name, field) => {
       (name, @make_up(field, "{path}.{name}", edit rng, outer_lists))
     })))
