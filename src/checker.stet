@@ -2,18 +2,22 @@
 // worked out early, late or not at all without changing what a handler does.
 import ./parser
 import ./syntax {
-  Call, Expression, Mistake, Operator, Program, Service, Statement, Type, within_limits,
+  Call, Expression, Loop, Mistake, Operator, Program, Service, Statement, Type, max_rounds,
+  within_limits,
 }
 
 // The variables that are set on every path. One that has different types on them maps to none.
 type Scope = Map<Text, Type?>
+
+// The loops around a statement: the names of their items, and how many rounds they make in all.
+data Loops { names: List<Text> = [], rounds: Int = 1 }
 
 // Parses a source file and checks it.
 pub fn read_program(source: Str) -> Program {
   program = parser.parse(source)
   for handler in program.handlers {
     inputs: Scope = Map.of_pairs(handler.inputs.map((name, input) => (name, some(input))))
-    if check_block(program.services, handler.body, inputs) is not none {
+    if check_block(program.services, handler.body, inputs, Loops {}) is not none {
       fail Mistake { at: handler.at, message: "`{handler.name}` can end without a `return`" }
     }
   }
@@ -22,9 +26,9 @@ pub fn read_program(source: Str) -> Program {
 }
 
 // Returns the scope at the end of the block, or none if the block always returns.
-fn check_block(services: [Service], block: [Statement], take scope: Scope) -> Scope? {
+fn check_block(services: [Service], block: [Statement], take scope: Scope, outer: Loops) -> Scope? {
   for index, statement in block {
-    scope = check_statement(services, statement, scope) else {
+    scope = check_statement(services, statement, scope, outer) else {
       next = try block.get(index + 1)
       fail Mistake { at: next.at, message: "this can never run, as the handler has returned" }
     }
@@ -33,10 +37,22 @@ fn check_block(services: [Service], block: [Statement], take scope: Scope) -> Sc
   scope
 }
 
-fn check_statement(services: [Service], statement: Statement, take scope: Scope) -> Scope? {
+fn check_statement(
+  services: [Service],
+  statement: Statement,
+  take scope: Scope,
+  outer: Loops,
+) -> Scope? {
   context = Context { services, scope }
   match statement.action {
     :assign(name, value) => {
+      if outer.names.has(name) {
+        fail Mistake {
+          at: statement.at,
+          message: "`{name}` is a loop's item, and can't be assigned",
+        }
+      }
+
       assigned = context.type_of(value)
       scope[name] = assigned
     }
@@ -47,13 +63,59 @@ fn check_statement(services: [Service], statement: Statement, take scope: Scope)
     }
     :branch(condition, if_true, if_false) => {
       context.need(condition, :bool)
-      after_true = check_block(services, if_true, scope)
-      after_false = check_block(services, if_false, scope)
+      after_true = check_block(services, if_true, scope, outer)
+      after_false = check_block(services, if_false, scope, outer)
       return join(after_true else return after_false, after_false else return after_true)
     }
+    :repeat(repeated) => return check_loop(services, repeated, statement.at, scope, outer)
   }
 
   scope
+}
+
+// Returns the scope after the loop, which is reached even if the body always returns.
+fn check_loop(
+  services: [Service],
+  repeated: Loop,
+  at: Size,
+  take scope: Scope,
+  outer: Loops,
+) -> Scope {
+  if scope.has(repeated.name) {
+    fail Mistake { at, message: "`{repeated.name}` is set already" }
+  }
+
+  loops = Loops { names: outer.names + [repeated.name], rounds: outer.rounds * repeated.rounds }
+  if loops.rounds > max_rounds {
+    message = "nested loops may have {max_rounds} rounds in all, but these have {loops.rounds}"
+    fail Mistake { at, message }
+  }
+
+  item = Context { services, scope }.item_type(repeated.list)
+
+  // If a list gains an item type, the next round has to be checked with it. Types can only grow,
+  // and are limited, so this ends.
+  loop {
+    var inside = scope
+    inside[repeated.name] = item
+    end = check_block(services, repeated.body, inside, loops) else return scope
+    next = carry_over(scope, end, at)
+    if next == scope or repeated.rounds == 1 { return next }
+    scope = next
+  }
+}
+
+// Returns the variables from the start of a round, with any item types that they've gained by its
+// end.
+fn carry_over(start: Scope, end: Scope, at: Size) -> Scope {
+  next = join(start, end)
+  for name, before in start {
+    if before is some(had) and next[name] is none {
+      fail Mistake { at, message: "`{name}` has to be {had.spelling()} at the end of each round" }
+    }
+  }
+
+  next
 }
 
 fn join(first: Scope, second: Scope) -> Scope {
@@ -92,6 +154,14 @@ fn Context.need(self, expression: Expression, wanted: Type) {
   if common_type(found, wanted) is none { fail mismatch(expression.at, wanted.spelling(), found) }
 }
 
+fn Context.item_type(self, list: Expression) -> Type {
+  match @type_of(list) {
+    :list(item) => item
+    :no_item => :no_item
+    other => fail mismatch(list.at, "a list", other)
+  }
+}
+
 fn Context.check_arguments(self, call: Call) {
   service = @services[call.service]
   parameters = service.parameters.values()
@@ -116,6 +186,7 @@ fn Context.type_of(self, expression: Expression) -> Type {
     }
     :field(record, name) => {
       found = @type_of(record)
+      if found is :no_item { return found }
       if found is :record(fields) and fields.get(name) is some(field) { return field }
       fail Mistake { at, message: "{found.spelling()} has no field `{name}`" }
     }
@@ -128,8 +199,7 @@ fn Context.type_of(self, expression: Expression) -> Type {
       :bool
     }
     :unary(:size, operand) => {
-      found = @type_of(operand)
-      if found is not :list(_) { fail mismatch(operand.at, "a list", found) }
+      _ = @item_type(operand)
       :int
     }
     :binary(operator, left, right) => @type_of_operation(operator, left, right)
@@ -166,6 +236,7 @@ fn Context.type_of_operation(
   check_operand(operator, left.at, first)
   second = @type_of(right)
   operands = common_type(first, second) else fail mismatch(right.at, first.spelling(), second)
+  check_operand(operator, right.at, second)
   is_safe_divisor = right.form is :constant(:int(divisor)) and divisor != 0
   if operator is :divide | :remainder and not is_safe_divisor {
     fail Mistake { at: right.at, message: "a divisor has to be a written number other than 0" }
@@ -184,5 +255,5 @@ fn check_operand(operator: Operator, at: Size, found: Type) {
     }
   }
 
-  if not fits { fail mismatch(at, wanted, found) }
+  if not fits and found is not :no_item { fail mismatch(at, wanted, found) }
 }

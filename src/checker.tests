@@ -61,6 +61,62 @@ test "`+` joins two lists of one type" {
   expect mistake_in("return [1] - [1]") == "expected int, but this is [int]"
 }
 
+fn mistake_in_loop(before: Str, body: Str, after: Str = "return 0") -> Text {
+  mistake_in("{before} for x in first 10 of get(n).b \{ {body} } {after}")
+}
+
+test "a loop is over a list, and may have no rounds" {
+  expect mistake_in("for x in first 3 of n \{} return 0") == "expected a list, but this is int"
+  expect mistake_in_loop("", "get(x)") == "expected int, but this is text"
+  expect mistake_in_loop("", "return x") == "none"
+  expect mistake_in_loop("", "return x", "") == "`h` can end without a `return`"
+}
+
+test "nested loops have at most 100 rounds in all" {
+  expect mistake_in_loop("", "for y in first 10 of [x] \{} for y in first 10 of [x] \{}") == "none"
+  expect mistake_in_loop("", "for y in first 3 of [x] \{ if c \{ for z in first 4 of [] \{} } }")
+    == "nested loops may have 100 rounds in all, but these have 120"
+}
+
+test "a loop's item is a new name, and can't be assigned" {
+  expect mistake_in_loop("x = 1", "") == "`x` is set already"
+  expect mistake_in_loop("", "for x in first 1 of [] \{}") == "`x` is set already"
+  expect mistake_in_loop("", each("x = x", "if c \{ x = x }", "for y in first 1 of [] \{ x = x }"))
+    == "`x` is a loop's item, and can't be assigned"
+  expect mistake_in_loop("", "", "x = 1 return x") == "none"
+}
+
+test "what's first set in a round is set only there" {
+  expect mistake_in_loop("", "", "return x") == "`x` isn't set on every path to here"
+  expect mistake_in_loop("", "y = 1", "return y") == "`y` isn't set on every path to here"
+  expect mistake_in_loop("", "if c \{ get(y) } y = 1") == "`y` isn't set on every path to here"
+}
+
+test "other variables end a round with the type that they had" {
+  expect mistake_in_loop("", each("n = x n = 1", "if c \{ n = x return n }")) == "none"
+  expect mistake_in_loop("", each("n = x", "if c \{ n = x }"))
+    == "`n` has to be int at the end of each round"
+  expect mistake_in_loop("l = [1]", "l = [x]") == "`l` has to be [int] at the end of each round"
+  expect mistake_in_loop("l = []", "l = [l]") == "this is nested too deeply"
+}
+
+test "an empty list may gain an item type, which it has from then on" {
+  expect mistake_in_loop("r = \{ a: 1, b: [] }", "put(r) r = \{ a: 1, b: r.b + [x] }") == "none"
+  expect mistake_in_loop("l = []", "l = l + [x]", "return l + [1]")
+    == "expected [text], but this is [int]"
+  expect mistake_in_loop("k = [] l = []", "put(\{ a: 1, b: k }) k = l l = [1]")
+    == "expected \{a: int, b: [text]}, but this is \{a: int, b: [int]}"
+  expect mistake_in_loop("l = []", "for y in first 3 of l \{ get(y) } l = l + [x]")
+    == "expected int, but this is text"
+}
+
+test "an item of an empty list fits anywhere, but the rest of the body is still checked" {
+  fitting = each("put(y)", "n = y.a + size(y) * -y", "c = y or y == 1", "for z in first 1 of y \{}")
+  expect mistake_in("for y in first 3 of [] \{ {fitting} } return 0") == "none"
+  expect mistake_in("for y in first 3 of [] \{ z = y - c } return 0")
+    == "expected int, but this is bool"
+}
+
 test "a record can't be put inside itself without end" {
   expect mistake_in("r = n {"r = \{ q: r, p: r } ".repeat(16)} return 1")
     == "this has more than 10,000 fields, counting those inside others"

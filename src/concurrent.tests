@@ -122,6 +122,62 @@ test "a variable may have different types in two branches, if it isn't used afte
   expect run_of("v = \{ p: \{ p: 1 } } if on \{ v = {value} } return 0") == "=> 0 @0"
 }
 
+// Runs a loop whose item is x, over the pair. It has room for a third round.
+fn run_of_loop(before: Str, body: Str, after: Str = "return 0") -> Text {
+  run_of("{before} for x in first 3 of pair() \{ {body} } {after}")
+}
+
+test "the reads of all rounds start once the list is known, whatever else the rounds do" {
+  expect run_of_loop("n = 0", "n = n + slow(x)", "return n")
+    == "pair()@0 slow(5)@15 slow(6)@15 => 4 @115"
+  expect run_of_loop("", "if slow(x) > 0 \{ return x }")
+    == "pair()@0 slow(5)@15 slow(6)@15 => 5 @115"
+  expect run_of_loop("n = 0", "n = n + x + quick(x) slow(n)")
+    == "pair()@0 quick(5)@15 quick(6)@15 slow(6)@25 slow(13)@25 => 0 @125"
+}
+
+test "no call is made for an item that isn't there, or isn't among the first" {
+  expect run_of("for x in first 1 of pair() \{ quick(x) } return 0")
+    == "pair()@0 quick(5)@15 => 0 @25"
+  expect run_of("l = [7, 8] if yes() \{ l = [7] } for x in first 3 of l \{ quick(x) } return 0")
+    == "yes()@0 quick(7)@30 => 0 @40"
+  expect run_of("for x in first 3 of [] \{ quick(x.a + 1) } return 0") == "=> 0 @0"
+}
+
+test "changes are made one at a time, in round order, and reads keep their order with them" {
+  expect run_of_loop("", "count(x) reserve(x)")
+    == "pair()@0 count(5)@15 reserve(5)@35 count(6)@75 reserve(6)@95 => 0 @135"
+  expect run_of_loop("", "slow(x) add(x)")
+    == "pair()@0 slow(5)@15 slow(6)@15 add(5)@115 add(6)@165 => 0 @215"
+}
+
+test "the same position of the same list is one value, and equal items of a reply aren't" {
+  expect run_of_loop("", "quick(x)", "for y in first 2 of pair() \{ quick(y) } return 0")
+    == "pair()@0 quick(5)@15 quick(6)@15 => 0 @25"
+  expect run_of("for x in first 3 of pair() + [5] \{ quick(x) } return 0")
+    == "pair()@0 quick(5)@15 quick(6)@15 quick(5)@15 => 0 @25"
+}
+
+test "an item of a written list is what's written there" {
+  expect run_of("for x in first 3 of [4, slow(0), 4] \{ quick(x) } return 0")
+    == "slow(0)@0 quick(4)@0 quick(2)@100 => 0 @110"
+}
+
+test "a read that's the same in every round is guessed, and made again only after a change" {
+  expect run_of_loop("", "count(1)") == "pair()@0 count(1)@0 => 0 @20"
+  expect run_of_loop("", "secret(1)") == "pair()@0 secret(1)@15 => 0 @40"
+  expect run_of_loop("", "reserve(x) count(1)")
+    == "pair()@0 reserve(5)@15 count(1)@55 reserve(6)@75 count(1)@115 => 0 @135"
+}
+
+test "a round may loop over what the earlier ones have gathered" {
+  expect run_of_loop(
+    "seen = []",
+    "for y in first 3 of seen \{ quick(x * y) } seen = seen + [x]",
+    "return seen",
+  ) == "pair()@0 quick(30)@15 => [5, 6] @25"
+}
+
 test "random handlers keep every rule, whatever fails and whatever is slow" {
   set_time_limit(120s)
   for handler_seed in 0..5000 {

@@ -9,6 +9,7 @@ pub type Node =
   | constant(Constant)
   | reply(call: Size)
   | field(NodeId, Text)
+  | item(list: NodeId, position: Size)  // This has no value if the list is too short.
   | unary(UnaryOperator, NodeId)
   | binary(Operator, NodeId, NodeId)
   | choice(condition: NodeId, if_true: NodeId, if_false: NodeId)
@@ -75,7 +76,7 @@ pub spec fn Flow.means(self, id: NodeId, node: Node) -> Bool {
 pub fn Node.operands(self) -> List<NodeId> {
   match self {
     :input(_) | :constant(_) | :reply(_) => []
-    :field(operand, _) | :unary(_, operand) => [operand]
+    :field(operand, _) | :item(operand, _) | :unary(_, operand) => [operand]
     :binary(_, left, right) => [left, right]
     :choice(condition, if_true, if_false) => [condition, if_true, if_false]
     :record(fields) => fields.map(((_, field)) => field)
@@ -165,6 +166,7 @@ fn Flow.simplify(edit self, node: Node) -> NodeId? {
     :field(record, name) if @nodes[record] is :record(fields) => {
       (try fields.first_where(((label, _)) => label == name)).1
     }
+    :item(list, position) if @nodes[list] is :list(items) => try items.get(position)
     :unary(:size, list) if @nodes[list] is :list(items) => @add(:constant(:int(items.size)))
     :unary(:invert, operand) if @nodes[operand] is :unary(:invert, inner) => inner
     :unary(:invert, operand) => @truth(not try @fixed_truth(operand))

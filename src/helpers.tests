@@ -18,19 +18,21 @@ const declarations = [
   "service fee(route: \{ from: int, to: int }) -> int takes 10ms",
   "service secret(n: int) -> int takes 25ms reads stock never guessed",
   "service pay(n: int) takes 50ms changes cart never guessed",
+  "service pair() -> [int] takes 15ms",
 ]
 
 pub fn program_of(body: Str, inputs: Str = "on: bool, off: bool") -> Program {
   checker.read_program("{declarations.join(" ")} handler page({inputs}) \{ {body} }")
 }
 
-// Every bool is what its name says, and every number is fixed.
+// Every bool is what its name says, every number is fixed, and the pair is 5 and 6.
 pub fn scenario(failing: [Str] = []) -> Scenario {
   truths = [("on", true), ("off", false), ("yes", true), ("no", false)]
   numbers = [("quick", 1), ("slow", 2), ("count", 3), ("reserve", 4)]
   var fixed = Map<Text, Value>()
   for (name, truth) in truths { fixed[name] = :bool(truth) }
   for (name, number) in numbers { fixed[name] = value.of_int(number) }
+  fixed["pair"] = :list([value.of_int(5), value.of_int(6)])
   Scenario { fixed, failing: failing.map(name => Text(name)) }
 }
 

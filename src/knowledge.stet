@@ -167,6 +167,10 @@ fn Knowledge.work_out(self, node: Node) -> Value? {
       :record(fields) = try @get(record) else return none
       try fields.get(name)
     }
+    :item(list, position) => {
+      :list(items) = try @get(list) else panic("only a list has items")
+      try items.get(position)
+    }
     :unary(operator, operand) => value.unary(operator, try @get(operand))
     :binary(:both, a, b) if @truth(a) == false or @truth(b) == false => :bool(false)
     :binary(:either, a, b) if @truth(a) == true or @truth(b) == true => :bool(true)

@@ -1,8 +1,8 @@
-// Flattens a handler into a list of steps over a flow. Variables and branches are gone from the
-// result, so all that's left between two calls is what one really needs from the other.
+// Flattens a handler into a list of steps over a flow. Variables, branches and loops are gone from
+// the result, so all that's left between two calls is what one really needs from the other.
 import ./flow { Flow, NodeId }
 import ./steps { Condition, Step, are_merged_rightly, is_as_declared, stands_for }
-import ./syntax { Call, Expression, Handler, Operator, Service, Statement }
+import ./syntax { Call, Expression, Handler, Loop, Operator, Round, Service, Site, Statement }
 
 // A `return`. In any run that doesn't fail, exactly one exit's guard is true.
 pub data Exit { guard: NodeId, page: NodeId }
@@ -17,6 +17,7 @@ type Lowering {
   flow: Flow = Flow(),
   steps: List<Step> = [],
   exits: List<Exit> = [],
+  round: Round = [],
 }
   claim every step in @steps { stands_for(@flow, step.guard, step.path) }
   claim every step in @steps { is_as_declared(step, @services) }
@@ -82,7 +83,29 @@ fn Lowering.block(edit self, block: [Statement], take place: Place) -> Place? {
           else => try (after_true else after_false)
         }
       }
+      :repeat(repeated) => place = @write_out(repeated, place)
     }
+  }
+
+  place
+}
+
+// Writes the rounds out one after another, with round k under its own `if size(list) >= k`.
+fn Lowering.write_out(edit self, repeated: Loop, take place: Place) -> Place {
+  list = @expression(repeated.list, place)
+  size = @flow.add(:unary(:size, list))
+  for position in 0..repeated.rounds {
+    number = @flow.add(:constant(:int(position + 1)))
+    has_item = @flow.add(:binary(:at_least, size, number))
+    var inside = @narrow(place, has_item, true)
+    inside.variables[repeated.name] = @flow.add(:item(list, position))
+
+    @round.push(position + 1)
+    after_round = @block(repeated.body, inside)
+    _ = @round.pop()
+
+    skipped = @narrow(place, has_item, false)
+    place = if after_round is some(end) { @join(place, has_item, end, skipped) } else { skipped }
   }
 
   place
@@ -148,7 +171,7 @@ fn Lowering.call(edit self, call: Call, place: Place) -> NodeId {
   arguments = call.arguments.map(argument => @expression(argument, place))
   service = @services[call.service]
   var step = Step {
-    site: call.site,
+    site: Site { ..call.site, round: @round },
     service: call.service,
     arguments,
     reads: service.reads,

@@ -166,6 +166,7 @@ fn Model.block(edit self, block: [Statement], take place: Place) -> Place? {
         _ = @evaluate(page, place)
         return none
       }
+      :repeat(_) => panic("no random handler has a loop yet")
       :branch(condition, if_true, if_false) => {
         test = @test(condition, place)
         variables = place.variables

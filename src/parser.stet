@@ -3,8 +3,9 @@ part parser_handlers
 
 import scan
 import ./syntax {
-  Action, Call, Delay, Expression, Form, Handler, Hint, Mistake, Operator, Precedence, Program,
-  Service, Site, Statement, Type, max_nesting, too_deep, within_limits,
+  Action, Call, Delay, Expression, Form, Handler, Hint, Loop, Mistake, Operator, Precedence,
+  Program, RoundCount, Service, Site, Statement, Type, max_nesting, max_rounds, too_deep,
+  within_limits,
 }
 
 const digits = ascii_set("0123456789")
@@ -57,11 +58,12 @@ fn Parser.has_item(edit self, close: Str, is_first: Bool) -> Bool {
   not @eat(close)
 }
 
-fn Parser.name(edit self) -> Text {
-  if not (@input.skip_to_token() is some(byte) and byte.is_letter()) {
-    fail @mistake("expected a name")
-  }
+fn Parser.is_at_name(edit self) -> Bool {
+  @input.skip_to_token() is some(byte) and byte.is_letter()
+}
 
+fn Parser.name(edit self) -> Text {
+  if not @is_at_name() { fail @mistake("expected a name") }
   @input.eat_word(name_bytes)
 }
 

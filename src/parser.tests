@@ -120,3 +120,30 @@ test "every kind of deep nesting is refused" {
   expect mistake_in_body("x = {deep}a").ends_with("this is nested too deeply")
   expect mistake_in_body(each("if a \{", "if a \{} else ").repeat(5000)).ends_with("too deeply")
 }
+
+test "a loop's words are still free as names" {
+  body = parse("""
+    service for(in: int) takes 1ms service for.of() takes 1ms
+    handler for(of: [int]) \{
+      for = 1 for(for) for.of() first = for
+      for in in first 1_0 of of \{ for for in first 100 of (first) \{} }
+    }
+    """).handlers[0].body
+  :repeat(outer) = body[4].action else panic("it's a loop")
+  :repeat(inner) = outer.body[0].action else panic("it's a loop")
+  expect (outer.name, outer.rounds, spell(outer.list)) == ("in", 10, "of")
+  expect (inner.name, inner.rounds, spell(inner.list)) == ("for", 100, "first")
+}
+
+test "a loop's limit is a written number from 1 to 100" {
+  count = each("0", "101", "-1", "n", "_3", "(3)", "1 + 2", "1.5", "", "99999999999999999999")
+  message = "24: expected `first N of`, where N is a written number from 1 to 100"
+  expect mistake_in_body("for x in first {count} of xs \{}") == message
+  expect mistake_in_body("for x in xs \{}") == message
+}
+
+test "other mistakes in loops" {
+  expect mistake_in_body("for x first 3 of xs \{}") == "21: expected `in`"
+  expect mistake_in_body("for if in first 3 of xs \{}") == "19: `if` is a reserved word"
+  expect mistake_in_body("for x in first 1 of xs \{".repeat(5000)).ends_with("too deeply")
+}

@@ -41,7 +41,10 @@ fn Parser.statement(edit self) -> Statement {
   if @eat_keyword("return") { return Statement { at, action: :respond(@expression()) } }
   if @is_at_call() { return Statement { at, action: :call(@call()) } }
 
+  // `for` is also free as a name, but then no other name can follow it.
   name = @variable_name()
+  if name == "for" and @is_at_name() { return Statement { at, action: :repeat(@rest_of_loop()) } }
+
   @need("=")
   Statement { at, action: :assign(name, @expression()) }
 }
@@ -57,6 +60,23 @@ fn Parser.branch(edit self) -> Action {
   at = @here()
   if_false = if @eat_keyword("if") { [Statement { at, action: @branch() }] } else { @block() }
   :branch(condition, if_true, if_false)
+}
+
+// Reads what follows a `for`.
+fn Parser.rest_of_loop(edit self) -> Loop {
+  max_depth max_nesting
+
+  name = @variable_name()
+  if not @eat_keyword("in") { fail @mistake("expected `in`") }
+
+  bad_count = @mistake("expected `first N of`, where N is a written number from 1 to {max_rounds}")
+  if not (@eat_keyword("first") and @input.skip_to_token() is some('0'..='9')) { fail bad_count }
+  number = @number() catch _ { fail bad_count }
+  rounds = RoundCount.of(number) else fail bad_count
+  if not @eat_keyword("of") { fail bad_count }
+
+  list = @expression()
+  Loop { name, rounds, list, body: @block() }
 }
 
 fn Parser.variable_name(edit self) -> Text {

@@ -166,6 +166,7 @@ fn Writer.write_node(edit self, node: Node) -> Code {
     :binary(:both, a, b) => return @define("both({@cell(a)}, {@cell(b)})")
     :binary(:either, a, b) => return @define("either({@cell(a)}, {@cell(b)})")
     :choice(test, a, b) => return @define("choose({@cell(test)}, {@cell(a)}, {@cell(b)})")
+    :item(list, position) => return @define("item({@cell(list)}, {position})")
     :input(name) => "inputs[{json.quote(name)}]"
     :constant(constant) => literal(constant)
     :field(record, name) => "{@text(record)}[{json.quote(name)}]"

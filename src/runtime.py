@@ -105,6 +105,16 @@ def choose(condition, a, b):
     return Cell([condition, a, b], rule)
 
 
+def item(items, position):
+    """Stays unknown if the list has no such item, so that no call can be made for it."""
+
+    def rule():
+        is_there = items.value is not UNKNOWN and position < len(items.value)
+        return items.value[position] if is_there else UNKNOWN
+
+    return Cell([items], rule)
+
+
 def over(change, guard):
     """Becomes known when the change has succeeded, or is known to be skipped."""
     return Cell([change, guard], lambda: None if guard.value is False else change.value)

@@ -1,7 +1,7 @@
 // Runs a handler as it's written, one call at a time. This defines what a handler means, so it
 // works on the syntax and shares nothing with the compiler.
 import ./run { Ending, Exchange, Failure, Outcome, Run }
-import ./syntax { Call, Expression, Handler, Statement }
+import ./syntax { Call, Expression, Handler, Loop, Round, Site, Statement }
 import ./value { Value }
 import ./world { Request, World }
 
@@ -10,6 +10,7 @@ type Interpreter {
   variables: Map<Text, Value>,
   exchanges: List<Exchange> = [],
   now_ms: Int = 0,
+  round: Round = [],
 }
 
 pub fn simulate(handler: Handler, world: World) -> Run {
@@ -37,7 +38,20 @@ fn Interpreter.execute(edit self, block: [Statement]) -> Value? {
         page = if @evaluate(condition).truth() { @execute(if_true) } else { @execute(if_false) }
         if page is not none { return page }
       }
+      :repeat(repeated) => if @repeat(repeated) is some(page) { return page }
     }
+  }
+
+  none
+}
+
+fn Interpreter.repeat(edit self, repeated: Loop) -> Value? {
+  :list(items) = @evaluate(repeated.list) else panic("a loop is over a list")
+  for index, item in items.first_items(repeated.rounds) {
+    @variables[repeated.name] = item
+    @round.push(index + 1)
+    if @execute(repeated.body) is some(page) { return page }
+    _ = @round.pop()
   }
 
   none
@@ -62,9 +76,10 @@ fn Interpreter.call(edit self, call: Call) -> Value {
   arguments = call.arguments.map(argument => @evaluate(argument))
   request = Request { service: call.service, arguments }
   answer = @world.answer(request)
+  site = Site { ..call.site, round: @round }
   end_ms = @now_ms + answer.delay_ms
   @exchanges.push(Exchange {
-    site: call.site,
+    site,
     request,
     ending: Ending.of(answer.reply),
     start_ms: @now_ms,
@@ -73,7 +88,7 @@ fn Interpreter.call(edit self, call: Call) -> Value {
 
   @now_ms = end_ms
 
-  reply = answer.reply else fail Failure { service: call.service, site: call.site }
+  reply = answer.reply else fail Failure { service: call.service, site }
   @world.apply(request)
   reply
 }

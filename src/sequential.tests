@@ -22,3 +22,12 @@ test "a failure ends the handler" {
   expect run_of("add(1) \n slow(1) \n add(2) return 0", ["slow"])
     == "add(1)@0 slow(1)@50 => slow on line 2 @150"
 }
+
+test "a loop works out its list once, and runs a round for each of the first items" {
+  expect run_of(
+    "l = [5, quick(0), 7] n = 0 for x in first 2 of l \{ l = [] n = n * 10 + x } return n"
+  ) == "quick(0)@0 => 51 @10"
+  expect run_of("for x in first 9 of [5, 6, 7] \{ add(x) if x == 6 \{ return x } } return 0")
+    == "add(5)@0 add(6)@50 => 6 @100"
+  expect run_of("for x in first 9 of [] \{ return x } return 0") == "=> 0 @0"
+}

@@ -133,11 +133,10 @@ fn climb(plan: Plan, made_up: World, tests: [NodeId]) -> Attempt {
 
 // Works back from the last call that the page needs, to the call whose end let each one start.
 fn chain_of(plan: Plan, rehearsal: Rehearsal) -> List<Link> {
-  step_at =
-    Map.of_pairs(List.filled_by(plan.steps.size, index => (plan.steps[index].site.at, index)))
+  step_at = Map.of_pairs(List.filled_by(plan.steps.size, index => (plan.steps[index].site, index)))
   links = rehearsal.run.exchanges.filter_map(call => {
     if call.ending is :canceled { return none }  // Nothing waits for it.
-    step = step_at.get(call.site.at) else panic("every call comes from a step")
+    step = step_at.get(call.site) else panic("every call comes from a step")
     Link { step, start_ms: call.start_ms, end_ms: call.end_ms }
   })
 

@@ -9,6 +9,11 @@ pub const max_nesting = 150
 // This is far beyond any page's data. Each line of a source can double a type's fields.
 const max_fields = 10_000
 
+// This is for a loop together with those around it, so that a huge list can't flood a service.
+pub const max_rounds = 100
+
+pub type RoundCount = Int where 1 <= it <= max_rounds
+
 pub type Type =
   | int
   | text
@@ -92,8 +97,12 @@ pub table Operator | symbol: Str | precedence: Precedence {
   remainder        | "%"         | :product
 }
 
-// Where a call is written. The offset tells apart two calls on one line.
-pub data Site { at: Size, line: Int }
+// The round of each loop around a call, outermost first. They count from 1.
+pub type Round = List<Int>
+
+// Where a call is written. The offset tells apart two calls on one line. The round is filled in
+// when the loops are run or written out.
+pub data Site { at: Size, line: Int, round: Round = [] }
 
 // `service` is a position in the program's services.
 pub data Call { service: Size, arguments: List<Expression>, site: Site }
@@ -113,10 +122,14 @@ pub type Form =
 
 pub data Statement { at: Size, action: Action }
 
+// `for name in first rounds of list { body }`
+pub data Loop { name: Text, rounds: RoundCount, list: Expression, body: List<Statement> }
+
 pub type Action =
   | assign(Text, Expression)
   | call(Call)
   | branch(condition: Expression, if_true: List<Statement>, if_false: List<Statement>)
+  | repeat(Loop)
   | respond(Expression)
 
 // A constant that a handler compares with, and the last name on the other side, if there is one. In
