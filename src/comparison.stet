@@ -17,7 +17,7 @@ pub type Comparison {
   runs: Int,
   written: Tally = Tally {},
   fast: Tally = Tally {},
-  unreached: Map<Size, Int>,  // The line of each call that no run reached, by its offset.
+  unreached: Map<Size, Int>,  // The line of each call that no run or round reached, by its offset.
 }
 
 // Tries `runs` seeds, from the scenario's on. Fails at the first run that breaks a rule.

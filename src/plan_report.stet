@@ -13,11 +13,16 @@ pub fn report(services: [Service], handler: Handler) -> Text {
   "{heading}\n{graph_table(services, plan)}\n{chain_table(services, handler, plan)}"
 }
 
+fn call_name(services: [Service], step: Step) -> Text {
+  name = services[step.service].name
+  if step.site.round_name() is some(round) { "{name}[{round}]" } else { name }
+}
+
 fn chain_table(services: [Service], handler: Handler, plan: Plan) -> Text {
   case = slowest.find(services, handler, plan)
   title = if case.is_exhaustive { "Slowest chain" } else { "Slowest chain found" }
   rows: List<List<Text>> = case.chain.map(link => {
-    name = services[plan.steps[link.step].service].name
+    name = call_name(services, plan.steps[link.step])
     ["{link.step + 1}", name, "{link.start_ms}", "to", "{link.end_ms} ms"]
   })
 
@@ -45,7 +50,7 @@ fn graph_table(services: [Service], plan: Plan) -> Text {
     rows.push([
       "{index + 1}",
       "{step.site.line}",
-      service.name,
+      call_name(services, step),
       takes,
       conditions(plan, step),
       waits,

@@ -224,7 +224,8 @@ fn Writer.write_waits(edit self) {
     for step in run {
       name = @call_name(step.maker)
       if step.is_change() { block.push("{name}.start()") }
-      block.push("await {name}.wait(line={step.site.line})")
+      round = if step.site.round.is_empty() { "" } else { ", round={step.site.round}" }
+      block.push("await {name}.wait(line={step.site.line}{round})")
     }
 
     @write_guarded(run[0].guard, block)

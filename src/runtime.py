@@ -7,15 +7,18 @@ import asyncio
 
 
 class CallFailed(Exception):
-    """The earliest call in the source that failed. Its own error is the `__cause__`."""
+    """The earliest call in the source that failed. Its own error is the `__cause__`. `round`
+    has the round of each loop around it, outermost first."""
 
-    def __init__(self, service, line):
+    def __init__(self, service, line, round=()):
         super().__init__(service, line)
         self.service = service
         self.line = line
+        self.round = list(round)
 
     def __str__(self):
-        return f"{self.service} failed on line {self.line}"
+        round = f", round {'.'.join(map(str, self.round))}" if self.round else ""
+        return f"{self.service} failed on line {self.line}{round}"
 
 
 def conform(value, shape):
@@ -137,10 +140,10 @@ class Call(Cell):
         self._task = asyncio.create_task(self._run(after, only_if, guess))
         self._page.tasks.append(self._task)
 
-    async def wait(self, line):
+    async def wait(self, line, round=()):
         await self._task
         if self._error is not None:
-            raise CallFailed(self._service, line) from self._error
+            raise CallFailed(self._service, line, round) from self._error
 
     async def _run(self, after, only_if, guess):
         for cell in after:

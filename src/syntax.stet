@@ -104,6 +104,11 @@ pub type Round = List<Int>
 // when the loops are run or written out.
 pub data Site { at: Size, line: Int, round: Round = [] }
 
+// Returns the round as in "1.2", or none outside a loop.
+pub fn Site.round_name(self) -> Text? {
+  if @round.is_empty() { none } else { @round.map(number => "{number}").join(".") }
+}
+
 // `service` is a position in the program's services.
 pub data Call { service: Size, arguments: List<Expression>, site: Site }
 

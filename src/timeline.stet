@@ -1,6 +1,6 @@
 // Shows one run of each version of a handler, for people or as JSON.
 import unicode
-import ./run { Exchange, Run }
+import ./run { Exchange, Failure, Run }
 import ./syntax { Service }
 import ./value { Value }
 
@@ -19,7 +19,8 @@ pub fn Trace.chart(self) -> Text {
   outcome = match @written.outcome {
     :page(page) => "Both return {page.json()}"
     :failure(failure) => {
-      "Both report that {@services[failure.service].name} failed on line {failure.site.line}."
+      round = if failure.site.round_name() is some(name) { ", round {name}" } else { "" }
+      "Both report that {@services[failure.service].name} failed on line {failure.site.line}{round}."
     }
   }
 
@@ -75,13 +76,7 @@ fn record(fields: [(Text, Value)]) -> Value { :record(Map.of_pairs(fields)) }
 fn Trace.run_record(self, run: Run) -> Value {
   outcome: (Text, Value) = match run.outcome {
     :page(page) => ("page", page)
-    :failure(failure) => (
-      "failure",
-      record([
-        ("service", :text(@services[failure.service].name)),
-        ("line", value.of_int(failure.site.line)),
-      ]),
-    )
+    :failure(failure) => ("failure", @failure_record(failure))
   }
 
   calls = run.exchanges.map(call => record([
@@ -97,4 +92,15 @@ fn Trace.run_record(self, run: Run) -> Value {
   ]))
 
   record([outcome, ("calls", :list(calls)), ("elapsed_ms", value.of_int(run.elapsed_ms))])
+}
+
+fn Trace.failure_record(self, failure: Failure) -> Value {
+  var fields: List<(Text, Value)> = [
+    ("service", :text(@services[failure.service].name)),
+    ("line", value.of_int(failure.site.line)),
+  ]
+
+  round = failure.site.round.map(number => value.of_int(number))
+  if not round.is_empty() { fields.push(("round", :list(round))) }
+  record(fields)
 }

@@ -27,6 +27,13 @@ handler class(page: text, None: int) {
   lambda = "\"\\\né' {" + page
   return { def: lambda, inputs: value() + None }
 }
+
+handler shops(shops: [[int]]) {
+  for shop in first 2 of shops {
+    for id in first 2 of shop { add(id) }
+  }
+  return 0
+}
 """
 PRODUCT = {"name": "kopi", "tags": [1], "sale": False, "more": 4.5}
 
@@ -133,8 +140,21 @@ class Runtime(unittest.IsolatedAsyncioTestCase):
         with self.assertRaisesRegex(emitted.CallFailed, "^product failed on line 9$") as caught:
             await emitted.handle_page(self.services(error), {"id": 7})
         self.assertIs(caught.exception.__cause__, error)
+        self.assertEqual(caught.exception.round, [])
         await settle()
         self.assertEqual(self.log, ["slow canceled"])
+
+    async def test_a_failure_in_a_loop_has_its_round(self):
+        added = []
+
+        async def add(id):
+            added.append(id)
+            if id == 4:
+                raise OSError("down")
+
+        with self.assertRaisesRegex(emitted.CallFailed, "^add failed on line 22, round 2.1$") as caught:
+            await emitted.handle_shops({"add": add}, {"shops": [[1, 2, 3], (4, 5)]})
+        self.assertEqual((caught.exception.round, added), ([2, 1], [1, 2, 4]))
 
     async def test_a_call_whose_shared_work_is_canceled_by_another_page_is_a_failure(self):
         fetch = asyncio.get_running_loop().create_future()
