@@ -4,6 +4,7 @@ import ./helpers
 import ./needs
 import ./random_source
 import ./sequential
+import ./syntax { Site }
 
 fn run_of(body: Str, failing: [Str] = []) -> Text {
   program = helpers.program_of(body)
@@ -180,8 +181,8 @@ test "a round may loop over what the earlier ones have gathered" {
 
 test "random handlers keep every rule, whatever fails and whatever is slow" {
   set_time_limit(120s)
-  for handler_seed in 0..5000 {
-    source = random_source.source(handler_seed, marks_some: handler_seed >= 4000)
+  for handler_seed in 0..6500 {
+    source = random_source.of_any_kind(handler_seed)
     program = checker.read_program(source)
     handler = program.handlers[0]
     plan = Plan(program.services, handler)
@@ -200,8 +201,8 @@ test "random handlers keep every rule, whatever fails and whatever is slow" {
 test "a service that's never guessed isn't called for a branch that isn't taken, whatever fails" {
   set_time_limit(120s)
   var checked = 0
-  for seed in 0..3000 {
-    source = random_source.source(seed, marks_some: true)
+  for seed in 0..4000 {
+    source = random_source.source(seed, marks_some: true, has_loops: seed >= 3000)
     program = checker.read_program(source)
     handler = program.handlers[0]
     (calm, stormy) =
@@ -221,18 +222,18 @@ test "a service that's never guessed isn't called for a branch that isn't taken,
   expect checked > 1000
 }
 
-// Returns the exchange that was made for each call in the source, by its offset.
-fn exchanges_by_site(plan: Plan, run: Run) -> Map<Size, Exchange> {
+// Returns the exchange that was made for each call in the source, in each round.
+fn exchanges_by_site(plan: Plan, run: Run) -> Map<Site, Exchange> {
   Map.of_pairs(plan.steps.filter_map(step => {
-    (step.site.at, try run.exchanges.first_where(call => call.site == plan.steps[step.maker].site))
+    (step.site, try run.exchanges.first_where(call => call.site == plan.steps[step.maker].site))
   }))
 }
 
 test "with branches, no call waits for something that it doesn't need" {
   set_time_limit(120s)
   var checked = 0, just_in_time = 0
-  for handler_seed in 0..5000 {
-    source = random_source.source(handler_seed, marks_some: handler_seed >= 4000)
+  for handler_seed in 0..6500 {
+    source = random_source.of_any_kind(handler_seed)
     program = checker.read_program(source)
     handler = program.handlers[0]
     plan = Plan(program.services, handler)
@@ -261,8 +262,8 @@ test "with branches, no call waits for something that it doesn't need" {
 test "no call runs on once all its lines are known to be skipped, or its handler has ended" {
   set_time_limit(120s)
   var canceled = 0, just_in_time = 0
-  for handler_seed in 0..5000 {
-    source = random_source.source(handler_seed, marks_some: handler_seed >= 4000)
+  for handler_seed in 0..6500 {
+    source = random_source.of_any_kind(handler_seed)
     program = checker.read_program(source)
     handler = program.handlers[0]
     plan = Plan(program.services, handler)
@@ -273,7 +274,7 @@ test "no call runs on once all its lines are known to be skipped, or its handler
       made = exchanges_by_site(plan, run)
       due = needs.deadlines(program.services, handler, made_up.inputs(), made)
       for call in run.exchanges {
-        stop_ms = min(due.stops_ms[call.site.at], run.elapsed_ms)
+        stop_ms = min(due.stops_ms[call.site], run.elapsed_ms)
         if call.end_ms > stop_ms { panic("a late stop with seed {seed} in\n{source}") }
         if call.ending is not :canceled or call.end_ms == run.elapsed_ms { continue }
         canceled += 1

@@ -5,7 +5,7 @@
 // It reasons less than the planner does, which also knows that `c or not c` is true. So a call may
 // be earlier than this says, and it's for the audit to say if one is too early.
 import ./run { Exchange }
-import ./syntax { Call, Expression, Handler, Service, Statement }
+import ./syntax { Call, Expression, Handler, Loop, Round, Service, Site, Statement }
 import ./value { Value }
 
 // This is later than any run ends.
@@ -24,6 +24,18 @@ fn Timed.at_ms(self) -> Int {
     :unknown => never_ms
     :known(_, at_ms) => at_ms
     :record(fields) => latest(fields.values())
+  }
+}
+
+fn Timed.value(self) -> Value? {
+  match self {
+    :unknown => none
+    :known(known, _) => known
+    :record(fields) => {
+      var known = Map<Text, Value>()
+      for name, field in fields { known[name] = try field.value() }
+      :record(known)
+    }
   }
 }
 
@@ -50,16 +62,17 @@ data Gate { id: Int, open_ms: Int, shut_ms: Int }
 fn open_ms(gates: [Gate]) -> Int { gates.map(gate => gate.open_ms).max() else 0 }
 fn shut_ms(gates: [Gate]) -> Int { gates.map(gate => gate.shut_ms).min() else never_ms }
 
-data WrittenCall { call: Call, gates: List<Gate>, arguments_ms: Int }
+data WrittenCall { call: Call, site: Site, gates: List<Gate>, arguments_ms: Int }
 
 type Place { variables: Map<Text, Timed>, gates: List<Gate> = [], assigned: Set<Text> = Set() }
 
-// `made` has the exchange that was made for each call, by its offset in the source.
+// `made` has the exchange that was made for each call in the source, in each round.
 type Model {
   services: [Service],
-  made: read Map<Size, Exchange>,
+  made: read Map<Site, Exchange>,
   calls: List<WrittenCall> = [],
   gate_count: Int = 0,
+  round: Round = [],
 }
 
 fn Model.gate(edit self, open_ms: Int, shut_ms: Int) -> Gate {
@@ -137,18 +150,19 @@ fn Model.evaluate(edit self, expression: Expression, place: Place) -> Timed {
       (:known(a, a_ms), :known(b, b_ms)) = operands else return :unknown
       :known(value.binary(operator, a, b), max(a_ms, b_ms))
     }
-    // Only its size can affect a branch.
     :list(items) => {
-      at_ms = latest(items.map(item => @evaluate(item, place)))
-      :known(:list(List.filled(items.size, Value.nothing)), at_ms)
+      timed = items.map(item => @evaluate(item, place))
+      known = timed.filter_map(item => item.value())
+      if known.size < items.size { :unknown } else { :known(:list(known), latest(timed)) }
     }
   }
 }
 
 fn Model.call(edit self, call: Call, place: Place) -> Timed {
   arguments_ms = latest(call.arguments.map(argument => @evaluate(argument, place)))
-  @calls.push(WrittenCall { call, gates: place.gates, arguments_ms })
-  exchange = @made.get(call.site.at) else return :unknown
+  site = Site { ..call.site, round: @round }
+  @calls.push(WrittenCall { call, site, gates: place.gates, arguments_ms })
+  exchange = @made.get(site) else return :unknown
   Timed.of(exchange.reply() else return :unknown, exchange.end_ms)
 }
 
@@ -166,7 +180,7 @@ fn Model.block(edit self, block: [Statement], take place: Place) -> Place? {
         _ = @evaluate(page, place)
         return none
       }
-      :repeat(_) => panic("no random handler has a loop yet")
+      :repeat(repeated) => place = @repeat(repeated, place)
       :branch(condition, if_true, if_false) => {
         test = @test(condition, place)
         variables = place.variables
@@ -181,6 +195,31 @@ fn Model.block(edit self, block: [Statement], take place: Place) -> Place? {
         place = after
       }
     }
+  }
+
+  place
+}
+
+// Round k is under its own `if size(LIST) >= k`.
+fn Model.repeat(edit self, repeated: Loop, take place: Place) -> Place {
+  list = @evaluate(repeated.list, place)
+  for round in 1..=repeated.rounds {
+    var has_item = Timed.unknown, variables = place.variables
+    variables[repeated.name] = :unknown
+    if list is :known(:list(items), at_ms) {
+      has_item = :known(:bool(items.size >= round), at_ms)
+      if items.get(round - 1) is some(item) { variables[repeated.name] = Timed.of(item, at_ms) }
+    }
+
+    test = @test_of(has_item)
+    @round.push(round)
+    end = @block(repeated.body, Place { variables, gates: place.gates + test.if_true })
+    _ = @round.pop()
+
+    skipped = Place { variables: place.variables, gates: place.gates + test.if_false }
+    var after = if end is some(ended) { @join(place, test, ended, skipped) } else { skipped }
+    after.assigned.add_all(place.assigned)
+    place = after
   }
 
   place
@@ -211,7 +250,7 @@ fn Model.disturbs(self, change: WrittenCall, read: WrittenCall) -> Bool {
 
 // Returns when a call is known to be skipped, or to be reached and to have succeeded.
 fn Model.over_ms(self, written: WrittenCall) -> Int {
-  exchange = @made.get(written.call.site.at)
+  exchange = @made.get(written.site)
   success_ms = if exchange is some(made) and made.ending is :replied(_) {
     made.end_ms
   } else {
@@ -252,7 +291,7 @@ fn Model.due_ms(self, index: Size) -> Int {
 fn Model.end_ms(self) -> Int {
   var end_ms = @turn_ms(@calls.size)
   for index, written in @calls {
-    if @made.get(written.call.site.at) is some(exchange) and exchange.ending is :failed {
+    if @made.get(written.site) is some(exchange) and exchange.ending is :failed {
       end_ms = min(end_ms, max(exchange.end_ms, max(open_ms(written.gates), @turn_ms(index))))
     }
   }
@@ -260,24 +299,24 @@ fn Model.end_ms(self) -> Int {
   end_ms
 }
 
-// Both maps are by offset in the source. `starts_ms` leaves out a call that's known to be skipped
+// `starts_ms` leaves out a call that's known to be skipped
 // in time. `stops_ms` has when all the lines that would use a call are known to be skipped.
-pub data Deadlines { starts_ms: Map<Size, Int>, stops_ms: Map<Size, Int>, end_ms: Int }
+pub data Deadlines { starts_ms: Map<Site, Int>, stops_ms: Map<Site, Int>, end_ms: Int }
 
 pub fn deadlines(
   services: [Service],
   handler: Handler,
   inputs: Map<Text, Value>,
-  made: Map<Size, Exchange>,
+  made: Map<Site, Exchange>,
 ) -> Deadlines {
-  var model = Model { services, made }, starts_ms = Map<Size, Int>(), stops_ms = Map<Size, Int>()
+  var model = Model { services, made }, starts_ms = Map<Site, Int>(), stops_ms = Map<Site, Int>()
   variables = Map.of_pairs(inputs.map((name, input) => (name, Timed.of(input, 0))))
   _ = model.block(handler.body, Place { variables })
   for index, written in model.calls {
     due_ms = model.due_ms(index)
-    if due_ms < shut_ms(written.gates) { starts_ms[written.call.site.at] = due_ms }
-    exchange = made.get(written.call.site.at) else continue
-    edit stop_ms = stops_ms.get_or_insert(exchange.site.at, 0)
+    if due_ms < shut_ms(written.gates) { starts_ms[written.site] = due_ms }
+    exchange = made.get(written.site) else continue
+    edit stop_ms = stops_ms.get_or_insert(exchange.site, 0)
     stop_ms = max(stop_ms, shut_ms(written.gates))
   }
 

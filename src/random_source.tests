@@ -2,13 +2,14 @@
 // conflict or repeat.
 import random
 
-type Writer { rng: random.Rng }
+// `items` has the names of the loops that are open, whose items are ints.
+type Writer { rng: random.Rng, has_loops: Bool, items: List<Text> = [] }
 
 // The handler has the variables a and b, which are ints, the bool c and the record r. It never uses
 // `unused`, which may have any type. With `marks_some`, about half of the services are never
-// guessed.
-pub fn source(seed: Int, marks_some: Bool = false) -> Text {
-  var writer = Writer { rng: random.new(seed) }, text = "things x, y\n"
+// guessed. With `has_loops`, it also has the list l.
+pub fn source(seed: Int, marks_some: Bool = false, has_loops: Bool = false) -> Text {
+  var writer = Writer { rng: random.new(seed), has_loops }, text = "things x, y\n"
   for declaration in [
     "pure(n: int) -> int takes ?",
     "flag(n: int) -> bool takes ?",
@@ -22,8 +23,20 @@ pub fn source(seed: Int, marks_some: Bool = false) -> Text {
     text.add("service {declaration.replace("?", "{10 * writer.rng.below(8)}ms")}{mark}\n")
   }
 
-  "{text}handler page(a: int, b: int, c: bool, r: \{ p: int, q: int }) \{\n"
-    + "{writer.statements(8, 3)}return \{ a, b, c, r }\n}\n"
+  if has_loops {
+    text.add("service ids(n: int) -> [int] takes {10 * writer.rng.below(8)}ms\n")
+    text.add("service ids_x() -> [int] takes {10 * writer.rng.below(8)}ms reads x\n")
+  }
+
+  (input, field) = if has_loops { (", l: [int]", ", l") } else { ("", "") }
+  "{text}handler page(a: int, b: int, c: bool, r: \{ p: int, q: int }{input}) \{\n"
+    + "{writer.statements(if has_loops { 5 } else { 8 }, 3)}return \{ a, b, c, r{field} }\n}\n"
+}
+
+// Returns the handler for a seed from 0 to 6,500. The later ones have more of the language.
+pub fn of_any_kind(seed: Int) -> Text {
+  has_loops = seed >= 5000
+  source(seed, marks_some: if has_loops { seed % 3 == 0 } else { seed >= 4000 }, has_loops)
 }
 
 fn Writer.statements(edit self, most: Int, depth: Int) -> Text {
@@ -31,10 +44,14 @@ fn Writer.statements(edit self, most: Int, depth: Int) -> Text {
 }
 
 fn Writer.statement(edit self, depth: Int) -> Text {
+  if @has_loops and depth > 0 and @rng.below(3) == 0 { return @repeat(depth) }
+  if @has_loops and @rng.below(10) == 0 { return "l = {@list(2)}" }
+
   match @rng.below(if depth > 0 { 10 } else { 6 }) {
     0 => "a = {@int(2)}"
     1 => "b = {@int(2)}"
     2 => "c = {@bool(2)}"
+    3 if not @items.is_empty() => "r = {@record(2)}"
     3 => "r = {@record(2)} unused = {@anything()}"
     4 => "set_x({@int(1)})"
     5 => "get_x({@int(0)})"
@@ -50,7 +67,29 @@ fn Writer.side(edit self, depth: Int, may_return: Bool) -> Text {
   "\{\n{body}{end}}"
 }
 
+fn Writer.repeat(edit self, depth: Int) -> Text {
+  name = "item{@items.size}"
+  head = "for {name} in first {1 + @rng.below(3)} of {@list(1)}"
+  @items.push(name)
+  body = @side(depth, @rng.below(4) == 0)
+  _ = @items.pop()
+  "{head} {body}"
+}
+
+fn Writer.list(edit self, depth: Int) -> Text {
+  match @rng.below(if depth > 0 { 7 } else { 5 }) {
+    0 | 1 => "l"
+    2 => "ids({@int(0)})"
+    3 => "ids_x()"
+    4 => "[{List.filled_by(@rng.below(3), _ => @int(depth)).join(", ")}]"
+    5 => "l + [{@int(depth)}]"
+    else => "({@list(depth - 1)} + {@list(depth - 1)})"
+  }
+}
+
 fn Writer.int(edit self, depth: Int) -> Text {
+  if not @items.is_empty() and @rng.below(4) == 0 { return @items[@rng.below(@items.size)] }
+
   match @rng.below(if depth > 0 { 12 } else { 4 }) {
     0 | 1 => "1"
     2 => "a"
@@ -65,6 +104,8 @@ fn Writer.int(edit self, depth: Int) -> Text {
 }
 
 fn Writer.bool(edit self, depth: Int) -> Text {
+  if @has_loops and @rng.below(12) == 0 { return "size({@list(0)}) > {@rng.below(3)}" }
+
   match @rng.below(if depth > 0 { 11 } else { 3 }) {
     0 | 1 => "c"
     2 => "flag({@int(0)})"

@@ -165,9 +165,10 @@ test "checks that take no time leave the slowest chain as slow as it is without 
 
 test "the chain has no gaps, and no made-up run at typical delays is slower" {
   set_time_limit(120s)
-  for handler_seed in 0..320 {
-    program =
-      checker.read_program(random_source.source(handler_seed, marks_some: handler_seed >= 250))
+  for handler_seed in 0..400 {
+    marks_some = 250 <= handler_seed < 340
+    source = random_source.source(handler_seed, marks_some, has_loops: handler_seed >= 320)
+    program = checker.read_program(source)
     handler = program.handlers[0]
     plan = Plan(program.services, handler)
     case = find(program.services, handler, plan)
