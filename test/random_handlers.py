@@ -7,7 +7,7 @@ import subprocess
 # A type is a capital: Int, Bool, Text, Record, List or Opaque. A service without a reply has "".
 TYPES = {"I": "int", "B": "bool", "T": "text", "R": "{ p: int, q: [text] }", "L": "[text]",
          "O": "opaque"}
-VARIABLES = {"a": "I", "b": "I", "c": "B", "t": "T", "r": "R", "o": "O"}
+VARIABLES = {"a": "I", "b": "I", "c": "B", "t": "T", "r": "R", "o": "O", "l": "L"}
 Service = collections.namedtuple("Service", "name parameters reply delay_ms reads changes never_guessed",
                                  defaults=[False])
 
@@ -22,6 +22,13 @@ BUSY_SERVICES = [
     Service("set_y", "I", "B", 10, "x", "y"),
 ]
 
+LIST_SERVICES = BUSY_SERVICES + [
+    Service("tags_x", "", "L", 30, "x", ""),
+    Service("rank", "T", "I", 20, "", ""),
+    Service("has_tag", "T", "B", 10, "y", ""),
+    Service("tag", "T", "", 10, "", "y"),
+]
+
 # The ways to write each type without a call, in both languages if they differ. A capital stands for
 # a smaller expression.
 FORMS = {
@@ -31,7 +38,7 @@ FORMS = {
           "(I < I)", "(I <= 1)", "(I > I)", "(I >= 1)", "(I == I)", "(B != B)", "(T == T)"],
     "T": ["t", '"kopi"', r'"\\/é\n\""', "(T + T)"],
     "R": ["r", "r", ("{ q: L, p: I }", "{'q': L, 'p': I}")],
-    "L": ["[]", "[T]", "[T, T]", "(L + L)", ("R.q", "R['q']")],
+    "L": ["l", "[]", "[T]", "[T, T]", "(L + L)", ("R.q", "R['q']")],
     "O": ["o"],
 }
 
@@ -67,9 +74,11 @@ def call_form(service, arguments):
 
 
 class Writer:
-    def __init__(self, rng, services):
+    def __init__(self, rng, services, has_loops):
         self.rng = rng
         self.services = services
+        self.has_loops = has_loops
+        self.items = []  # The names of the open loops' items, which are texts.
 
     def fill(self, form, depth):
         both = (form, form) if isinstance(form, str) else form
@@ -79,6 +88,8 @@ class Writer:
                 for side in (0, 1)]
 
     def expression(self, kind, depth):
+        if kind == "T" and self.items and self.rng.random() < 0.6:
+            return [self.rng.choice(self.items)] * 2
         # At the bottom, only a condition may be a call, and its arguments are plain.
         callable = [service for service in self.services if service.reply == kind]
         if callable and (depth > 0 or (depth == 0 and kind == "B")) and self.rng.random() < 0.4:
@@ -87,11 +98,23 @@ class Writer:
         forms = [form for form in FORMS[kind] if depth > 0 or TYPES.keys().isdisjoint(str(form))]
         return self.fill(self.rng.choice(forms), depth - 1)
 
+    def loop(self, depth, indent):
+        name, most = f"item{len(self.items)}", self.rng.randint(1, 3)
+        source, python = self.expression("L", self.rng.choice([0, 1, 1, 2]))
+        head = (f"for {name} in first {most} of {source} {{",
+                f"{indent}for {name} in counted(({python})[:{most}], rounds):")
+        self.items.append(name)
+        body = self.block(4, depth - 1, indent + " ", self.rng.randrange(12) == 0)
+        self.items.pop()
+        return [head, *body, ("}", "")]
+
     def block(self, most, depth, indent, may_return=False):
         """Returns pairs of lines."""
         lines = [("", f"{indent}pass")]
         for _ in range(self.rng.randint(0, most)):
-            if depth and self.rng.random() < 0.35:
+            if self.has_loops and depth and len(self.items) < 2 and self.rng.random() < 0.25:
+                lines += self.loop(depth, indent)
+            elif depth and self.rng.random() < 0.35:
                 source, python = self.expression("B", 2)
                 returning_side = self.rng.randrange(6)
                 lines.append((f"if {source} {{", f"{indent}if {python}:"))
@@ -104,7 +127,7 @@ class Writer:
                 source, python = self.fill(call_form(service, service.parameters), 0)
                 lines.append((source, indent + python))
             else:
-                name = self.rng.choice("abbctro")
+                name = self.rng.choice("abbctrol")
                 source, python = self.expression(VARIABLES[name], 2)
                 lines.append((f"{name} = {source}", f"{indent}{name} = {python}"))
         if may_return:
@@ -112,26 +135,41 @@ class Writer:
         return lines
 
 
+def counted(items, rounds):
+    """Keeps the number of each round at the end of `rounds`, until the round is over."""
+    for number, item in enumerate(items, 1):
+        rounds.append(number)
+        yield item
+        rounds.pop()
+
+
+def place_of(error):
+    """Returns the line and the round in which a plain handler's call raised this error."""
+    handler = error.__traceback__.tb_next
+    return handler.tb_lineno, handler.tb_frame.f_locals["rounds"]
+
+
 def serentak(*arguments):
     return subprocess.check_output([os.environ["PROGRAM"], *arguments, "in"])
 
 
-def write_handlers(rng, services, count):
+def write_handlers(rng, services, count, has_loops):
     """Writes the handlers h0, h1… to the file `in`, and returns the plain and emitted modules."""
-    writer = Writer(rng, services)
+    writer = Writer(rng, services, has_loops)
     names = ", ".join(VARIABLES)
     inputs = ", ".join(f"{name}: {TYPES[kind]}" for name, kind in VARIABLES.items())
     page = ", ".join(f"{name}={name}" for name in VARIABLES)
     lines = [("things x, y, z", "")] + [(declaration(service), "") for service in services]
     for number in range(count):
         lines.append((f"handler h{number}({inputs}) {{", f"async def h{number}(call, {names}):"))
-        lines += writer.block(9, 3, " ")
+        lines.append(("", " rounds = []"))
+        lines += writer.block(6 if has_loops else 9, 3, " ")
         lines.append((f"return {{ {names} }} }}", f" return dict({page})"))
 
     source, python = ["\n".join(side) for side in zip(*lines)]
     with open("in", "w", encoding="utf-8") as file:
         file.write(source)
-    plain, emitted = {}, {}
+    plain, emitted = {"counted": counted}, {}
     exec(python, plain)
     exec(serentak("compile"), emitted)
     return plain, emitted

@@ -9,7 +9,8 @@ import json
 import random
 
 from made_up_time import clock, loop
-from random_handlers import BUSY_SERVICES, random_services, serentak, write_handlers
+from random_handlers import (BUSY_SERVICES, LIST_SERVICES, place_of, random_services, serentak,
+                             write_handlers)
 
 SEEDS = 12
 HOUR_MS = 3_600_000
@@ -22,6 +23,10 @@ class Down(Exception):
 def key_of(call):
     # Unlike ==, JSON tells True from 1.
     return json.dumps([call["service"], call["arguments"], call["start_ms"]])
+
+
+def failure(service, line, round):
+    return {"failure": {"service": service, "line": line, **({"round": round} if round else {})}}
 
 
 async def replay(run, handler, services, emitted):
@@ -52,9 +57,9 @@ async def replay(run, handler, services, emitted):
     try:
         outcome = {"page": await handler(call)}
     except emitted["CallFailed"] as error:
-        outcome = {"failure": {"service": error.service, "line": error.line}}
+        outcome = failure(error.service, error.line, error.round)
     except Down as error:
-        outcome = {"failure": {"service": error.args[0], "line": error.__traceback__.tb_next.tb_lineno}}
+        outcome = failure(error.args[0], *place_of(error))
 
     # A read may start in the very moment that a failure is reported. It's canceled at once.
     changers = {service.name for service in services if service.changes}
@@ -82,8 +87,8 @@ def check_trace(trace, services, plain, emitted):
     loop.run_until_complete(replay(trace["concurrent"], run_emitted, services, emitted))
 
 
-def check_handlers(services, count):
-    plain, emitted = write_handlers(rng, services, count)
+def check_handlers(services, count, has_loops=False):
+    plain, emitted = write_handlers(rng, services, count, has_loops)
     for seed in range(SEEDS):
         options = [f"--seed={seed}", f"--jitter={seed % 2 * 80}", f"--failures={seed % 3 * 8}"]
         traces = serentak("trace", "--json", *options).splitlines()
@@ -100,3 +105,6 @@ rng = random.Random(1)
 check_handlers(BUSY_SERVICES, 300)
 for _ in range(100):
     check_handlers(random_services(rng), 10)
+check_handlers(LIST_SERVICES, 200, has_loops=True)
+for _ in range(30):
+    check_handlers(random_services(rng), 10, has_loops=True)

@@ -9,7 +9,8 @@ import json
 import random
 
 from made_up_time import clock, loop
-from random_handlers import BUSY_SERVICES, VARIABLES, random_services, write_handlers
+from random_handlers import (BUSY_SERVICES, LIST_SERVICES, VARIABLES, place_of, random_services,
+                             write_handlers)
 
 SEEDS = 8
 STOP_MS = 200
@@ -21,7 +22,8 @@ FAILURES = (OSError, TimeoutError, StopAsyncIteration, asyncio.CancelledError)
 def make_up(rng, kind):
     number, word = rng.choice([0, 1, 2, -5, 10**20]), rng.choice(["kopi", "", "é"])
     return {"I": number, "B": rng.random() < 0.5, "T": word, "R": {"p": number, "q": [word]},
-            "L": [word] * rng.randrange(3), "O": rng.choice([None, 0.5, False]), "": None}[kind]
+            "L": rng.choices([word, "teh", "gula"], k=rng.randrange(5)),
+            "O": rng.choice([None, 0.5, False]), "": None}[kind]
 
 
 class World:
@@ -87,9 +89,9 @@ class World:
         try:
             outcome = json.dumps(await handler, sort_keys=True)
         except call_failed as error:
-            outcome = (error.service, error.line, repr(error.__cause__))
+            outcome = (error.service, error.line, error.round, repr(error.__cause__))
         except FAILURES as error:
-            outcome = (error.args[0], error.__traceback__.tb_next.tb_lineno, repr(error))
+            outcome = (error.args[0], *place_of(error), repr(error))
         elapsed_ms, self.has_ended = clock.now_ms - began, True
 
         await clock.sleep(2 * STOP_MS)
@@ -118,8 +120,8 @@ async def check_run(name, services, plain, emitted, seed):
     assert fast_ms <= written_ms, f"{fast_ms} ms in place of {written_ms}"
 
 
-def check_handlers(services, count):
-    plain, emitted = write_handlers(rng, services, count)
+def check_handlers(services, count, has_loops=False):
+    plain, emitted = write_handlers(rng, services, count, has_loops)
     for number in range(count):
         for seed in range(SEEDS):
             try:
@@ -133,3 +135,6 @@ rng = random.Random(2)
 check_handlers(BUSY_SERVICES, 300)
 for _ in range(100):
     check_handlers(random_services(rng), 10)
+check_handlers(LIST_SERVICES, 200, has_loops=True)
+for _ in range(30):
+    check_handlers(random_services(rng), 10, has_loops=True)
