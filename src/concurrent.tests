@@ -171,6 +171,14 @@ test "a read that's the same in every round is guessed, and made again only afte
     == "pair()@0 reserve(5)@15 count(1)@55 reserve(6)@75 count(1)@115 => 0 @135"
 }
 
+test "an earlier round's `return` holds back no read, even if the loop is nested and a change follows" {
+  checks = "for x in first 3 of l \{ if count(x) < 1 \{ return 1 } }"
+  around = each("l = pair()", "l = pair() if on", "for l in first 2 of [pair()]")
+  nested = if around == "l = pair()" { checks } else { "\{ {checks} }" }
+  expect run_of("{around} {nested} return reserve(1)")
+    == "pair()@0 count(5)@15 count(6)@15 reserve(1)@35 => 4 @75"
+}
+
 test "a round may loop over what the earlier ones have gathered" {
   expect run_of_loop(
     "seen = []",

@@ -18,6 +18,7 @@ type Lowering {
   steps: List<Step> = [],
   exits: List<Exit> = [],
   round: Round = [],
+  round_ends: Set<Condition> = Set(),  // Each says that some round didn't return.
 }
   claim every step in @steps { stands_for(@flow, step.guard, step.path) }
   claim every step in @steps { is_as_declared(step, @services) }
@@ -49,14 +50,8 @@ pub fn conjunction(edit flow: Flow, conditions: [Condition]) -> NodeId {
   all
 }
 
-// Taking off a `not` lets `if x` and `if not x` be seen as opposites.
-fn Lowering.condition(self, node: NodeId, truth: Bool) -> Condition {
-  :unary(:invert, inner) = @flow.nodes[node] else return Condition { node, truth }
-  Condition { node: inner, truth: not truth }
-}
-
 fn Lowering.narrow(self, place: Place, node: NodeId, truth: Bool) -> Place {
-  Place { ..place, path: place.path + [@condition(node, truth)] }
+  Place { ..place, path: place.path + [Condition.of(@flow, node, truth)] }
 }
 
 // Returns the place at the end of the block, or none if the block always returns.
@@ -105,7 +100,9 @@ fn Lowering.write_out(edit self, repeated: Loop, take place: Place) -> Place {
     _ = @round.pop()
 
     skipped = @narrow(place, has_item, false)
-    place = if after_round is some(end) { @join(place, has_item, end, skipped) } else { skipped }
+    next = if after_round is some(end) { @join(place, has_item, end, skipped) } else { skipped }
+    @round_ends.extend(next.path[place.path.size..])
+    place = next
   }
 
   place
@@ -127,7 +124,7 @@ fn Lowering.join(edit self, before: Place, test: NodeId, if_true: Place, if_fals
     if added.is_empty() { continue }
     gets_past = conjunction(edit @flow, added)
     goes_on = @flow.either(is_other_side, gets_past)
-    joined.path.push(@condition(goes_on, true))
+    joined.path.push(Condition.of(@flow, goes_on, true))
   }
 
   joined
@@ -178,6 +175,7 @@ fn Lowering.call(edit self, call: Call, place: Place) -> NodeId {
     changes: service.changes,
     is_never_guessed: service.is_never_guessed,
     path: place.path,
+    rounds_passed: Set.of(place.path.filter(condition => @round_ends.has(condition))),
     guard: conjunction(edit @flow, place.path),
     maker: @steps.size,
   }

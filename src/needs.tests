@@ -57,7 +57,7 @@ fn Timed.is_ms(self, truth: Bool) -> Int {
 }
 
 // Something that has to hold to reach a call, with when it's known to hold, and known not to.
-data Gate { id: Int, open_ms: Int, shut_ms: Int }
+data Gate { id: Int, open_ms: Int, shut_ms: Int, ends_round: Bool = false }
 
 fn open_ms(gates: [Gate]) -> Int { gates.map(gate => gate.open_ms).max() else 0 }
 fn shut_ms(gates: [Gate]) -> Int { gates.map(gate => gate.shut_ms).min() else never_ms }
@@ -219,6 +219,7 @@ fn Model.repeat(edit self, repeated: Loop, take place: Place) -> Place {
     skipped = Place { variables: place.variables, gates: place.gates + test.if_false }
     var after = if end is some(ended) { @join(place, test, ended, skipped) } else { skipped }
     after.assigned.add_all(place.assigned)
+    for edit gate in after.gates[place.gates.size..] { gate.ends_round = true }
     place = after
   }
 
@@ -279,7 +280,8 @@ fn Model.due_ms(self, index: Size) -> Int {
     if not @disturbs(other, written) { continue }
 
     // A guess is safe from a later change that's off, or that can't be reached without the read.
-    own_gates = written.gates.filter(gate => not other.gates.has(gate))
+    // If an earlier round returns, the change isn't reached either.
+    own_gates = written.gates.filter(gate => not other.gates.has(gate) and not gate.ends_round)
     safe_ms = min(shut_ms(other.gates), open_ms(own_gates))
     due_ms = max(due_ms, if other_index < index { @over_ms(other) } else { safe_ms })
   }

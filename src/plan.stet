@@ -224,7 +224,7 @@ fn safety_from(edit flow: Flow, all: [Step], users: [Size], change: Step) -> Nod
       }
     }
 
-    further = all[user].path.filter(condition => not given.has(condition))
+    further = further_conditions(flow, all[user], change, given)
     is_on_the_way = lowering.conjunction(edit flow, further)
     is_safe = flow.either(is_safe, is_on_the_way)
   }
@@ -232,19 +232,53 @@ fn safety_from(edit flow: Flow, all: [Step], users: [Size], change: Step) -> Nod
   is_safe
 }
 
-// Returns the conditions and their parts, such as both sides of an `and` that's true.
-fn implied_by(flow: Flow, conditions: [Condition]) -> Set<Condition> {
+spec fn are_all_met(conditions: Set<Condition>, truths: Truths) -> Bool {
+  every condition in conditions { is_met(condition, truths) }
+}
+
+// Returns what else has to hold to reach the user, in a run that reaches the change.
+fn further_conditions(
+  flow: Flow,
+  user: Step,
+  change: Step,
+  given: Set<Condition>,
+) -> List<Condition> {
   claim every truths: Truths {
-    if flow.allows(truths) and are_met(conditions, truths) {
-      every condition in result { is_met(condition, truths) }
+    if flow.allows(truths) and is_reached(change, truths) and are_all_met(given, truths) {
+      are_met(result, truths) == is_reached(user, truths)
+    }
+  }
+
+  claim every condition in result { user.path.has(condition) }
+
+  further = user.path.filter(condition => not given.has(condition))
+  if not further.any(condition => user.rounds_passed.has(condition)) { return further }
+
+  // The loop is in a branch that the change isn't in. But a run that takes that branch still has to
+  // get past the rounds to reach the change.
+  branches = Set.of(user.path.filter(condition => not user.rounds_passed.has(condition)))
+  implied = implied_by(flow, change.path, branches)
+  further.filter(condition => branches.has(condition) or not implied.has(condition))
+}
+
+// Returns the conditions and their parts, such as both sides of an `and` that's true, or one side
+// of an `or` if `supposed` rules out the other.
+fn implied_by(
+  flow: Flow,
+  conditions: [Condition],
+  supposed: Set<Condition> = Set(),
+) -> Set<Condition> {
+  claim every truths: Truths {
+    if flow.allows(truths) and are_met(conditions, truths) and are_all_met(supposed, truths) {
+      are_all_met(result, truths)
     }
   }
 
   var found = Set<Condition>(), waiting = copy conditions
   while waiting.pop() is some(condition) {
     invariant every truths: Truths {
-      if flow.allows(truths) and are_met(conditions, truths) {
-        are_met(waiting, truths) and every part in found { is_met(part, truths) }
+      if flow.allows(truths) and are_met(conditions, truths) and are_all_met(supposed, truths) {
+        are_met(waiting, truths) and are_all_met(found, truths)
       }
     }
 
@@ -254,6 +288,11 @@ fn implied_by(flow: Flow, conditions: [Condition]) -> Set<Condition> {
       (:binary(:both, left, right), true) | (:binary(:either, left, right), false) => {
         waiting.push(Condition { node: left, truth: condition.truth })
         waiting.push(Condition { node: right, truth: condition.truth })
+      }
+      (:binary(:either, left, right), true) => for (side, other) in [(left, right), (right, left)] {
+        if supposed.has(Condition.of(flow, other, false)) {
+          waiting.push(Condition { node: side, truth: true })
+        }
       }
       else => {}
     }

@@ -5,7 +5,13 @@ import ./syntax { Service, Site }
 
 pub data Condition { node: NodeId, truth: Bool }
 
-// One call as it's written in the source.
+// Taking off a `not` lets `if x` and `if not x` be seen as opposites.
+pub fn Condition.of(flow: Flow, node: NodeId, truth: Bool) -> Condition {
+  :unary(:invert, inner) = flow.nodes[node] else return Condition { node, truth }
+  Condition { node: inner, truth: not truth }
+}
+
+// One call as it's written in the source, in one round of any loops around it.
 pub data Step {
   site: Site,
   service: Size,
@@ -14,6 +20,7 @@ pub data Step {
   changes: List<Text>,
   is_never_guessed: Bool,
   path: List<Condition>,  // The handler reaches the step if all of these hold.
+  rounds_passed: Set<Condition>,  // Those of them that say that an earlier round didn't return.
   guard: NodeId,  // This is true if they all hold.
   maker: Size,  // The step that makes the call: this one, or an earlier one that it's merged with.
 }
