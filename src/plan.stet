@@ -176,60 +176,119 @@ fn release_of(edit flow: Flow, all: [Step], index: Size) -> NodeId {
 
   claim has_later_change(all, index, all.size) or flow.is_fixed(result, true)
 
-  var released = flow.truth(true), users: List<Size> = [index]
+  var hazards = Hazards(), users: List<Size> = [index]
   for later in index + 1..all.size {
     invariant every user in users { index <= user < later and all[user].maker == index }
     invariant every user in index..later {
       if all[user].maker == index { users.has(user) }
     }
 
+    invariant hazards.is_empty() or has_later_change(all, index, later)
     invariant every truths: Truths {
       if flow.allows(truths) {
-        truths.holds(released) == is_safe_before(all, index, later, truths)
+        are_averted(hazards, all, truths) == is_safe_before(all, index, later, truths)
       }
     }
 
-    if all[later].disturbs(all[index]) {
-      is_safe = safety_from(edit flow, all, users, all[later])
-      released = flow.both(released, is_safe)
+    if all[later].disturbs(all[index])
+        and ways_to_read(edit flow, all, users, all[later]) is some(ways) {
+      hazards.get_or_insert(Hazard { change_at: all[later].site.at, ways }, []).push(later)
     }
 
     if all[later].maker == index { users.push(later) }
   }
 
-  released
+  safety_from(edit flow, all, hazards)
 }
 
-// Returns a node that's true if the change is off, or one of the read's users is reached. It leaves
-// out the conditions that they share with the change, so it can be known before those are.
-fn safety_from(edit flow: Flow, all: [Step], users: [Size], change: Step) -> NodeId {
-  proved require stands_for(flow, change.guard, change.path)
+// A change in the source. It's safe from a read if it's off, or if one of `ways` is true.
+data Hazard { change_at: Size, ways: List<NodeId> }
+
+// The steps of each hazard. Taking a change's rounds together keeps a plan from having a node for
+// each pair of rounds.
+type Hazards = Map<Hazard, List<Size>>
+
+spec fn are_off(all: [Step], changes: [Size], truths: Truths) -> Bool {
+  every change in changes {
+    all.get(change) is some(step) and not is_reached(step, truths)
+  }
+}
+
+spec fn is_any_true(ids: [NodeId], truths: Truths) -> Bool {
+  any id in ids { truths.holds(id) }
+}
+
+spec fn are_averted(hazards: Hazards, all: [Step], truths: Truths) -> Bool {
+  every hazard, changes in hazards {
+    are_off(all, changes, truths) or is_any_true(hazard.ways, truths)
+  }
+}
+
+fn safety_from(edit flow: Flow, all: [Step], hazards: Hazards) -> NodeId {
+  proved require every step in all { stands_for(flow, step.guard, step.path) }
+  claim flow.refines(old flow)
+  claim every truths: Truths {
+    if flow.allows(truths) { truths.holds(result) == are_averted(hazards, all, truths) }
+  }
+
+  claim if hazards.is_empty() { flow.is_fixed(result, true) }
+
+  var is_safe = flow.truth(true)
+  for hazard, changes in hazards {
+    var is_averted = all_off(edit flow, all, changes)
+    for way in hazard.ways { is_averted = flow.either(is_averted, way) }
+    is_safe = flow.both(is_safe, is_averted)
+  }
+
+  is_safe
+}
+
+// Returns a node that's true if none of the changes is reached. They're always split at the
+// roundest position, so that lists which are nearly the same share nearly all of their nodes.
+fn all_off(edit flow: Flow, all: [Step], changes: [Size]) -> NodeId {
+  proved require every step in all { stands_for(flow, step.guard, step.path) }
+  claim flow.refines(old flow)
+  claim every truths: Truths {
+    if flow.allows(truths) { truths.holds(result) == are_off(all, changes, truths) }
+  }
+
+  if changes is [only] { return flow.invert(all[only].guard) }
+
+  middle =
+    changes[1..].find_max_by(change => change.trailing_zeros()) else panic("a hazard has a step")
+  first = all_off(edit flow, all, changes[..middle + 1])
+  second = all_off(edit flow, all, changes[middle + 1..])
+  flow.both(first, second)
+}
+
+// Returns a node for each of the read's users, which is true if it's reached. They leave out the
+// conditions that they share with the change, so they can be known before those are. Returns none
+// if the change can't be reached without the read.
+fn ways_to_read(edit flow: Flow, all: [Step], users: [Size], change: Step) -> List<NodeId>? {
   proved require every user in users { user < all.size }
   claim flow.refines(old flow)
   claim every truths: Truths {
-    if flow.allows(truths) {
-      truths.holds(result)
-        == (not is_reached(change, truths) or any user in users { is_reached(all[user], truths) })
+    if flow.allows(truths) and is_reached(change, truths) {
+      (result is not some(ways) or is_any_true(ways, truths))
+        == any user in users { is_reached(all[user], truths) }
     }
   }
 
   given = implied_by(flow, change.path)
-  var is_safe = flow.invert(change.guard)
+  var ways = List<NodeId>()
   for at, user in users {
     invariant every truths: Truths {
-      if flow.allows(truths) {
-        truths.holds(is_safe)
-          == (not is_reached(change, truths)
-            or any earlier in users[..at] { is_reached(all[earlier], truths) })
+      if flow.allows(truths) and is_reached(change, truths) {
+        is_any_true(ways, truths) == any earlier in users[..at] { is_reached(all[earlier], truths) }
       }
     }
 
     further = further_conditions(flow, all[user], change, given)
-    is_on_the_way = lowering.conjunction(edit flow, further)
-    is_safe = flow.either(is_safe, is_on_the_way)
+    if further.is_empty() { return none }
+    ways.push(lowering.conjunction(edit flow, further))
   }
 
-  is_safe
+  ways
 }
 
 spec fn are_all_met(conditions: Set<Condition>, truths: Truths) -> Bool {
@@ -248,8 +307,6 @@ fn further_conditions(
       are_met(result, truths) == is_reached(user, truths)
     }
   }
-
-  claim every condition in result { user.path.has(condition) }
 
   further = user.path.filter(condition => not given.has(condition))
   if not further.any(condition => user.rounds_passed.has(condition)) { return further }
