@@ -36,3 +36,12 @@ test "a handler is a graph, then starts, then waits" {
 
     """
 }
+
+test "a checkout's code grows with its rounds, and not with each pair of them" {
+  program = helpers.program_of("""
+    for x in first 100 of pair() \{ if count(x) < 1 \{ return 1 } }
+    for x in first 100 of pair() \{ reserve(x) }
+    return 0
+    """)
+  expect emit_handler(program.services, program.handlers[0]).lines().size < 4000
+}

@@ -51,12 +51,13 @@ class Cell:
         self.value = rule()
         self._rule = rule
         self._users = []
-        self._arrived = asyncio.Event()
+        self._arrived = None  # Few cells are ever waited for.
         for source in sources:
             source._users.append(self)
 
     async def arrival(self):
         if self.value is UNKNOWN:
+            self._arrived = self._arrived or asyncio.Event()
             await self._arrived.wait()
 
     def _learn(self, value):
@@ -66,7 +67,8 @@ class Cell:
         learned = [self]
         while learned:
             cell = learned.pop()
-            cell._arrived.set()
+            if cell._arrived is not None:
+                cell._arrived.set()
             for user in cell._users:
                 if user.value is UNKNOWN:
                     user.value = user._rule()
@@ -119,8 +121,11 @@ def item(items, position):
 
 
 def over(change, guard):
-    """Becomes known when the change has succeeded, or is known to be skipped."""
-    return Cell([change, guard], lambda: None if guard.value is False else change.value)
+    """Becomes known when the change has succeeded, or is known to be skipped. All the reads that
+    wait for it share one cell, since in a loop each may wait for every earlier round."""
+    if change._over is None:
+        change._over = Cell([change, guard], lambda: None if guard.value is False else change.value)
+    return change._over
 
 
 class Call(Cell):
@@ -133,6 +138,7 @@ class Call(Cell):
         self._arguments = arguments
         self._shape = shape
         self._error = None
+        self._over = None
 
     def start(self, after=(), only_if=None, guess=None):
         """Makes the call once all of `after` are known and `only_if` is true, unless `guess` is

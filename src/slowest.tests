@@ -69,6 +69,15 @@ test "it searches only if the tests can be answered together in more than 4,096 
   expect not slowest_of(tests_of_values([16, 240])).is_exhaustive
 }
 
+test "a loop alone has one way more than it has rounds" {
+  set_time_limit(120s)
+  (first, second) = ("for x in first 63 of pair() \{ quick(x) }", "of pair() + [1] \{ add(x) }")
+  var case = slowest_of("{first} for x in first 63 {second}")
+  expect case.is_exhaustive and case.elapsed_ms == 15 + 10 + 63 * 50
+  case = slowest_of("{first} for x in first 64 {second}")
+  expect not case.is_exhaustive and case.elapsed_ms == 15 + 10 + 64 * 50
+}
+
 test "a list's size is never below 0" {
   body = "if size(ids) == 0 \{ return 1 } if size(ids) > 0 \{ return 2 } add(1) return 0"
   program = helpers.program_of(body, "ids: [int]")

@@ -4,6 +4,7 @@ import asyncio
 import json
 import os
 import subprocess
+import time
 
 DECLARATIONS = """things x
 service get(n: int) -> int takes 20ms reads x
@@ -65,6 +66,32 @@ def check_longest_list():
     assert serentak("trace", *sizes).endswith("Both return 2000\n")
 
 
+def check_loops(loops, items, slowest_ms):
+    """Each command has 10 seconds for loops of 100 rounds."""
+    with open("in", "w") as file:
+        file.write(f"{DECLARATIONS}service ids() -> [int] takes 15ms\n"
+                   f"handler page() {{ ids = {items} {loops} return 200 }}")
+
+    passing = ["--set=size(ids)=1000", "--set=get=1", "--failures=0"]
+    for command, expected in [(["check"], "No mistakes"), (["plan"], f": {slowest_ms} ms, where"),
+                              (["compile"], "round=[100]"), (["trace", *passing], "return 200"),
+                              (["compare", *passing], "on 1,000 pages")]:
+        began = time.monotonic()
+        assert expected in serentak(*command), command
+        assert time.monotonic() - began < 10, command
+
+    changed = []
+
+    async def put(n):
+        changed.append(n)
+
+    async def ids():
+        return list(range(1000))
+
+    assert run_emitted({"get": get, "put": put, "ids": ids}, {}) == 200
+    return changed
+
+
 check("b = b + get(N) - N", 1000, slowest_ms=20, page=1001)
 check("b = get(b)", 1000, slowest_ms=20020, page=1001)
 check("if get(N) > 0 { put(N) }", 100, slowest_ms=2500, page=1)
@@ -75,3 +102,10 @@ check_type("[" * 149 + "int" + "]" * 149, json.loads("[" * 149 + "1" + "]" * 149
 WIDE = {f"f{n}": n for n in range(10_000)}
 check_type("{" + ", ".join(f"{name}: int" for name in WIDE) + "}", WIDE)
 check_longest_list()
+
+CHECK, CHANGE = "if get(id) < 1 { return 409 }", "put(id)"
+TWO_LOOPS = " ".join(f"for id in first 100 of ids {{ {body} }}" for body in (CHECK, CHANGE))
+ONE_LOOP = f"for id in first 100 of ids {{ {CHECK} {CHANGE} }}"
+assert check_loops(TWO_LOOPS, "[4, 5, 6]", slowest_ms=35) == [4, 5, 6]
+assert check_loops(TWO_LOOPS, "ids()", slowest_ms=535) == list(range(100))
+assert check_loops(ONE_LOOP, "ids()", slowest_ms=2515) == list(range(100))
