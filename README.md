@@ -27,6 +27,7 @@ Where tests compare the same value with a written number or text, as `n == 1` an
 only answers that one whole number or text could give together. Values are the same if they're computed
 in the same way from the same inputs and replies. **Other tests count as independent,** so it may still
 join branches that no run takes together, such as `a < b` and `b < a`, or `n == 1` and `n + 1 == 5`.
+How many rounds a loop runs is a test of its list's size, which can be any unless the list is written out.
 If the tests can be answered together in more than 4,096 ways, it searches, by the same rule, and says
 that a slower case may exist.
 
@@ -75,15 +76,43 @@ for a bad option or file, and 3 if the versions disagreed, which would be a bug 
   only fails when it refuses doesn't hold the read back. On a change, the words do nothing.
 - Types are `int` (of any size), `text`, `bool`, lists such as `[int]`, records, and `opaque` for
   data that's only passed on.
-- Statements are assignments, calls, `if` with `else` or `else if`, and `return`. There are no loops.
+- Statements are assignments, calls, `if` with `else` or `else if`, `for`, and `return`.
 - Expressions have `or and not == != < <= > >= + - * / %`, `size(list)`, `.field`, calls, lists and
   records, where `{ price }` means `{ price: price }`. They run from left to right, and `and` and `or`
   stop early. `+` also joins two texts, or two lists of one type. `/` rounds down, and a divisor has to
   be a written number.
 
+A loop works out its list once, and runs a round for each of the first N items. **Further items are
+ignored,** so refuse a list that's too long before the loop:
+
+    items = cart.items(member)
+    if size(items) > 20 { return { status: 413 } }
+
+    cards = []
+    for item in first 20 of items {
+      cards = cards + [{ name: catalog.product(item.id).name, count: item.count }]
+    }
+
+- N is a written number from 1 to 100, and the Ns of nested loops may multiply to 100 at most.
+- The item's name has to be new, and can't be assigned. It lasts for one round, as does a variable
+  that's first set in the body. Other variables carry over, and have to end each round with the type
+  that they had, though an empty list may gain an item type.
+- The body may hold any statements. A loop may have no rounds, so a `return` still has to follow it.
+- The reads of all rounds start together once the list is known, unless they need something from an
+  earlier round, or wait for a change to their things. Changes are made one at a time, in round order.
+  So check every item in one loop, and change them in a second.
+- A read that's the same in every round is made once, unless a change to its things comes between. It
+  may be guessed before the list arrives.
+- Rounds count from 1, and nested ones are joined by dots. `plan` lists a call once for each round, as
+  `price.of[1.2]`, and a failure reads "failed on line 7, round 1.2". In `trace --json`, it also has
+  `"round": [1, 2]`.
+- The emitted code sets up all N rounds for each page, however short the list. That takes some 15 ms of
+  Python for two loops of 100, so keep N near what you need.
+
 The emitted module needs only Python 3.11 or later. Call `await handle_NAME(services, inputs)`, where
 `services` maps names to async functions, which mustn't alter their arguments. If a call fails, it
-raises `CallFailed`, with the `service` and the source `line`.
+raises `CallFailed`, with the `service`, the source `line` and the `round`, a list that's empty outside
+a loop.
 
 A running read is canceled as soon as every line that would use its reply is known to be skipped, or
 else when its handler ends. Nothing waits for it to stop.

@@ -1,4 +1,4 @@
-# A marketplace's product page and checkout. Prices are in whole rupiah.
+# A marketplace's product page, cart and checkout. Prices are in whole rupiah.
 
 things products, shops, prices, stock, reviews, members, history, vouchers, carts, orders, wallets
 
@@ -6,6 +6,7 @@ type Product = { name: text, shop: int, category: int, listed: bool, flash_sale:
 type Shop = { name: text, city: text }
 type Member = { city: text, tier: text }
 type Quote = { courier: text, fee: int }
+type Item = { id: int, count: int }
 
 service catalog.product(id: int) -> Product            takes 40ms  reads products
 service catalog.similar(category: int) -> [int]        takes 120ms reads products
@@ -21,6 +22,7 @@ service vouchers.best(member: int, price: int) -> int  takes 50ms  reads voucher
 service history.add(member: int, id: int)              takes 15ms  changes history
 service history.recent(member: int) -> [int]           takes 20ms  reads history
 service cart.size(member: int) -> int                  takes 15ms  reads carts
+service cart.items(member: int) -> [Item]              takes 15ms  reads carts
 service wallet.balance(member: int) -> int             takes 40ms  reads wallets
 service wallet.charge(member: int, amount: int)        takes 110ms changes wallets
 service orders.create(member: int, id: int) -> int     takes 70ms  changes orders
@@ -52,6 +54,27 @@ handler product_page(member: int, id: int) {
     status: 200, name: product.name, shop: shop.name, price, in_stock, reviews, similar, shipping,
     recent: history.recent(member), cart: cart.size(member),
   }
+}
+
+handler cart_page(member: int) {
+  items = cart.items(member)
+  if size(items) > 20 {
+    return { status: 413, reason: "Keranjang terlalu penuh" }
+  }
+
+  rows = []
+  total = 0
+  for item in first 20 of items {
+    product = catalog.product(item.id)
+    price = pricing.regular(item.id) * item.count
+    total = total + price
+    rows = rows + [{
+      name: product.name, shop: shops.profile(product.shop).name, count: item.count, price,
+      in_stock: stock.count(item.id) >= item.count,
+    }]
+  }
+
+  return { status: 200, rows, total, discount: vouchers.best(member, total) }
 }
 
 handler buy_now(member: int, id: int) {

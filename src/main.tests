@@ -10,7 +10,7 @@ fn with_source(source: Str, scene: fn()) {
 
 test "check accepts a good file" with scenarios {
   with_source(marketplace, () => {
-    expect run_command("check in") == CommandResult { stdout: "No mistakes in 2 handlers.\n" }
+    expect run_command("check in") == CommandResult { stdout: "No mistakes in 3 handlers.\n" }
   })
 }
 
@@ -25,7 +25,7 @@ test "a mistake is reported with its place, and a missing file with its name" wi
 
 test "a file from a Windows editor is read like any other" with scenarios {
   with_source("\u{feff}{marketplace.replace("\n", "\r\n")}", () => {
-    expect run_command("check in") == CommandResult { stdout: "No mistakes in 2 handlers.\n" }
+    expect run_command("check in") == CommandResult { stdout: "No mistakes in 3 handlers.\n" }
   })
 }
 
@@ -701,7 +701,7 @@ test "nested loops may not multiply to more than 100" with scenarios {
 
 test "compile prints a module, with every handler or the one that's asked for" with scenarios {
   with_source(marketplace, () => {
-    expect run_command("compile in").stdout.count("async def handle_") == 2
+    expect run_command("compile in").stdout.count("async def handle_") == 3
     module = run_command("compile in --handler buy_now").stdout
     expect module.count("async def handle_") == 1 and module.contains("def handle_buy_now(")
   })
@@ -717,5 +717,15 @@ test "the example's plan and comparison" with scenarios {
 
     compared = run_command("compare in --runs 200")
     expect compared.exit_code == 0 and not compared.stdout.contains("no run reached")
+  })
+}
+
+test "the example's cart takes no longer for being full, and is refused if it's too long"
+    with scenarios {
+  with_source(marketplace, () => {
+    expect run_command("plan in --handler cart_page").stdout
+      .contains("Slowest chain: 90 ms, where the same branches take 2465 ms in sequence")
+    expect run_command("trace in --handler cart_page --set size(cart.items)=21").stdout
+      .ends_with("\"status\": 413}\n")
   })
 }
