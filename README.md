@@ -151,19 +151,24 @@ Proved of the simulator, whatever the replies and whatever order they come in:
   then shows it so is only tested.
 - Whether a condition holds never changes once it's known, and never contradicts its parts under
   `not`, `and` and `or`.
+- An item of a list is worked out just when the list is known, and has that position. That no call is
+  made for an item beyond the first N is only tested.
 
 Proved of the slowest chain: if any of the numbers that are considered for a value gives all the answers
-that are asked of its tests, so does the one that's picked. Finding those tests, which numbers are
-considered, and answering the tests from that number are only tested.
+that are asked of its tests, so does the one that's picked. When every way is tried, the numbers that are
+first listed for a value miss no way of answering its tests. Finding those tests, which numbers are
+considered, sifting and combining them, and answering the tests from a number are only tested.
 
-The proofs take the declarations, and each call's arguments and conditions, as given: reading those
-from the source isn't proved. They don't say how soon a value becomes known, that the page has the
-right contents, that the times shown are right, or that a run ends. A run that got stuck, or had two
-replies to one call, would panic. All of that is only tested, and so is the rest:
-- On 5,000 random handlers, both versions give the same page or failure and make the same changes, no
-  change overlaps a call that touches its things (even one made on a wrong guess), and the concurrent
-  one is never slower. `compare` and `trace` check the same on every run. If it gives a page, they also
-  check that each call of a service that's never guessed was needed. Another test covers runs that fail.
+The proofs take the declarations, and each call's arguments and conditions, as given: reading those from
+the source, and writing out a loop's rounds, isn't proved. A call in a loop counts once for each round.
+They don't say how soon a value becomes known, that the page has the right contents, that the times
+shown are right, or that a run ends. A run that got stuck, or had two replies to one call, would panic.
+All of that is only tested, and so is the rest:
+- On 6,500 random handlers, of which 1,500 may have loops, both versions give the same page or failure
+  and make the same changes. The sequential one runs a loop's rounds one after another. No change
+  overlaps a call that touches its things (even one made on a wrong guess), and the concurrent one is
+  never slower. `compare` and `trace` check the same on every run. If it gives a page, they also check
+  that each call of a service that's never guessed was needed. Another test covers runs that fail.
 - On the same handlers, with their branches, no call starts or stops, and no run ends, later than a
   separate model of what each call needs allows. Without branches, a second model gives each start
   exactly.
@@ -171,9 +176,9 @@ replies to one call, would panic. All of that is only tested, and so is the rest
   The search still finds the known answer for 58 handlers behind 20 random checks.
 - On 120 random handlers that compare values with written numbers and texts, the slowest chain takes
   just as long as the slowest real run, whether or not it's found by a search.
-- **Nothing is proved about the emitted Python.** Two tests each run 1,300 random handlers, on 101
-  sets of services, which have up to three arguments and three things, and may have no reply or delay,
-  or be never guessed.
+- **Nothing is proved about the emitted Python.** Two tests each run 1,800 random handlers, of which
+  500 may have loops. They use 132 sets of services, which have up to three arguments and three things,
+  and may have no reply or delay, or be never guessed.
   - In one, it makes and cancels the simulator's calls at the simulator's times, and ends as the same
     handler does in plain Python.
   - In the other, services answer at once, end almost together, take 200 ms to stop, or fail with

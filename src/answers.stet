@@ -162,9 +162,36 @@ fn TestedValue.of(flow: Flow, value: NodeId, take comparisons: List<Comparison>)
 
 // Going up from `low`, an answer can change only at a written number or just after it.
 fn turning_points(low: i128, comparisons: [Comparison]) -> List<i128> {
+  // No way of answering the tests is missed.
+  claim every number: i128 {
+    if low <= number {
+      any point in result { low <= point and answer_alike(comparisons, point, number) }
+    }
+  }
+
   var numbers: List<i128> = [low]
-  for comparison in comparisons { numbers.extend([comparison.written, comparison.written + 1]) }
+  for at, comparison in comparisons {
+    invariant every number: i128 {
+      if low <= number {
+        any point in numbers { low <= point and is_level(comparisons[..at], point, number) }
+      }
+    }
+
+    numbers.push(comparison.written)
+    numbers.push(comparison.written + 1)
+  }
+
   numbers
+}
+
+spec fn answer_alike(comparisons: [Comparison], a: i128, b: i128) -> Bool {
+  every comparison in comparisons { comparison.answer(a) == comparison.answer(b) }
+}
+
+// Going up from `from` to `to` neither gets to a written number nor leaves one.
+spec fn is_level(comparisons: [Comparison], from: i128, to: i128) -> Bool {
+  from <= to
+    and every comparison in comparisons { from == to or not from <= comparison.written <= to }
 }
 
 // All the ways in which some tests can be answered together.

@@ -154,6 +154,12 @@ fn is_computed(node: Node) -> Bool {
 fn Knowledge.work_out(self, node: Node) -> Value? {
   claim if result is some(:bool(truth)) { @bears_out(node, truth) }
 
+  // In a real run, an item is known just when its list is, and is long enough to have it.
+  claim if @assumed is none and node is :item(list, position) {
+    (result is not none)
+      == (@values.get(Int(list)) is some(some(:list(items))) and position < items.size)
+  }
+
   if @assumed is not none and is_computed(node) {
     return if node.operands().all(operand => @has(operand)) { stand_in } else { none }
   }

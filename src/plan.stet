@@ -235,12 +235,44 @@ fn safety_from(edit flow: Flow, all: [Step], hazards: Hazards) -> NodeId {
 
   var is_safe = flow.truth(true)
   for hazard, changes in hazards {
-    var is_averted = all_off(edit flow, all, changes)
-    for way in hazard.ways { is_averted = flow.either(is_averted, way) }
+    invariant flow.refines(old flow)
+    invariant every truths: Truths {
+      if flow.allows(truths) {
+        truths.holds(is_safe) == every done, steps in hazards {
+          _rest.has(done) or are_off(all, steps, truths) or is_any_true(done.ways, truths)
+        }
+      }
+    }
+
+    is_off = all_off(edit flow, all, changes)
+    is_averted = any_of(edit flow, is_off, hazard.ways)
     is_safe = flow.both(is_safe, is_averted)
   }
 
   is_safe
+}
+
+fn any_of(edit flow: Flow, first: NodeId, others: [NodeId]) -> NodeId {
+  claim flow.refines(old flow)
+  claim every truths: Truths {
+    if flow.allows(truths) {
+      truths.holds(result) == (truths.holds(first) or is_any_true(others, truths))
+    }
+  }
+
+  var found = first
+  for at, other in others {
+    invariant flow.refines(old flow)
+    invariant every truths: Truths {
+      if flow.allows(truths) {
+        truths.holds(found) == (truths.holds(first) or is_any_true(others[..at], truths))
+      }
+    }
+
+    found = flow.either(found, other)
+  }
+
+  found
 }
 
 // Returns a node that's true if none of the changes is reached. They're always split at the
