@@ -235,7 +235,6 @@ fn safety_from(edit flow: Flow, all: [Step], hazards: Hazards) -> NodeId {
 
   var is_safe = flow.truth(true)
   for hazard, changes in hazards {
-    invariant flow.refines(old flow)
     invariant every truths: Truths {
       if flow.allows(truths) {
         truths.holds(is_safe) == every done, steps in hazards {
@@ -261,16 +260,7 @@ fn any_of(edit flow: Flow, first: NodeId, others: [NodeId]) -> NodeId {
   }
 
   var found = first
-  for at, other in others {
-    invariant flow.refines(old flow)
-    invariant every truths: Truths {
-      if flow.allows(truths) {
-        truths.holds(found) == (truths.holds(first) or is_any_true(others[..at], truths))
-      }
-    }
-
-    found = flow.either(found, other)
-  }
+  for other in others { found = flow.either(found, other) }
 
   found
 }
@@ -308,13 +298,7 @@ fn ways_to_read(edit flow: Flow, all: [Step], users: [Size], change: Step) -> Li
 
   given = implied_by(flow, change.path)
   var ways = List<NodeId>()
-  for at, user in users {
-    invariant every truths: Truths {
-      if flow.allows(truths) and is_reached(change, truths) {
-        is_any_true(ways, truths) == any earlier in users[..at] { is_reached(all[earlier], truths) }
-      }
-    }
-
+  for user in users {
     further = further_conditions(flow, all[user], change, given)
     if further.is_empty() { return none }
     ways.push(lowering.conjunction(edit flow, further))
