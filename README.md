@@ -27,7 +27,8 @@ Where tests compare the same value with a written number or text, as `n == 1` an
 only answers that one whole number or text could give together. Values are the same if they're computed
 in the same way from the same inputs and replies. **Other tests count as independent,** so it may still
 join branches that no run takes together, such as `a < b` and `b < a`, or `n == 1` and `n + 1 == 5`.
-How many rounds a loop runs is a test of its list's size, which can be any unless the list is written out.
+How many rounds a loop runs is a test of its list's size, so it goes together with other tests of that
+size. Only a written list's size is fixed: one that's joined or chosen in a branch may have any.
 If the tests can be answered together in more than 4,096 ways, it searches, by the same rule, and says
 that a slower case may exist.
 
@@ -155,9 +156,10 @@ Proved of the simulator, whatever the replies and whatever order they come in:
   made for an item beyond the first N is only tested.
 
 Proved of the slowest chain: if any of the numbers that are considered for a value gives all the answers
-that are asked of its tests, so does the one that's picked. When every way is tried, the numbers that are
-first listed for a value miss no way of answering its tests. Finding those tests, which numbers are
-considered, sifting and combining them, and answering the tests from a number are only tested.
+that are asked of its tests, so does the one that's picked. To try every way, it lists some numbers for
+each value, and any that's considered answers its tests as one of those does. Finding those tests, which
+numbers are considered, making the ways from that list, and answering the tests from a number are only
+tested.
 
 The proofs take the declarations, and each call's arguments and conditions, as given: reading those from
 the source, and writing out a loop's rounds, isn't proved. A call in a loop counts once for each round.

@@ -224,6 +224,7 @@ spec fn are_averted(hazards: Hazards, all: [Step], truths: Truths) -> Bool {
   }
 }
 
+// Returns a node that's true if every hazard is averted.
 fn safety_from(edit flow: Flow, all: [Step], hazards: Hazards) -> NodeId {
   proved require every step in all { stands_for(flow, step.guard, step.path) }
   claim flow.refines(old flow)
@@ -261,7 +262,6 @@ fn any_of(edit flow: Flow, first: NodeId, others: [NodeId]) -> NodeId {
 
   var found = first
   for other in others { found = flow.either(found, other) }
-
   found
 }
 
