@@ -1,9 +1,14 @@
 # Notes
 
 ## Open questions
-- **May an earlier round's `return` hold back a read, if the rounds written out would wait for it?** We
-  say no. It comes up when the loop is inside an `if` or another loop, and a change to the read's things
-  follows that. A `return` in the read's own round does hold it back there, as it would if written out.
+- **May a change be made after a call that fell back?** We say no, since that call failed, and rule 3
+  and SPEC.md forbid it. Otherwise a price with `otherwise 0` could be charged. So a run that gets to a
+  change after a fallback stops there, and reports the failed call. An optional read has to be written
+  below the last change: in the example's product page, `catalog.similar` would have to move below
+  `history.add`. Should rule 3 make an exception, perhaps for a change that doesn't depend on the reply?
+- **If a call falls back, and a later one without a fallback fails, which is reported?** We say the
+  first, by rule 4 and SPEC.md, though it's the second that stopped the page. Should rule 4 pass over
+  calls that fell back?
 
 ## Rules that must always hold
 1. The faster handler gives me the same page, and makes the same changes, as the one I wrote.
@@ -18,6 +23,8 @@
 8. A service that's never guessed is never called for a branch that isn't taken.
 9. A loop gives the same page, changes and failure as running its rounds one after another.
 10. No call is made for an item that isn't among the list's first N, even as a guess.
+11. A fallback is used only for a call that failed.
+12. A handler whose services have no fallback behaves as it did before there were fallbacks.
 
 ## Other rules
 - A read may start before its branch is known, as a guess. If the branch isn't taken, its reply or
@@ -25,9 +32,12 @@
 - A guess keeps its order with changes. So that it can never overlap or hold up a change to the same
   thing, a read isn't guessed where that could happen.
 - A read that's never guessed waits for the condition even if it's on both sides of an `if`.
-- `never`, `guessed`, `for`, `in`, `first` and `of` are free as names.
+- `never`, `guessed`, `otherwise`, `for`, `in`, `first` and `of` are free as names.
 - Every rule applies to a loop as if its rounds were written out, with round k under its own
   `if size(LIST) >= k`. So `plan` lists all N rounds, even of a written list that's shorter.
+- An earlier round's `return` holds back no read, even where the rounds written out would wait for it:
+  in a loop inside an `if` or another loop, with a change to the read's things after that. A `return` in
+  the read's own round does hold it back there.
 - The same position of the same list is the same value, even in another loop. An item of a written list
   is what's written there, so it doesn't wait for the others, and the reads for `[4, 4]` are merged.
 - A loop may go over `[]`. Its item then fits any type.
@@ -51,6 +61,12 @@
 - A read is made again after any change to its things that might have run, even in a run that skips
   that change.
 - A merged read that fails is reported at the first of its lines that's reached.
+- A fallback has no parentheses or operators, other than one `-` before a number. No written value is
+  `opaque`, so a reply with an opaque part can have a fallback only if that part is in a list, left empty.
+- A read that's canceled doesn't fall back, even if it raises an error as it stops.
+- A failed guess that wasn't needed holds back no change, whether or not it has a fallback.
+- `compare` counts a page as using a fallback if it reached a call that failed, even if it then ignores
+  the value.
 - In emitted code, a reply that doesn't have its declared type is a failed call, and an input that
   doesn't is a TypeError. Fields that aren't declared are dropped.
 - A call that raises CancelledError has failed, unless it's the handler or the call that was canceled.
