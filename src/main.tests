@@ -699,6 +699,31 @@ test "nested loops may not multiply to more than 100" with scenarios {
   })
 }
 
+test "check refuses a fallback on a change, or of another type" with scenarios {
+  change = """
+    things orders
+    service orders.create(id: int) -> int takes 70ms changes orders otherwise 0
+    handler buy(id: int) \{
+      return orders.create(id)
+    }
+    """
+  with_source(change, () => {
+    stderr = "in:2:65: a service with `changes` can't have `otherwise`\n"
+    expect run_command("check in") == CommandResult { exit_code: 1, stderr }
+  })
+
+  other_type = """
+    service catalog.similar(id: int) -> [int] takes 120ms otherwise ["none"]
+    handler page(id: int) \{
+      return catalog.similar(id)
+    }
+    """
+  with_source(other_type, () => {
+    stderr = "in:1:66: in the value after `otherwise`, expected a written int\n"
+    expect run_command("check in") == CommandResult { exit_code: 1, stderr }
+  })
+}
+
 test "compile prints a module, with every handler or the one that's asked for" with scenarios {
   with_source(marketplace, () => {
     expect run_command("compile in").stdout.count("async def handle_") == 3

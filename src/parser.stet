@@ -1,5 +1,5 @@
 // Reads a source file. Things, types and services have to be declared before they're used.
-part parser_handlers
+part parser_fallbacks, parser_handlers
 
 import scan
 import ./syntax {
@@ -7,6 +7,7 @@ import ./syntax {
   Program, RoundCount, Service, Site, Statement, Type, max_nesting, max_rounds, too_deep,
   within_limits,
 }
+import ./value { Value }
 
 const digits = ascii_set("0123456789")
 const name_bytes = ascii_set_where(byte => byte is 'a'..='z' | 'A'..='Z' | '0'..='9' | '_')
@@ -146,6 +147,7 @@ fn Parser.service_declaration(edit self) {
   changes = @things_after("changes")
   is_never_guessed = @eat_keyword("never")
   if is_never_guessed and not @eat_keyword("guessed") { fail @mistake("expected `guessed`") }
+  fallback = @fallback(reply, changes)
   @program.services.push(Service {
     name,
     parameters,
@@ -154,6 +156,7 @@ fn Parser.service_declaration(edit self) {
     reads,
     changes,
     is_never_guessed,
+    fallback,
   })
 }
 

@@ -60,6 +60,69 @@ test "mistakes in declarations" {
     == "13: expected a typical delay of up to a day, such as `takes 40ms`"
 }
 
+fn fallback_of(reply: Str, written: Str) -> Text? {
+  parse("service a() -> {reply} takes 1ms otherwise {written}").services[0].fallback?.json()
+}
+
+test "a fallback is a written value of the reply's type" {
+  expect fallback_of("int", "-1_000  # A comment.") == "-1000"
+  expect fallback_of("text", `"é\n"`) == `"é\n"`
+  expect fallback_of("[bool]", "[true, false,]") == "[true, false]"
+  expect fallback_of("[opaque]", "[]") == "[]"
+  expect fallback_of(`{ b: [[int]], a: {} }`, `{ a: {}, b: [[], [0]] }`)
+    == `{"a": {}, "b": [[], [0]]}`
+}
+
+test "`otherwise` comes after a service's other parts, and is still free as a name" {
+  program = parse("""
+    service a() -> int takes 1ms otherwise 1 things otherwise
+    service b() -> int takes 1ms reads otherwise otherwise 2 type otherwise = int
+    service c() -> otherwise takes 1ms reads otherwise never guessed otherwise 3
+    service otherwise(otherwise: int) takes 1ms changes otherwise
+    service d() -> \{ otherwise: int } takes 1ms otherwise \{ otherwise: 4 }
+    handler otherwise(otherwise: int) \{ otherwise(otherwise) otherwise = 1 return otherwise }
+    """)
+  expect program.services.map(service => service.fallback?.json() else "none")
+    == ["1", "2", "3", "none", `{"otherwise": 4}`]
+}
+
+fn mistake_in_fallback(reply: Str, written: Str) -> Text {
+  mistake_in("service a() -> {reply} takes 1ms otherwise {written}")
+}
+
+test "only a read with a reply may have a fallback" {
+  expect mistake_in("things x service a() -> int takes 1ms changes x otherwise 0")
+    == "49: a service with `changes` can't have `otherwise`"
+  expect mistake_in("service a() takes 1ms otherwise 0")
+    == "23: a service with no reply can't have `otherwise`"
+}
+
+test "a mistake in a fallback is pointed out" {
+  intro = "in the value after `otherwise`,"
+  expect mistake_in_fallback("[int]", "[1, true]") == "46: {intro} expected a written int"
+  expect mistake_in_fallback("opaque", "0") == "43: {intro} nothing that's written can be opaque"
+  expect mistake_in_fallback(`{ n: int }`, `{}`) == "47: {intro} the field `n` is missing"
+  expect mistake_in_fallback(`{ n: int }`, `{ m: 1 }`) == "49: {intro} no field `m` is declared"
+  expect mistake_in_fallback("int", "1 + 2")
+    == "42: expected the declaration to end after `otherwise` and one written value"
+}
+
+fn refuses_each(reply: Str, values: [Str]) {
+  for written in values {
+    expect mistake_in_fallback(reply, written).contains("`otherwise`")
+  }
+}
+
+test "anything else after `otherwise` is a mistake that has that word" {
+  refuses_each("int", ["", "n", "a()", "(1)", "--1", "-", "1.5", "_1", "9223372036854775808"])
+  refuses_each("int", ["true", `"1"`, "[]", "0 reads x", "0 never guessed", "0 otherwise 0"])
+  refuses_each("text", ["1", "kopi", `"a`, `"\q"`, `"a" + "b"`])
+  refuses_each("bool", ["0", "not true", "trueish", "true or false", "1 < 2"])
+  refuses_each("[int]", ["1", "[", "[1 2]", "[,]", "[[]]", "[1 + 1]", "[] + []", `{}`])
+  refuses_each(`{ n: int }`, ["[]", `{ n }`, `{ n: 1, n: 1 }`, `{ n: "" }`, `{ n: 1`, `{ n: 1 }.n`])
+  expect mistake_in_fallback("[[int]]", "[".repeat(5000)).contains("`otherwise`")
+}
+
 // Writes an expression out again, with every operation in parentheses.
 fn spell(expression: Expression) -> Text {
   match expression.form {

@@ -1,4 +1,5 @@
 // A source file, as the parser hands it on.
+import ./value { Value }
 
 // A day is far beyond any service's delay, and keeps sums of delays from overflowing.
 pub type Delay = Int where 0 <= it <= 86_400_000
@@ -72,6 +73,7 @@ pub data Service {
   reads: List<Text> = [],
   changes: List<Text> = [],
   is_never_guessed: Bool = false,
+  fallback: Value? = none,  // This takes the place of the reply if a call fails.
 }
 
 pub type Constant = int(Int) | text(Text) | bool(Bool)
