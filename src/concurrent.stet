@@ -94,7 +94,7 @@ spec fn no_read_is_due(progress: Progress, end: Int) -> Bool {
 fn Simulation.page(self) -> Outcome {
   knowledge = @progress.knowledge
   exit = @plan.exits.first_where(exit => knowledge.truth(exit.guard) == true)
-    else panic("a handler whose calls all succeeded reaches a return")
+    else panic("a handler that's past all its calls reaches a return")
   :page(knowledge.get(exit.page) else panic("a page needs only calls that were reached"))
 }
 

@@ -118,6 +118,34 @@ test "the failure that's reported is the earliest in the source that's reached" 
     == "no()@0 quick(0)@0 add(1)@30 => quick on line 3 @80"
 }
 
+test "the handler goes on with a fallback from the moment that its call fails" {
+  expect run_of("slow(0) return [extra(0), quick(extra(0))]")
+    == "slow(0)@0 extra(0)@0 quick(8)@20 => [8, 1] @100"
+  expect run_of("slow(0) return [extra(0), quick(extra(0))]", ["extra"])
+    == "slow(0)@0 extra(0)@0 quick(-1)@20 => [-1, 1] @100"
+  expect run_of("if extra(0) > 0 \{ slow(0) add(1) } return 0", ["extra"])
+    == "extra(0)@0 slow(0)@0 => 0 @20"
+}
+
+test "no change is made after a call that fell back, which is reported in its turn" {
+  expect run_of("add(extra(0)) return 0", ["extra"]) == "extra(0)@0 => extra on line 1 @20"
+  expect run_of("extra(0) \n extra(1) \n if yes() \{ reserve(1) } return count(0)", ["extra"])
+    == "extra(0)@0 extra(1)@0 yes()@0 => extra on line 1 @30"
+
+  // In these, the change comes first in the source, or the failed call wasn't needed.
+  expect run_of("slow(0) add(1) return extra(0)", ["extra"])
+    == "slow(0)@0 extra(0)@0 add(1)@100 => -1 @150"
+  expect run_of("if no() \{ extra(0) } add(1) return extra(0)", ["extra"])
+    == "no()@0 extra(0)@0 add(1)@30 => -1 @80"
+}
+
+test "if the handler fails, the earliest failure is reported even if it fell back" {
+  expect run_of("extra(0) \n quick(0) return 0", ["quick", "extra"])
+    == "extra(0)@0 quick(0)@0 => extra on line 1 @20"
+  expect run_of("if no() \{ extra(0) } \n quick(0) return 0", ["quick", "extra"])
+    == "no()@0 extra(0)@0 quick(0)@0 => quick on line 2 @30"
+}
+
 test "a variable may have different types in two branches, if it isn't used after them" {
   value = each("\{ q: 1 }", "\{ p: \{ q: 1 } }", "\{ p: 1 }", "1")
   expect run_of("v = \{ p: \{ p: 1 } } if on \{ v = {value} } return 0") == "=> 0 @0"

@@ -19,6 +19,7 @@ const declarations = [
   "service secret(n: int) -> int takes 25ms reads stock never guessed",
   "service pay(n: int) takes 50ms changes cart never guessed",
   "service pair() -> [int] takes 15ms",
+  "service extra(n: int) -> int takes 20ms reads stock otherwise -1",
 ]
 
 pub fn program_of(body: Str, inputs: Str = "on: bool, off: bool") -> Program {
@@ -28,7 +29,7 @@ pub fn program_of(body: Str, inputs: Str = "on: bool, off: bool") -> Program {
 // Every bool is what its name says, every number is fixed, and the pair is 5 and 6.
 pub fn scenario(failing: [Str] = []) -> Scenario {
   truths = [("on", true), ("off", false), ("yes", true), ("no", false)]
-  numbers = [("quick", 1), ("slow", 2), ("count", 3), ("reserve", 4)]
+  numbers = [("quick", 1), ("slow", 2), ("count", 3), ("reserve", 4), ("extra", 8)]
   var fixed = Map<Text, Value>()
   for (name, truth) in truths { fixed[name] = :bool(truth) }
   for (name, number) in numbers { fixed[name] = value.of_int(number) }

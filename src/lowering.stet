@@ -174,6 +174,7 @@ fn Lowering.call(edit self, call: Call, place: Place) -> NodeId {
     reads: service.reads,
     changes: service.changes,
     is_never_guessed: service.is_never_guessed,
+    fallback: service.fallback,
     path: place.path,
     rounds_passed: Set.of(place.path.filter(condition => @round_ends.has(condition))),
     guard: conjunction(edit @flow, place.path),

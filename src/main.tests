@@ -699,6 +699,125 @@ test "nested loops may not multiply to more than 100" with scenarios {
   })
 }
 
+const optional_strip = """
+  service catalog.name(id: int) -> text takes 40ms otherwise "?"
+  service catalog.similar(id: int) -> [int] takes 120ms otherwise []
+  handler page(id: int) \{
+    return \{ name: catalog.name(id), similar: catalog.similar(id) }
+  }
+  """
+
+test "a page goes on without an optional read, which is still shown as failed" with scenarios {
+  with_source(optional_strip, () => {
+    result = run_command("trace in --set id=7 --set catalog.name=kopi --fail catalog.similar")
+    expect result.stdout == """
+      page(id: 7)
+
+      Sequential: 160 ms
+         0   40  #######.......................  catalog.name(7)
+        40  160  .......#######################  catalog.similar(7) (failed)
+
+      Concurrent: 120 ms
+        0   40  #######.......................  catalog.name(7)
+        0  120  ######################........  catalog.similar(7) (failed)
+
+      Both return \{"name": "kopi", "similar": []}
+
+      """
+  })
+}
+
+const basic_member = """
+  service members.profile(id: int) -> \{ tier: text, zone: int } takes 30ms otherwise \{ zone: -1, tier: "basic" }
+  service vouchers.best(id: int) -> int takes 100ms
+  service shipping.fee(zone: int) -> int takes 20ms never guessed otherwise 0
+  handler page(id: int) \{
+    member = members.profile(id)
+    discount = 0
+    if member.tier == "gold" \{ discount = vouchers.best(id) }
+    return \{ discount, fee: shipping.fee(member.zone) }
+  }
+  """
+
+test "a fallback settles a branch and feeds a read, and its call is failed in JSON" with scenarios {
+  with_source(basic_member, () => {
+    profile = `{"arguments": [3], "end_ms": 30, "failed": true, "service": "members.profile", "start_ms": 0}`
+    voucher = `{"arguments": [3], "canceled": true, "end_ms": 30, "service": "vouchers.best", "start_ms": 0}`
+    fee =
+      `{"arguments": [-1], "end_ms": 50, "reply": 9000, "service": "shipping.fee", "start_ms": 30}`
+    end = `"elapsed_ms": 50, "page": {"discount": 0, "fee": 9000}`
+    result =
+      run_command("trace in --json --set id=3 --set shipping.fee=9000 --fail members.profile")
+    expect result.stdout
+      == "\{\"concurrent\": \{\"calls\": [{profile}, {voucher}, {fee}], {end}}, "
+        + `"handler": "page", "inputs": {"id": 3}, `
+        + "\"sequential\": \{\"calls\": [{profile}, {fee}], {end}}}\n"
+  })
+}
+
+const ad_after_change = """
+  things history, ads
+  service catalog.name(id: int) -> text takes 40ms
+  service history.add(id: int) takes 15ms changes history
+  service ads.pick(id: int) -> int takes 10ms reads ads otherwise 0
+  handler page(id: int) \{
+    name = catalog.name(id)
+    history.add(id)
+    otherwise = ads.pick(id)
+    return \{ name, otherwise }
+  }
+  """
+
+test "a read that falls back doesn't stop an earlier change" with scenarios {
+  with_source(ad_after_change, () => {
+    result = run_command("trace in --set id=7 --set catalog.name=kopi --fail ads.pick")
+    expect result.stdout == """
+      page(id: 7)
+
+      Sequential: 65 ms
+         0  40  ##################............  catalog.name(7)
+        40  55  ..................#######.....  history.add(7)
+        55  65  .........................#####  ads.pick(7) (failed)
+
+      Concurrent: 55 ms
+         0  40  ##################............  catalog.name(7)
+         0  10  ####..........................  ads.pick(7) (failed)
+        40  55  ..................#######.....  history.add(7)
+
+      Both return \{"name": "kopi", "otherwise": 0}
+
+      """
+  })
+}
+
+const price_and_ad = """
+  service price.of(id: int) -> int takes 40ms
+  service ads.pick(id: int) -> int takes 10ms otherwise 0
+  handler page(id: int) \{
+    price = price.of(id)
+    return \{ price, ad: ads.pick(id) }
+  }
+  """
+
+test "a fallback doesn't save a page from an earlier failure" with scenarios {
+  with_source(price_and_ad, () => {
+    result = run_command("trace in --set id=7 --fail price.of --fail ads.pick")
+    expect result.stdout == """
+      page(id: 7)
+
+      Sequential: 40 ms
+        0  40  ##############################  price.of(7) (failed)
+
+      Concurrent: 40 ms
+        0  40  ##############################  price.of(7) (failed)
+        0  10  #######.......................  ads.pick(7) (not needed, failed)
+
+      Both report that price.of failed on line 4.
+
+      """
+  })
+}
+
 test "check refuses a fallback on a change, or of another type" with scenarios {
   change = """
     things orders

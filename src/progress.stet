@@ -7,7 +7,8 @@ import ./value { Value }
 
 pub type CallState = not_started | running | succeeded | failed | canceled
 
-// There's one state for each step. A merged step has its maker's.
+// There's one state for each step. A merged step has its maker's. A call that falls back stays
+// failed, so it clears the way for no change.
 pub type Progress {
   pub readonly plan: read Plan,
   pub readonly knowledge: Knowledge,
@@ -82,6 +83,28 @@ fn Progress.is_past(self, step: Step) -> Bool {
   not is_reached or @states[step.maker] is :succeeded
 }
 
+// The handler can go on from this step, though perhaps only with its fallback.
+pub spec fn is_behind(progress: Progress, step: Step) -> Bool {
+  is_over(progress, step) or (is_reached_and(progress, step, :failed) and step.fallback is not none)
+}
+
+fn Progress.can_go_on_from(self, step: Step) -> Bool {
+  claim result == is_behind(self, step)
+
+  is_reached = @knowledge.truth(step.guard) else return false
+  state = @states[step.maker]
+  not is_reached or state is :succeeded or (state is :failed and step.fallback is not none)
+}
+
+// The handler has got to a failed call with no fallback, or to a change that it has yet to make.
+spec fn has_stopped_at(progress: Progress, index: Int) -> Bool {
+  all = progress.plan.steps
+  step = all.get(index) else return false
+  (every earlier in 0..index { is_behind(progress, all[earlier]) })
+    and ((is_reached_and(progress, step, :failed) and step.fallback is none)
+      or (is_reached_and(progress, step, :not_started) and not step.changes.is_empty()))
+}
+
 pub spec fn is_change_due(progress: Progress, index: Int) -> Bool {
   progress.plan.starts.get(index) is some(:change)
     and progress.states[index] is :not_started
@@ -100,22 +123,30 @@ pub fn Progress.turn(self) -> Turn {
         and every earlier in 0..index { is_over(self, @plan.steps[earlier]) })
   }
 
-  // A failure is reported exactly when its step is reached and no earlier one can fail any more.
+  // A failure is reported exactly when its step is reached and no earlier one can fail any more. If
+  // it has a fallback, the handler also has to have stopped further on.
   claim every index, step in @plan.steps {
     (result is :report_failure(chosen) and chosen == index)
       == (is_reached_and(self, step, :failed)
-        and every earlier in 0..index { is_over(self, @plan.steps[earlier]) })
+        and (every earlier in 0..index { is_over(self, @plan.steps[earlier]) })
+        and (step.fallback is none
+          or any later in index + 1..@plan.steps.size { has_stopped_at(self, later) }))
   }
 
-  // No page goes out while a call that it reaches has failed or might still fail.
-  claim (result is :respond) == every step in @plan.steps { is_over(self, step) }
+  // No page goes out while a call that it reaches might still fail, or has failed with no fallback.
+  claim (result is :respond) == every step in @plan.steps { is_behind(self, step) }
 
-  index = @plan.steps.find_where(step => not @is_past(step)) else return :respond
+  // These two differ if the first has fallen back.
+  first = @plan.steps.find_where(step => not @is_past(step)) else return :respond
+  skipped = @plan.steps[first..].find_where(step => not @can_go_on_from(step)) else return :respond
+  index = first + skipped
   step = @plan.steps[index]
   if @knowledge.truth(step.guard) is none { return :wait }
   match @states[step.maker] {
-    :failed => :report_failure(index)
-    :not_started if step.is_change() => :start_change(index)
+    :failed => :report_failure(first)
+    :not_started if step.is_change() => {
+      if index == first { :start_change(index) } else { :report_failure(first) }
+    }
     else => :wait
   }
 }
@@ -234,7 +265,7 @@ pub fn Progress.start(edit self, index: Size) {
   @states[index] = :running
 }
 
-// A call that has failed has no reply.
+// A call that has failed has no reply, and any fallback then takes its place.
 pub fn Progress.end(edit self, index: Size, take reply: Value?) {
   require @states.get(index) == :running
   claim @knowledge.follows(old @knowledge)
@@ -242,5 +273,6 @@ pub fn Progress.end(edit self, index: Size, take reply: Value?) {
     == (old @states).with_item_at(index, if old reply is none { :failed } else { :succeeded })
 
   @states[index] = if reply is none { :failed } else { :succeeded }
-  if take reply is some(known) { @knowledge.learn(@plan.flow.reply_of(index), known) }
+  known = reply else (@plan.steps[index].fallback else return)
+  @knowledge.learn(@plan.flow.reply_of(index), known)
 }

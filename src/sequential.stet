@@ -11,6 +11,7 @@ type Interpreter {
   exchanges: List<Exchange> = [],
   now_ms: Int = 0,
   round: Round = [],
+  first_failure: Failure? = none,
 }
 
 pub fn simulate(handler: Handler, world: World) -> Run {
@@ -72,8 +73,14 @@ fn Interpreter.evaluate(edit self, expression: Expression) -> Value {
   }
 }
 
+// A call that falls back has still failed. So no change may follow it, and if the handler can't go
+// on, it's that call that is reported.
 fn Interpreter.call(edit self, call: Call) -> Value {
   arguments = call.arguments.map(argument => @evaluate(argument))
+  if @first_failure is some(failure) and not @world.services[call.service].changes.is_empty() {
+    fail failure
+  }
+
   request = Request { service: call.service, arguments }
   answer = @world.answer(request)
   site = Site { ..call.site, round: @round }
@@ -88,7 +95,12 @@ fn Interpreter.call(edit self, call: Call) -> Value {
 
   @now_ms = end_ms
 
-  reply = answer.reply else fail Failure { service: call.service, site }
+  reply = answer.reply else {
+    first = @first_failure else Failure { service: call.service, site }
+    @first_failure = first
+    return @world.services[call.service].fallback else fail first
+  }
+
   @world.apply(request)
   reply
 }

@@ -23,6 +23,18 @@ test "a failure ends the handler" {
     == "add(1)@0 slow(1)@50 => slow on line 2 @150"
 }
 
+test "a fallback takes the place of a failed call's reply, and of no other" {
+  expect run_of("return quick(extra(0))") == "extra(0)@0 quick(8)@20 => 1 @30"
+  expect run_of("return quick(extra(0))", ["extra"]) == "extra(0)@0 quick(-1)@20 => 1 @30"
+}
+
+test "a call that fell back is reported if a change or another failure follows it" {
+  expect run_of("add(1) \n extra(0) \n extra(1) \n add(quick(0)) return 0", ["extra"])
+    == "add(1)@0 extra(0)@50 extra(1)@70 quick(0)@90 => extra on line 2 @100"
+  expect run_of("extra(0) \n slow(0) return 0", ["extra", "slow"])
+    == "extra(0)@0 slow(0)@20 => extra on line 1 @120"
+}
+
 test "a loop works out its list once, and runs a round for each of the first items" {
   expect run_of(
     "l = [5, quick(0), 7] n = 0 for x in first 2 of l \{ l = [] n = n * 10 + x } return n"

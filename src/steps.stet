@@ -2,6 +2,7 @@
 // another.
 import ./flow { Flow, NodeId, Truths }
 import ./syntax { Service, Site }
+import ./value { Value }
 
 pub data Condition { node: NodeId, truth: Bool }
 
@@ -19,6 +20,7 @@ pub data Step {
   reads: List<Text>,
   changes: List<Text>,
   is_never_guessed: Bool,
+  fallback: Value?,
   path: List<Condition>,  // The handler reaches the step if all of these hold.
   rounds_passed: Set<Condition>,  // Those of them that say that an earlier round didn't return.
   guard: NodeId,  // This is true if they all hold.
@@ -27,12 +29,14 @@ pub data Step {
 
 pub fn Step.is_change(self) -> Bool { not @changes.is_empty() }
 
-// The step reads and changes just what its service declares, and may be guessed if that may.
+// The step reads and changes just what its service declares, may be guessed if that may, and has
+// that one's fallback.
 pub spec fn is_as_declared(step: Step, services: [Service]) -> Bool {
   services.get(step.service) is some(service)
     and step.reads == service.reads
     and step.changes == service.changes
     and step.is_never_guessed == service.is_never_guessed
+    and identical(step.fallback, service.fallback)
 }
 
 pub spec fn touches(step: Step, thing: Text) -> Bool {
