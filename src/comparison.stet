@@ -17,6 +17,7 @@ pub type Comparison {
   runs: Int,
   written: Tally = Tally {},
   fast: Tally = Tally {},
+  pages_with_fallback: Int = 0,
   unreached: Map<Size, Int>,  // The line of each call that no run or round reached, by its offset.
 }
 
@@ -41,11 +42,17 @@ pub fn compare(
     }
 
     for call in written.exchanges { _ = comparison.unreached.swap_remove(call.site.at) }
+    if is_page_with_fallback(written) { comparison.pages_with_fallback += 1 }
     comparison.written.add(written)
     comparison.fast.add(fast)
   }
 
   comparison
+}
+
+// The sequential version makes no guesses, so each of its calls was needed.
+fn is_page_with_fallback(written: Run) -> Bool {
+  written.outcome is :page(_) and written.exchanges.any(call => call.ending is :failed)
 }
 
 fn Tally.add(edit self, run: Run) {
@@ -69,6 +76,10 @@ pub fn Comparison.report(self, name: Str) -> Text {
   pages = @written.times_ms.size
   var report = "{name}: both versions agreed in {@runs.with_noun("run", "runs")}, on "
     + "{pages.with_noun("page", "pages")} and {(@runs - pages).with_noun("failure", "failures")}.\n"
+  if @pages_with_fallback > 0 {
+    report.add("{@pages_with_fallback.with_commas()} of the pages used a fallback.\n")
+  }
+
   if pages > 0 { report.add("\n{@timings()}") }
 
   var lines = @unreached.values().sorted()

@@ -818,6 +818,95 @@ test "a fallback doesn't save a page from an earlier failure" with scenarios {
   })
 }
 
+const optional_scores = """
+  service cart.items(member: int) -> [int] takes 15ms
+  service reviews.score(id: int) -> int takes 40ms otherwise 0
+  handler cart(member: int) \{
+    scores = []
+    for id in first 20 of cart.items(member) \{
+      scores = scores + [reviews.score(id)]
+    }
+    return scores
+  }
+  """
+
+test "compare counts a page once, however many of its rounds fell back" with scenarios {
+  with_source(optional_scores, () => {
+    result = run_command(
+      "compare in --runs 20 --jitter 0 --failures 0 --set size(cart.items)=12 --fail reviews.score"
+    )
+    expect result.stdout == """
+      cart: both versions agreed in 20 runs, on 20 pages and 0 failures.
+      20 of the pages used a fallback.
+
+                       sequential  concurrent  speedup
+      median               495 ms       55 ms     9.0x
+      95th percentile      495 ms       55 ms     9.0x
+      slowest              495 ms       55 ms     9.0x
+      calls per page         13.0        13.0
+
+      """
+  })
+}
+
+const optional_ad = """
+  service flags.ads(id: int) -> bool takes 30ms otherwise true
+  service ads.pick(id: int) -> int takes 10ms otherwise 0
+  handler page(id: int) \{
+    ad = 1
+    if flags.ads(id) \{ ad = ads.pick(id) }
+    return ad
+  }
+  """
+
+test "compare doesn't count a failed guess that wasn't needed as a fallback" with scenarios {
+  with_source(optional_ad, () => {
+    result = run_command(
+      "compare in --runs 20 --jitter 0 --failures 0 --set flags.ads=false --fail ads.pick"
+    )
+    expect result.stdout == """
+      page: both versions agreed in 20 runs, on 20 pages and 0 failures.
+
+                       sequential  concurrent  speedup
+      median                30 ms       30 ms     1.0x
+      95th percentile       30 ms       30 ms     1.0x
+      slowest               30 ms       30 ms     1.0x
+      calls per page          1.0         2.0
+
+      Lines with a call that no run reached: 5. Try --set or more --runs.
+
+      """
+  })
+}
+
+test "compare counts just the pages whose traces show a fallback, and no failure" with scenarios {
+  with_source(price_and_ad, () => {
+    traces = List.filled_by(40, at => run_command("trace in --failures 30 --seed {at + 1}").stdout)
+    count = traces.count(traced => traced.contains("(failed)") and traced.contains("Both return"))
+    expect 0 < count < 20
+    expect run_command("compare in --runs 40 --failures 30").stdout.lines()[1]
+      == "{count} of the pages used a fallback."
+    expect run_command("compare in --failures 0 --fail ads.pick").stdout.lines()[1]
+      == "1,000 of the pages used a fallback."
+  })
+}
+
+test "the example's product page can do without similar products, once they follow its change"
+    with scenarios {
+  optional = marketplace.replace("120ms reads products", "120ms reads products otherwise []")
+  command = "compare in --handler product_page --runs 20 --failures 0 --fail catalog.similar "
+    + "--set catalog.product.listed=true"
+  with_source(optional, () => {
+    expect run_command(command).stdout.contains("on 0 pages and 20 failures.\n\n")
+  })
+
+  (read, change) = ("similar = catalog.similar(product.category)", "history.add(member, id)")
+  with_source(optional.replace(read, "").replace(change, "{change} {read}"), () => {
+    expect run_command(command).stdout
+      .contains("on 20 pages and 0 failures.\n20 of the pages used a fallback.\n")
+  })
+}
+
 test "check refuses a fallback on a change, or of another type" with scenarios {
   change = """
     things orders
