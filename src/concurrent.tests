@@ -2,9 +2,10 @@ import ./audit
 import ./checker
 import ./helpers
 import ./needs
+import ./plan_report
 import ./random_source
 import ./sequential
-import ./syntax { Site }
+import ./syntax { Service, Site }
 
 fn run_of(body: Str, failing: [Str] = []) -> Text {
   program = helpers.program_of(body)
@@ -217,7 +218,7 @@ test "a round may loop over what the earlier ones have gathered" {
 
 test "random handlers keep every rule, whatever fails and whatever is slow" {
   set_time_limit(120s)
-  for handler_seed in 0..6500 {
+  for handler_seed in 0..8000 {
     source = random_source.of_any_kind(handler_seed)
     program = checker.read_program(source)
     handler = program.handlers[0]
@@ -258,6 +259,50 @@ test "a service that's never guessed isn't called for a branch that isn't taken,
   expect checked > 1000
 }
 
+fn changes_in(services: [Service], run: Run) -> List<Exchange> {
+  run.exchanges.filter(call => not services[call.request.service].changes.is_empty())
+}
+
+// The same source without its fallbacks is the judge here, so a slip in both versions would show.
+test "fallbacks can turn a failure into a page, but alter no change, other outcome or plan" {
+  set_time_limit(120s)
+  var saved = 0, stopped = 0
+  for handler_seed in 0..1500 {
+    plain = random_source.source(handler_seed, handler_seed % 3 == 0, handler_seed % 2 == 0)
+    before = checker.read_program(plain)
+    after = checker.read_program(random_source.with_fallbacks(plain, handler_seed))
+    (old_handler, handler) = (before.handlers[0], after.handlers[0])
+    if handler_seed < 100 {
+      expect plan_report.report(after.services, handler)
+        == plan_report.report(before.services, old_handler)
+    }
+
+    plan = Plan(after.services, handler)
+    for seed in 0..6 {
+      scenario = world.Scenario { seed, jitter: 100, failure_rate: seed * 10 }
+      was = sequential.simulate(old_handler, World(before.services, old_handler, scenario))
+      run = simulate(plan, World(after.services, handler, scenario))
+      expect changes_in(after.services, run).map(call => (call.request, call.ending))
+        == changes_in(before.services, was).map(call => (call.request, call.ending))
+
+      match (was.outcome, run.outcome) {
+        (:page(expected), _) => expect run.outcome == :page(expected)
+        (:failure(first), :page(_)) => {
+          expect after.services[first.service].fallback is not none
+          saved += 1
+        }
+        (:failure(first), :failure(reported)) => {
+          expect (reported.service, reported.site.line, reported.site.round)
+            == (first.service, first.site.line, first.site.round)
+          if after.services[first.service].fallback is not none { stopped += 1 }
+        }
+      }
+    }
+  }
+
+  expect saved > 300 and stopped > 300
+}
+
 // Returns the exchange that was made for each call in the source, in each round.
 fn exchanges_by_site(plan: Plan, run: Run) -> Map<Site, Exchange> {
   Map.of_pairs(plan.steps.filter_map(step => {
@@ -268,7 +313,7 @@ fn exchanges_by_site(plan: Plan, run: Run) -> Map<Site, Exchange> {
 test "with branches, no call waits for something that it doesn't need" {
   set_time_limit(120s)
   var checked = 0, just_in_time = 0
-  for handler_seed in 0..6500 {
+  for handler_seed in 0..8000 {
     source = random_source.of_any_kind(handler_seed)
     program = checker.read_program(source)
     handler = program.handlers[0]
@@ -298,7 +343,7 @@ test "with branches, no call waits for something that it doesn't need" {
 test "no call runs on once all its lines are known to be skipped, or its handler has ended" {
   set_time_limit(120s)
   var canceled = 0, just_in_time = 0
-  for handler_seed in 0..6500 {
+  for handler_seed in 0..8000 {
     source = random_source.of_any_kind(handler_seed)
     program = checker.read_program(source)
     handler = program.handlers[0]

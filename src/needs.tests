@@ -163,7 +163,13 @@ fn Model.call(edit self, call: Call, place: Place) -> Timed {
   site = Site { ..call.site, round: @round }
   @calls.push(WrittenCall { call, site, gates: place.gates, arguments_ms })
   exchange = @made.get(site) else return :unknown
-  Timed.of(exchange.reply() else return :unknown, exchange.end_ms)
+  known = if exchange.ending is :failed {
+    @services[call.service].fallback
+  } else {
+    exchange.reply()
+  }
+
+  Timed.of(known else return :unknown, exchange.end_ms)
 }
 
 // Goes through both sides of every `if`. Returns none if the block always returns.
@@ -289,16 +295,30 @@ fn Model.due_ms(self, index: Size) -> Int {
   due_ms
 }
 
-// A handler ends once it's past every call, or gets to one that has failed.
+// A handler ends once it's past every call, or gets to one that has failed with no fallback, or to
+// a change after one that fell back.
 fn Model.end_ms(self) -> Int {
-  var end_ms = @turn_ms(@calls.size)
-  for index, written in @calls {
+  var end_ms = never_ms, arrival_ms = 0, has_fallen_back = false
+  for written in @calls {
+    service = @services[written.call.service]
+    reached_ms = max(arrival_ms, open_ms(written.gates))
+    if has_fallen_back and not service.changes.is_empty() { end_ms = min(end_ms, reached_ms) }
+
+    var past_ms = @over_ms(written)
     if @made.get(written.site) is some(exchange) and exchange.ending is :failed {
-      end_ms = min(end_ms, max(exchange.end_ms, max(open_ms(written.gates), @turn_ms(index))))
+      failure_ms = max(exchange.end_ms, reached_ms)
+      if service.fallback is none {
+        end_ms = min(end_ms, failure_ms)
+      } else if failure_ms < never_ms {
+        past_ms = failure_ms
+        has_fallen_back = true
+      }
     }
+
+    arrival_ms = max(arrival_ms, past_ms)
   }
 
-  end_ms
+  min(end_ms, arrival_ms)
 }
 
 // `starts_ms` leaves out a call that's known to be skipped

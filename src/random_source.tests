@@ -33,8 +33,38 @@ pub fn source(seed: Int, marks_some: Bool = false, has_loops: Bool = false) -> T
     + "{writer.statements(if has_loops { 5 } else { 8 }, 3)}return \{ a, b, c, r{field} }\n}\n"
 }
 
-// Returns the handler for a seed from 0 to 6,500. The later ones have more of the language.
+// Gives a fallback to about three quarters of a source's reads.
+pub fn with_fallbacks(plain: Str, seed: Int) -> Text {
+  var rng = random.new(seed)
+  lines: List<Text> = plain.lines().map(line => {
+    is_read = line.starts_with("service") and not line.contains("changes")
+    if is_read and rng.below(4) > 0 {
+      "{line} otherwise {fallback_for(line, edit rng)}"
+    } else {
+      line
+    }
+  })
+
+  lines.join("\n")
+}
+
+fn fallback_for(declaration: Str, edit rng: random.Rng) -> Text {
+  number = rng.below(3) - 1
+  if declaration.contains("-> int") { return "{number}" }
+  if declaration.contains("-> bool") { return "{rng.below(2) == 0}" }
+  if declaration.contains("-> [int]") {
+    return if number == 0 { "[]" } else { "[{number}, 2]" }
+  }
+
+  "\{ q: 2, p: {number} }"
+}
+
+// Returns the handler for a seed from 0 to 8,000. The later ones have more of the language.
 pub fn of_any_kind(seed: Int) -> Text {
+  if seed >= 6500 {
+    return with_fallbacks(source(seed, seed % 3 == 0, seed % 2 == 0), seed)
+  }
+
   has_loops = seed >= 5000
   source(seed, marks_some: if has_loops { seed % 3 == 0 } else { seed >= 4000 }, has_loops)
 }
