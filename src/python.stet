@@ -6,6 +6,7 @@ import json
 import ./flow { Node, NodeId }
 import ./plan { Plan, Read }
 import ./syntax { Constant, Handler, Operator, Program, Service, Type }
+import ./value { Value }
 
 const runtime: Str = embed "runtime.py"
 
@@ -72,6 +73,16 @@ fn literal(constant: Constant) -> Text {
     :int(number) => "{number}"
     :text(text) => json.quote(text)
     :bool(truth) => if truth { "True" } else { "False" }
+  }
+}
+
+fn python_of(written: Value) -> Text {
+  match written {
+    :int(_) | :text(_) => written.json()
+    :bool(truth) => literal(:bool(truth))
+    :list(items) => "[{items.map(item => python_of(item)).join(", ")}]"
+    :record(fields) => dictionary(fields.map((name, field) => (name, python_of(field))))
+    :nothing => panic("a service with no reply has no fallback")
   }
 }
 
@@ -189,7 +200,10 @@ fn Writer.write_call(edit self, index: Size) -> Code {
   reply = if service.reply is some(declared) { shape(declared) } else { "None" }
   name = @call_name(index)
   arguments = @list(step.arguments)
-  @lines.push("{name} = page.call({json.quote(service.name)}, lambda: {arguments}, {reply})")
+  fallback = if step.fallback is some(written) { ", otherwise={python_of(written)}" } else { "" }
+  @lines.push(
+    "{name} = page.call({json.quote(service.name)}, lambda: {arguments}, {reply}{fallback})"
+  )
   Code.of_cell(name)
 }
 

@@ -37,6 +37,12 @@ test "a handler is a graph, then starts, then waits" {
     """
 }
 
+test "a call has its service's fallback" {
+  program = helpers.program_of("return extra(1)")
+  expect emit_handler(program.services, program.handlers[0])
+    .contains(`extra_1 = page.call("extra", lambda: [1], int, otherwise=-1)`)
+}
+
 test "a checkout's code grows with its rounds, and not with each pair of them" {
   program = helpers.program_of("""
     for x in first 100 of pair() \{ if count(x) < 1 \{ return 1 } }

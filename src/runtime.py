@@ -129,27 +129,35 @@ def over(change, guard):
 
 
 class Call(Cell):
-    """One call of a service. Its value is the reply, which stays unknown if the call fails."""
+    """One call of a service. Its value is the reply. If the call fails, it's the fallback, or else
+    stays unknown."""
 
-    def __init__(self, page, service, arguments, shape):
+    def __init__(self, page, service, arguments, shape, fallback):
         super().__init__([], lambda: UNKNOWN)
         self._page = page
         self._service = service
         self._arguments = arguments
         self._shape = shape
+        self._fallback = fallback
         self._error = None
         self._over = None
 
     def start(self, after=(), only_if=None, guess=None):
         """Makes the call once all of `after` are known and `only_if` is true, unless `guess` is
-        known to be false by then. If it turns out false later, the call is canceled."""
+        known to be false by then. If it turns out false later, the call is canceled.
+
+        A change is started in its turn, so it's refused if an earlier call has fallen back."""
+        self._page.raise_first_failure()
         self._task = asyncio.create_task(self._run(after, only_if, guess))
         self._page.tasks.append(self._task)
 
     async def wait(self, line, round=()):
-        await self._task
+        # If the handler is canceled, the shield keeps that from passing for this read's failure.
+        await (self._task if self._fallback is None else asyncio.shield(self._task))
         if self._error is not None:
-            raise CallFailed(self._service, line, round) from self._error
+            self._page.failures.append((CallFailed(self._service, line, round), self._error))
+            if self._fallback is None:
+                self._page.raise_first_failure()
 
     async def _run(self, after, only_if, guess):
         for cell in after:
@@ -165,14 +173,20 @@ class Call(Cell):
         try:
             reply = conform(await self._page.services[self._service](*arguments), self._shape)
         except Exception as error:
-            self._error = error
+            self._fail(error)
         except asyncio.CancelledError as error:
             if asyncio.current_task().cancelling():
                 raise
             # This call wasn't canceled, but something that it waited for was. So it has failed.
-            self._error = error
+            self._fail(error)
         else:
             self._learn(reply)
+
+    def _fail(self, error):
+        self._error = error
+        # A read that raises an error as it stops was canceled, and hasn't failed.
+        if self._fallback is not None and self._task not in STOPPING:
+            self._learn(self._fallback)
 
     def _cancel_unless(self, is_wanted):
         # This takes a turn of the loop, so that a reply that arrives at the same moment still counts.
@@ -198,9 +212,15 @@ class Page:
     def __init__(self, services):
         self.services = services
         self.tasks = []
+        self.failures = []  # Those that the handler has got to, each with its cause.
 
-    def call(self, service, arguments, shape):
-        return Call(self, service, arguments, shape)
+    def call(self, service, arguments, shape, otherwise=None):
+        return Call(self, service, arguments, shape, otherwise)
+
+    def raise_first_failure(self):
+        if self.failures:
+            failure, cause = self.failures[0]
+            raise failure from cause
 
     async def __aenter__(self):
         return self
