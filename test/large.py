@@ -34,6 +34,10 @@ async def echo(x):
     return x
 
 
+async def down():
+    raise OSError("down")
+
+
 def check(statement, count, slowest_ms, page):
     body = "\n".join(statement.replace("N", str(n)) for n in range(count))
     with open("in", "w") as file:
@@ -54,6 +58,17 @@ def check_type(declared, value):
     assert ": 1 ms, where" in serentak("plan")
     assert "agreed in 20 runs" in serentak("compare", "--runs=20")
     assert run_emitted({"echo": echo}, {"x": value}) == value
+
+
+def check_fallback(declared, written, value):
+    """Falls back on a value whose type is at a limit."""
+    with open("in", "w") as file:
+        file.write(f"service down() -> {declared} takes 1ms otherwise {written}\n"
+                   "handler page() { return down() }")
+
+    assert "20 of the pages used" in serentak("compare", "--runs=20", "--fail=down")
+    assert json.loads(serentak("trace", "--json", "--fail=down"))["concurrent"]["page"] == value
+    assert run_emitted({"down": down}, {}) == value
 
 
 def check_longest_list():
@@ -102,6 +117,11 @@ check_type("[" * 149 + "int" + "]" * 149, json.loads("[" * 149 + "1" + "]" * 149
 WIDE = {f"f{n}": n for n in range(10_000)}
 check_type("{" + ", ".join(f"{name}: int" for name in WIDE) + "}", WIDE)
 check_longest_list()
+
+DEEP = "[" * 149 + "1" + "]" * 149
+check_fallback(DEEP.replace("1", "int"), DEEP, json.loads(DEEP))
+check_fallback("{" + ", ".join(f"{name}: int" for name in WIDE) + "}",
+               json.dumps(WIDE).replace('"', ""), WIDE)
 
 CHECK, CHANGE = "if get(id) < 1 { return 409 }", "put(id)"
 TWO_LOOPS = " ".join(f"for id in first 100 of ids {{ {body} }}" for body in (CHECK, CHANGE))

@@ -3,13 +3,24 @@
 import collections
 import os
 import subprocess
+import sys
 
 # A type is a capital: Int, Bool, Text, Record, List or Opaque. A service without a reply has "".
 TYPES = {"I": "int", "B": "bool", "T": "text", "R": "{ p: int, q: [text] }", "L": "[text]",
          "O": "opaque"}
 VARIABLES = {"a": "I", "b": "I", "c": "B", "t": "T", "r": "R", "o": "O", "l": "L"}
-Service = collections.namedtuple("Service", "name parameters reply delay_ms reads changes never_guessed",
-                                 defaults=[False])
+Service = collections.namedtuple(
+    "Service", "name parameters reply delay_ms reads changes never_guessed fallback",
+    defaults=[False, None])
+
+# Each is written as source, and as its value. Nothing that's written can be opaque.
+FALLBACKS = {
+    "I": [("0", 0), ("-3", -3)],
+    "B": [("true", True), ("false", False)],
+    "T": [('""', ""), (r'"\\é\n"', "\\é\n")],
+    "R": [('{ q: ["teh"], p: -1 }', {"p": -1, "q": ["teh"]})],
+    "L": [("[]", []), ('["kopi", "es"]', ["kopi", "es"])],
+}
 
 # These are few, so that their calls often conflict or repeat.
 BUSY_SERVICES = [
@@ -59,11 +70,19 @@ def random_services(rng):
             for number, reply in enumerate(replies)]
 
 
+def with_fallbacks(rng, services):
+    """Gives one to about three quarters of the services that can have one."""
+    return [service._replace(fallback=rng.choice(FALLBACKS[service.reply]))
+            if service.reply in FALLBACKS and not service.changes and rng.random() < 0.75 else service
+            for service in services]
+
+
 def declaration(service):
     parameters = ", ".join(f"n{at}: {TYPES[kind]}" for at, kind in enumerate(service.parameters))
     clauses = [("->", TYPES.get(service.reply)), ("takes", f"{service.delay_ms}ms"),
                ("reads", ", ".join(service.reads)), ("changes", ", ".join(service.changes)),
-               ("never", "guessed" if service.never_guessed else "")]
+               ("never", "guessed" if service.never_guessed else ""),
+               ("otherwise", service.fallback and service.fallback[0])]
     return f"service {service.name}({parameters}) " + " ".join(
         f"{keyword} {rest}" for keyword, rest in clauses if rest)
 
@@ -143,10 +162,25 @@ def counted(items, rounds):
         rounds.pop()
 
 
-def place_of(error):
-    """Returns the line and the round in which a plain handler's call raised this error."""
-    handler = error.__traceback__.tb_next
-    return handler.tb_lineno, handler.tb_frame.f_locals["rounds"]
+def falling_back(call, services, kinds_of_error):
+    """Returns the `call` for one run of a plain handler. The run's first error is raised once a call
+    without a fallback fails, or a change is due. Its `place` is its line and its round."""
+    by_name, errors = {service.name: service for service in services}, []
+
+    async def call_or_fall_back(name, *arguments):
+        handler, service = sys._getframe(1), by_name[name]
+        if errors and service.changes:
+            raise errors[0]
+        try:
+            return await call(name, *arguments)
+        except kinds_of_error as error:
+            error.place = handler.f_lineno, list(handler.f_locals["rounds"])
+            errors.append(error)
+        if service.fallback is None:
+            raise errors[0]
+        return service.fallback[1]
+
+    return call_or_fall_back
 
 
 def serentak(*arguments):

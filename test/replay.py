@@ -9,8 +9,8 @@ import json
 import random
 
 from made_up_time import clock, loop
-from random_handlers import (BUSY_SERVICES, LIST_SERVICES, place_of, random_services, serentak,
-                             write_handlers)
+from random_handlers import (BUSY_SERVICES, LIST_SERVICES, falling_back, random_services, serentak,
+                             with_fallbacks, write_handlers)
 
 SEEDS = 12
 HOUR_MS = 3_600_000
@@ -59,7 +59,7 @@ async def replay(run, handler, services, emitted):
     except emitted["CallFailed"] as error:
         outcome = failure(error.service, error.line, error.round)
     except Down as error:
-        outcome = failure(error.args[0], *place_of(error))
+        outcome = failure(error.args[0], *error.place)
 
     # A read may start in the very moment that a failure is reported. It's canceled at once.
     changers = {service.name for service in services if service.changes}
@@ -77,7 +77,7 @@ def check_trace(trace, services, plain, emitted):
     name, inputs = trace["handler"], trace["inputs"]
 
     def run_plain(call):
-        return plain[name](call, **inputs)
+        return plain[name](falling_back(call, services, Down), **inputs)
 
     def run_emitted(call):
         functions = {service.name: functools.partial(call, service.name) for service in services}
@@ -108,3 +108,6 @@ for _ in range(100):
 check_handlers(LIST_SERVICES, 200, has_loops=True)
 for _ in range(30):
     check_handlers(random_services(rng), 10, has_loops=True)
+check_handlers(with_fallbacks(rng, LIST_SERVICES), 200, has_loops=True)
+for number in range(40):
+    check_handlers(with_fallbacks(rng, random_services(rng)), 10, has_loops=number % 2 == 0)

@@ -9,8 +9,8 @@ import json
 import random
 
 from made_up_time import clock, loop
-from random_handlers import (BUSY_SERVICES, LIST_SERVICES, VARIABLES, place_of, random_services,
-                             write_handlers)
+from random_handlers import (BUSY_SERVICES, LIST_SERVICES, VARIABLES, falling_back, random_services,
+                             with_fallbacks, write_handlers)
 
 SEEDS = 8
 STOP_MS = 200
@@ -91,7 +91,7 @@ class World:
         except call_failed as error:
             outcome = (error.service, error.line, error.round, repr(error.__cause__))
         except FAILURES as error:
-            outcome = (error.args[0], *place_of(error), repr(error))
+            outcome = (error.args[0], *error.place, repr(error))
         elapsed_ms, self.has_ended = clock.now_ms - began, True
 
         await clock.sleep(2 * STOP_MS)
@@ -103,7 +103,8 @@ async def check_run(name, services, plain, emitted, seed):
     inputs = {variable: make_up(rng, kind) for variable, kind in VARIABLES.items()}
     written, fast = World(services, seed), World(services, seed)
     functions = {service.name: functools.partial(fast.call, service.name) for service in services}
-    expected, written_ms = await written.run(plain[name](written.call, **inputs), ())
+    plain_call = falling_back(written.call, services, FAILURES)
+    expected, written_ms = await written.run(plain[name](plain_call, **inputs), ())
     outcome, fast_ms = await fast.run(emitted[f"handle_{name}"](functions, inputs),
                                       emitted["CallFailed"])
 
@@ -138,3 +139,6 @@ for _ in range(100):
 check_handlers(LIST_SERVICES, 200, has_loops=True)
 for _ in range(30):
     check_handlers(random_services(rng), 10, has_loops=True)
+check_handlers(with_fallbacks(rng, LIST_SERVICES), 200, has_loops=True)
+for number in range(40):
+    check_handlers(with_fallbacks(rng, random_services(rng)), 10, has_loops=number % 2 == 0)
