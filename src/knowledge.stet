@@ -34,6 +34,11 @@ pub fn Knowledge.has(self, id: NodeId) -> Bool { @values[Int(id)] is not none }
 
 pub spec fn Knowledge.knows(self, id: NodeId) -> Bool { @values.get(Int(id)) is some(some(_)) }
 
+// A rehearsal may have an assumed truth in its place.
+pub spec fn Knowledge.takes_as(self, id: NodeId, known: Value?) -> Bool {
+  @assumed is not none or (0 <= Int(id) < @values.size and identical(@values[Int(id)], known))
+}
+
 pub spec fn Knowledge.says(self, id: NodeId, truth: Bool) -> Bool {
   0 <= Int(id) < @values.size and @values[Int(id)] is some(:bool(known)) and known == truth
 }
@@ -130,7 +135,7 @@ fn Knowledge.set(edit self, id: NodeId, take known: Value) {
 // Records a reply, and all that follows from it.
 pub fn Knowledge.learn(edit self, reply: NodeId, take known: Value) {
   require @flow.nodes[reply] is :reply(_) and not @has(reply)
-  claim @follows(old self)
+  claim @follows(old self) and @takes_as(reply, old known)
   claim if (old self).is_sound() { @is_sound() }
 
   @set(reply, known)

@@ -272,6 +272,12 @@ pub fn Progress.end(edit self, index: Size, take reply: Value?) {
   claim @states
     == (old @states).with_item_at(index, if old reply is none { :failed } else { :succeeded })
 
+  // A reply is never replaced by a fallback, and a failure with no fallback gives no value.
+  claim match (old reply, @plan.steps[index].fallback) {
+    (some(known), _) | (none, some(known)) => @knowledge.takes_as(@plan.flow.reply_of(index), known)
+    (none, none) => identical(@knowledge, old @knowledge)
+  }
+
   @states[index] = if reply is none { :failed } else { :succeeded }
   known = reply else (@plan.steps[index].fallback else return)
   @knowledge.learn(@plan.flow.reply_of(index), known)
