@@ -70,7 +70,7 @@ for a bad option or file, and 3 if the versions disagreed, which would be a bug 
 
 - Declare things, types and services above their uses. **The result is only as right as `reads` and
   `changes` are.** A service without `changes` may be called early, needlessly, or once for two uses.
-- A service's declaration may end with `never guessed`, after any `reads` and `changes`. Its read then
+- A service's declaration may have `never guessed`, after any `reads` and `changes`. Its read then
   starts only once a line that uses it is known to be reached. It's still merged, and doesn't wait for
   earlier calls that it doesn't need, so one of those may yet fail. **So a permission check has to be
   written as a condition,** as in `if not auth.valid(member) { return { status: 401 } }`. A call that
@@ -82,6 +82,25 @@ for a bad option or file, and 3 if the versions disagreed, which would be a bug 
   records, where `{ price }` means `{ price: price }`. They run from left to right, and `and` and `or`
   stop early. `+` also joins two texts, or two lists of one type. `/` rounds down, and a divisor has to
   be a written number.
+
+A read that the page can do without may end its declaration with `otherwise VALUE`, after all its other
+parts. If a call of it fails, the handler goes on from that moment, with VALUE in place of the reply:
+
+    service catalog.similar(category: int) -> [int] takes 120ms reads products otherwise []
+
+- VALUE is a written number, which may be negative, a written text, `true`, `false`, or a list or record
+  of those. It has to have the reply's type. A service with `changes`, or with no reply, can't have one.
+- Each call falls back on its own, so the other rounds of a loop keep their replies. Nothing is retried.
+  In emitted code, a reply of the wrong type falls back too.
+- **The call has still failed, so no change is made after it.** A run that then gets to a change stops
+  there, and reports the failed call. **So write an optional read below the last change.** It still starts
+  as early as it can, unless that change is to its things. In the example's product page, that means moving
+  `catalog.similar` below `history.add`.
+- If a later call without a fallback fails, it's the earliest failure that's reported, even if that one
+  fell back. So a run that fails reports just what it would without any fallbacks.
+- `trace` still shows the call as failed, and `plan` shows what it would without the fallback. `compare`
+  counts and times the run as a page, and its second line says "3 of the pages used a fallback." A failed
+  guess that wasn't needed doesn't count.
 
 A loop works out its list once, and runs a round for each of the first N items. **Further items are
 ignored,** so refuse a list that's too long before the loop:
@@ -111,9 +130,9 @@ ignored,** so refuse a list that's too long before the loop:
   Python for two loops of 100, so keep N near what you need.
 
 The emitted module needs only Python 3.11 or later. Call `await handle_NAME(services, inputs)`, where
-`services` maps names to async functions, which mustn't alter their arguments. If a call fails, it
-raises `CallFailed`, with the `service`, the source `line` and the `round`, a list that's empty outside
-a loop.
+`services` maps names to async functions, which mustn't alter their arguments. If a call fails, and no
+fallback saves the page, it raises `CallFailed`, with the `service`, the source `line` and the `round`, a
+list that's empty outside a loop.
 
 A running read is canceled as soon as every line that would use its reply is known to be skipped, or
 else when its handler ends. Nothing waits for it to stop.
@@ -123,8 +142,8 @@ else when its handler ends. Nothing waits for it to stop.
 ## What's proved, and what's only tested
 
 Proved of every plan:
-- Each call reads and changes what its service declares. The test that decides whether a run reaches
-  it is true exactly when all of its conditions hold.
+- Each call reads and changes what its service declares, and has that one's fallback. The test that
+  decides whether a run reaches it is true exactly when all of its conditions hold.
 - A read is merged only with an earlier call of the same service with the same arguments, and only if
   no run reaches both it and a change to its things between the two. It's never made a second time
   unless such a change is written between them.
@@ -138,10 +157,14 @@ Proved of the simulator, whatever the replies and whatever order they come in:
 - A read that's reached never takes its reply from a call that started before an earlier change to
   its things had succeeded, if that change runs at all. That's so even if the read was merged.
 - A change is started exactly when its conditions are known to hold, and every earlier call has
-  succeeded or is known to be skipped.
+  succeeded or is known to be skipped. One that fell back hasn't succeeded.
 - It decides to report a failure exactly when its call is reached, and every earlier call has succeeded
-  or is known to be skipped. It decides to return a page exactly when every call has succeeded or is
-  known to be skipped. That it then reports that failure, or ends there, is only tested.
+  or is known to be skipped. If that call has a fallback, the handler also has to have got to a change, or
+  to a failed call with none. It decides to return a page exactly when every call has succeeded, has
+  fallen back or is known to be skipped. That it then reports that failure, or ends there, is only tested.
+- When a call ends, its value is its reply if it has one, and else its fallback. With neither, it gets no
+  value. That a call ends with the answer that its service gave, and gets no value in any other way, is
+  only tested.
 - If no change to its things follows it, a read that may yet be used waits only for its arguments and
   for the earlier changes to its things. If one follows, or it's never guessed, it also waits to learn
   that its plan lets it start. No time passes while a call could start.
@@ -166,21 +189,24 @@ the source, and writing out a loop's rounds, isn't proved. A call in a loop coun
 They don't say how soon a value becomes known, that the page has the right contents, that the times
 shown are right, or that a run ends. A run that got stuck, or had two replies to one call, would panic.
 All of that is only tested, and so is the rest:
-- On 6,500 random handlers, of which 1,500 may have loops, both versions give the same page or failure
-  and make the same changes. The sequential one runs a loop's rounds one after another. No change
-  overlaps a call that touches its things (even one made on a wrong guess), and the concurrent one is
-  never slower. `compare` and `trace` check the same on every run. If it gives a page, they also check
-  that each call of a service that's never guessed was needed. Another test covers runs that fail.
+- On 8,000 random handlers, of which 2,250 may have loops and 1,500 fallbacks, both versions give the
+  same page or failure and make the same changes. The sequential one runs a loop's rounds one after
+  another. No change overlaps a call that touches its things (even one made on a wrong guess), and the
+  concurrent one is never slower. `compare` and `trace` check the same on every run. If it gives a page,
+  they also check that each call of a service that's never guessed was needed. Another test covers runs
+  that fail, for handlers without fallbacks.
 - On the same handlers, with their branches, no call starts or stops, and no run ends, later than a
   separate model of what each call needs allows. Without branches, a second model gives each start
   exactly.
+- On 1,500 random handlers, adding fallbacks turns some failures into pages, and alters no other page,
+  failure or change. On 100 of them, the plan is checked to be the same too.
 - The slowest chain has no gaps. If every way was tried, no made-up run at typical delays is slower.
   The search still finds the known answer for 58 handlers behind 20 random checks.
 - On 120 random handlers that compare values with written numbers and texts, the slowest chain takes
   just as long as the slowest real run, whether or not it's found by a search.
-- **Nothing is proved about the emitted Python.** Two tests each run 1,800 random handlers, of which
-  500 may have loops. They use 132 sets of services, which have up to three arguments and three things,
-  and may have no reply or delay, or be never guessed.
+- **Nothing is proved about the emitted Python.** Two tests each run 2,400 random handlers, of which
+  900 may have loops and 600 fallbacks. They use 173 sets of services, which have up to three arguments and
+  three things, and may have no reply or delay, or be never guessed.
   - In one, it makes and cancels the simulator's calls at the simulator's times, and ends as the same
     handler does in plain Python.
   - In the other, services answer at once, end almost together, take 200 ms to stop, or fail with
@@ -188,3 +214,4 @@ All of that is only tested, and so is the rest:
     overlaps none of them with a call that touches its things, and is never slower. That's on a
     simulated clock, which leaves out Python's own work, and with services that never queue their calls.
   - One more handler is run with its services on one connection, which its wrong guess has to give up.
+  - A few with fallbacks are run with replies of the wrong type, and with reads that are canceled.
