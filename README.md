@@ -141,53 +141,58 @@ else when its handler ends. Nothing waits for it to stop.
 
 ## What's proved, and what's only tested
 
+The proofs are about a handler's plan, and about the simulator that runs it for `trace` and `compare`.
+**Nothing is proved about the emitted Python,** which follows the same plan, and is only tested. Below, a
+change is a call of a service with `changes`, and a read is any other call. A call in a loop counts once
+for each round.
+
 Proved of every plan:
-- Each call reads and changes what its service declares, and has that one's fallback. The test that
-  decides whether a run reaches it is true exactly when all of its conditions hold.
+- Each call reads and changes what its service declares, and has that service's fallback.
+- A call counts as reached exactly when all of its conditions hold.
 - A read is merged only with an earlier call of the same service with the same arguments, and only if
-  no run reaches both it and a change to its things between the two. It's never made a second time
-  unless such a change is written between them.
-- A read's plan lists every earlier change to its things, and no other call.
-- A read's plan lets it start in just those runs that use its reply before each later change to its
-  things that they reach. If it's never guessed, they also have to use it.
+  no run reaches both the read and a change to its things between the two.
+- The same read is made a second time only if a change to its things is written between the two.
+- The changes that a read has to follow are all the earlier changes to its things, and no others.
+- A read is allowed to start, except in a run that would get to a later change to its things without
+  having used the read. One that's never guessed is also held back in a run that doesn't use it.
 
 Proved of the simulator, whatever the replies and whatever order they come in:
-- Once a call has started, no earlier one that conflicts with it is running or can start. That's so
-  whichever of the two is the change, and even for a read that was started on a wrong guess.
-- A read that's reached never takes its reply from a call that started before an earlier change to
-  its things had succeeded, if that change runs at all. That's so even if the read was merged.
-- A change is started exactly when its conditions are known to hold, and every earlier call has
-  succeeded or is known to be skipped. One that fell back hasn't succeeded.
-- It decides to report a failure exactly when its call is reached, and every earlier call has succeeded
-  or is known to be skipped. If that call has a fallback, the handler also has to have got to a change, or
-  to a failed call with none. It decides to return a page exactly when every call has succeeded, has
-  fallen back or is known to be skipped. That it then reports that failure, or ends there, is only tested.
-- When a call ends, its value is its reply if it has one, and else its fallback. With neither, it gets no
-  value. That a call ends with the answer that its service gave, and gets no value in any other way, is
-  only tested.
-- If no change to its things follows it, a read that may yet be used waits only for its arguments and
-  for the earlier changes to its things. If one follows, or it's never guessed, it also waits to learn
-  that its plan lets it start. No time passes while a call could start.
-- A service that's never guessed is called only when it's known that the branches lead to a line that
-  uses that call. That it also waits to learn which line is only tested.
-- No time passes while a read runs that's known to be unwanted. Until the handler ends, only such a
-  read is marked as canceled, and never one for a line that the run may yet reach. That its timeline
-  then shows it so is only tested.
+- Calls that touch the same thing keep their order whenever either changes it: once the later one has
+  started, the earlier one isn't running, and can't start. That's so even for a wrong guess.
+- A line never gets a stale reply, even from a merged read. If an earlier change to its things is made,
+  that change has succeeded before the read starts.
+- A change starts exactly when its conditions are known to hold, and every earlier call has succeeded or
+  is known to be skipped. One that fell back hasn't succeeded.
+- It decides to report a failed call exactly when that call is reached, and every earlier one has
+  succeeded or is known to be skipped. If the call has a fallback, the handler must also have got to a
+  change, or to a failed call with no fallback.
+- It decides to return a page exactly when every call has succeeded, has fallen back or is known to be
+  skipped. That it then acts on either decision is only tested.
+- When a call ends, its value is its reply, or its fallback if it failed. A failed call with no fallback
+  gets no value. That a call ends as its service answered, and gets a value in no other way, is only tested.
+- A read that may yet be used waits only for its arguments, and for the earlier changes to its things. If
+  a change to its things follows it, or it's never guessed, it also waits to learn that it's allowed to
+  start. No time passes while a call could start.
+- A service that's never guessed is called only once the branches are known to lead to a line that uses
+  the call. That it also waits to learn which line is only tested.
+- A read is canceled as soon as it's known to be unwanted. Until the handler ends, no read is canceled
+  that the run may yet use. That the timeline shows it so is only tested.
 - Whether a condition holds never changes once it's known, and never contradicts its parts under
   `not`, `and` and `or`.
-- An item of a list is worked out just when the list is known, and has that position. That no call is
-  made for an item beyond the first N is only tested.
+- A list's item can be worked out only once the list is known, and is long enough to have it. That it's
+  the right item, and that no call is made for one beyond the first N, is only tested.
 
-Proved of the slowest chain: if any of the numbers that are considered for a value gives all the answers
-that are asked of its tests, so does the one that's picked. To try every way, it lists some numbers for
-each value, and any that's considered answers its tests as one of those does. Finding those tests, which
-numbers are considered, making the ways from that list, and answering the tests from a number are only
-tested.
+That the slowest chain is the slowest is only tested. Two steps in finding it are proved. Both are about
+tests that compare one value with written numbers or texts, and both take that value's range as given:
+- The numbers that it lists for the value cover every way of answering those tests.
+- When it searches, and some number gives all the answers that it wants, it picks such a number.
 
-The proofs take the declarations, and each call's arguments and conditions, as given: reading those from
-the source, and writing out a loop's rounds, isn't proved. A call in a loop counts once for each round.
-They don't say how soon a value becomes known, that the page has the right contents, that the times
-shown are right, or that a run ends. A run that got stuck, or had two replies to one call, would panic.
+The proofs take the declarations, and each call's arguments and conditions, as given. They don't cover:
+- reading those from the source, or writing out a loop's rounds
+- working out values, such as an argument, the page, or whether `stock < 1` holds
+- how soon a value becomes known, or that the times shown are right
+- that a run ends, though one that got stuck, or had two replies to one call, would panic.
+
 All of that is only tested, and so is the rest:
 - On 8,000 random handlers, of which 2,250 may have loops and 1,500 fallbacks, both versions give the
   same page or failure and make the same changes. The sequential one runs a loop's rounds one after
@@ -204,9 +209,9 @@ All of that is only tested, and so is the rest:
   The search still finds the known answer for 58 handlers behind 20 random checks.
 - On 120 random handlers that compare values with written numbers and texts, the slowest chain takes
   just as long as the slowest real run, whether or not it's found by a search.
-- **Nothing is proved about the emitted Python.** Two tests each run 2,400 random handlers, of which
-  900 may have loops and 600 fallbacks. They use 173 sets of services, which have up to three arguments and
-  three things, and may have no reply or delay, or be never guessed.
+- Two tests of the emitted Python each run 2,400 random handlers, of which 900 may have loops and 600
+  fallbacks. They use 173 sets of services, which have up to three arguments and three things, and may
+  have no reply or delay, or be never guessed.
   - In one, it makes and cancels the simulator's calls at the simulator's times, and ends as the same
     handler does in plain Python.
   - In the other, services answer at once, end almost together, take 200 ms to stop, or fail with
