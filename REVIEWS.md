@@ -78,3 +78,114 @@ README.md or NOTES.md names each of these, or implies it. I ran each one, and ea
 ### Not tried
 Only Python 3.11 is here. From reading alone, I doubt that a fallback works under 3.12's
 `asyncio.eager_task_factory` when its service fails without ever waiting.
+
+## 2027-01-09, at 8f92b4b (second review, of the same code)
+
+I found three bugs: a memory leak in emitted code, a slow `compare`, and a rare missed fallback.
+
+### What I tried
+- 38,000 handlers made of random statements with no regard to types, keeping those that `check` accepts,
+  with many `[]`s and their items. Each went through `plan` and `compare`, and its emitted code was
+  replayed against three traces. Nothing disagreed or panicked.
+- About 60 odd ways to write numbers, texts, names and comments, and nine kinds of nesting at the depth
+  limit, through to Python. A pipe, a link, a full disk, the example twice over, and 3,000 handlers in a file.
+- Records as large as a real product's, nested checkouts, and loops whose N is above their size check.
+- Emitted code with 1,000 callers at once, in threads, on short-lived loops and inside another handler,
+  and with services that use locks, timeouts, task groups and context variables.
+
+### Bug 1: emitted code leaks whole pages if the caller uses one event loop for each
+Compile the example to pages.py, and call it as a synchronous worker might:
+
+    async def product(id):
+        await asyncio.sleep(0)
+        return {"name": "Kopi", "shop": 3, "category": 9, "listed": False, "flash_sale": False}
+
+    async def slow(*_):
+        await asyncio.sleep(1)
+
+    services = collections.defaultdict(lambda: slow, {"catalog.product": product})
+    for _ in range(10_000):
+        loop = asyncio.new_event_loop()
+        loop.run_until_complete(pages.handle_product_page(services, {"member": 1, "id": 7}))
+        loop.close()
+
+**Right answer:** memory stays level. Every read here stops as soon as it's canceled, and README.md
+doesn't ask for a loop that lives on.
+
+**What it did:** the pages were right, but the process grew from 26 MB to 507 MB, with no warning, and
+`gc.collect()` didn't help. The module still held 79,994 tasks, all of them done. With `asyncio.run` in
+place of those three lines, it stays at 26 MB.
+
+### Bug 2: `compare` takes minutes on a search page that collects its products
+    type Image = { url: text, alt: text, width: int, height: int }
+    type Variant = { sku: text, name: text, price: int, stock: int, images: [Image] }
+    type Review = { author: text, stars: int, title: text, body: text, images: [Image] }
+    type Product = { name: text, listed: bool, images: [Image], variants: [Variant], reviews: [Review] }
+    service search.find(query: text) -> [int] takes 80ms
+    service catalog.product(id: int) -> Product takes 40ms
+    handler search(query: text) {
+      found = []
+      for id in first 100 of search.find(query) {
+        product = catalog.product(id)
+        if product.listed { found = found + [product] }
+      }
+      return found
+    }
+
+Run `compare` with these options. The second line gives each product ten reviews and five pictures.
+
+    --failures 0 --set catalog.product.listed=true --set 'size(search.find)=100'
+    --set 'size(catalog.product.reviews)=10' --set 'size(catalog.product.images)=5'
+
+**Right answer:** the report in seconds. With `[product.name]` in place of `[product]`, it makes up the
+same replies, and prints the same report.
+
+| Options | With `[product]` | With `[product.name]` |
+|-|-|-|
+| The first line | 54 s | 1.2 s |
+| Both lines | **235 s** | 3.3 s |
+
+With the first line's options, 25 products and rounds take 2 s, and 50 take 11 s.
+
+### Bug 3: after a service has used a task group, its CancelledError skips the fallback
+    service ads.pick(id: int) -> int takes 5ms otherwise 0
+    handler ad(id: int) { return ads.pick(id) }
+
+Compile it, and run `asyncio.run(handle_ad({"ads.pick": ads_pick}, {"id": 1}))` on Python 3.11.7, with:
+
+    async def cache_is_down():
+        raise OSError()
+
+    async def ads_pick(id):
+        try:
+            async with asyncio.TaskGroup() as group:
+                group.create_task(cache_is_down())
+        except* OSError:
+            pass
+        fetch = asyncio.create_task(asyncio.sleep(1))  # A shared fetch, which someone else cancels.
+        fetch.cancel()
+        return await fetch
+
+**Right answer:** 0, as it gives without the `try` block. NOTES.md says that "A call that raises
+CancelledError has failed, unless it's the handler or the call that was canceled", and nobody canceled either.
+
+**What it did:** the handler raised CancelledError. Without `otherwise 0` it does the same, in place of
+`CallFailed`. It's small, since it takes two faults in one call.
+
+### For the owner to decide
+These go on from the list above. The rules allow each, or README.md names it. I ran each one.
+
+10. **A lock doesn't cover the reads below it, so a wallet can be spent twice.** A handler calls
+    `lock.take`, which `changes locks`, checks `wallet.balance`, charges, and lets the lock go. The balance
+    is read at 0 ms, before the lock is held. Two callers at once each spent the same 100, and left -100,
+    where plain Python refuses the second. Declaring `changes locks, wallets` mends it, but README.md
+    doesn't say so, and `compare` agrees either way, since it has only one caller.
+11. **A context variable that a change sets is lost, even if its thing is declared.** `locale.use(name)`,
+    which `changes locale`, sets a `ContextVar`, and then `words.greeting()`, which `reads locale`, gets it.
+    Plain Python gave "Selamat datang", and emitted code gave "Welcome". README.md doesn't warn of it.
+12. **A loop that polls asks only once.** Three rounds of `if pay.done(id) { return "paid" }`, each with a
+    pause of 50 ms, made one call of `pay.done`. A payment at 30 ms gave "unpaid".
+13. **`plan`'s search can miss the slowest chain of one plain loop.** Each of 100 rounds reads an item, and
+    makes a change of 200 ms if `item.local and not item.fragile and item.weight < 20 and not item.cold`,
+    or else one of 10 ms. `plan` found 18,345 ms, and `trace` took 20,055 ms. It does say that a case may
+    be slower.
