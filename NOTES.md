@@ -1,15 +1,5 @@
 # Notes
 
-## Open questions
-- **May a change be made after a call that fell back?** We say no, since that call failed, and rule 3
-  and SPEC.md forbid it. Otherwise a price with `otherwise 0` could be charged. So a run that gets to a
-  change after a fallback stops there, and reports the failed call. An optional read has to be written
-  below the last change: in the example's product page, `catalog.similar` would have to move below
-  `history.add`. Should rule 3 make an exception, perhaps for a change that doesn't depend on the reply?
-- **If a call falls back, and a later one without a fallback fails, which is reported?** We say the
-  first, by rule 4 and SPEC.md, though it's the second that stopped the page. Should rule 4 pass over
-  calls that fell back?
-
 ## Rules that must always hold
 1. The faster handler gives me the same page, and makes the same changes, as the one I wrote.
 2. Calls that touch the same thing keep their order whenever either changes it.
@@ -63,6 +53,8 @@
 - A merged read that fails is reported at the first of its lines that's reached.
 - A fallback has no parentheses or operators, other than one `-` before a number. No written value is
   `opaque`, so a reply with an opaque part can have a fallback only if that part is in a list, left empty.
+- A call that fell back has still failed. So no change follows it, by rule 3, and it's the one that's
+  reported if a later call stops the page, by rule 4.
 - A read that's canceled doesn't fall back, even if it raises an error as it stops.
 - A failed guess that wasn't needed holds back no change, whether or not it has a fallback.
 - `compare` counts a page as using a fallback if it reached a call that failed, even if it then ignores

@@ -818,6 +818,61 @@ test "a fallback doesn't save a page from an earlier failure" with scenarios {
   })
 }
 
+const optional_price = """
+  things wallets
+  service price.of(id: int) -> int takes 40ms otherwise 0
+  service wallet.charge(amount: int) takes 10ms changes wallets
+  handler buy(id: int) \{
+    wallet.charge(price.of(id))
+    return 200
+  }
+  """
+
+test "no change follows a call that fell back" with scenarios {
+  with_source(optional_price, () => {
+    expect run_command("trace in --set id=7 --fail price.of").stdout == """
+      buy(id: 7)
+
+      Sequential: 40 ms
+        0  40  ##############################  price.of(7) (failed)
+
+      Concurrent: 40 ms
+        0  40  ##############################  price.of(7) (failed)
+
+      Both report that price.of failed on line 5.
+
+      """
+  })
+}
+
+const ad_and_price = """
+  service ads.pick(id: int) -> int takes 20ms otherwise 0
+  service price.of(id: int) -> int takes 40ms
+  handler page(id: int) \{
+    ad = ads.pick(id)
+    return \{ ad, price: price.of(id) }
+  }
+  """
+
+test "the earliest failure is reported, even if that call fell back" with scenarios {
+  with_source(ad_and_price, () => {
+    expect run_command("trace in --set id=7 --fail ads.pick --fail price.of").stdout == """
+      page(id: 7)
+
+      Sequential: 60 ms
+         0  20  ##########....................  ads.pick(7) (failed)
+        20  60  ..........####################  price.of(7) (failed)
+
+      Concurrent: 40 ms
+        0  20  ##########....................  ads.pick(7) (failed)
+        0  40  ####################..........  price.of(7) (failed)
+
+      Both report that ads.pick failed on line 4.
+
+      """
+  })
+}
+
 const optional_scores = """
   service cart.items(member: int) -> [int] takes 15ms
   service reviews.score(id: int) -> int takes 40ms otherwise 0
