@@ -7,6 +7,7 @@ import collections
 import functools
 import json
 import random
+import re
 
 from made_up_time import clock, loop
 from random_handlers import (BUSY_SERVICES, LIST_SERVICES, VARIABLES, falling_back, random_services,
@@ -121,12 +122,31 @@ async def check_run(name, services, plain, emitted, seed):
     assert fast_ms <= written_ms, f"{fast_ms} ms in place of {written_ms}"
 
 
+async def check_leaving_out(name, services, plain, emitted, seed):
+    """A handler is refused, before any call, just if one that's written in it has no service."""
+    rng, world = random.Random(f"{name} {seed}"), World(services, seed)
+    inputs = {variable: make_up(rng, kind) for variable, kind in VARIABLES.items()}
+    left_out = set(rng.sample(list(world.services), seed % 3 + 1))
+    functions = {name: functools.partial(world.call, name) for name in world.services.keys() - left_out}
+    missing = left_out.intersection(plain[name].__code__.co_consts)
+    try:
+        await world.run(emitted[f"handle_{name}"](functions, inputs), emitted["CallFailed"])
+    except KeyError as error:
+        named = [word for word in re.findall(r"[\w.]+", str(error)) if word in world.services]
+        assert missing and sorted(named) == sorted(missing), f"{error} in place of {missing}"
+        await clock.sleep(STOP_MS)
+        assert not world.kept, f"{list(world.kept)} came before {error}"
+    else:
+        assert not missing, f"it ran without {missing}"
+
+
 def check_handlers(services, count, has_loops=False):
     plain, emitted = write_handlers(rng, services, count, has_loops)
     for number in range(count):
         for seed in range(SEEDS):
             try:
-                loop.run_until_complete(check_run(f"h{number}", services, plain, emitted, seed))
+                for check in (check_run, check_leaving_out):
+                    loop.run_until_complete(check(f"h{number}", services, plain, emitted, seed))
             except AssertionError:
                 print(*services, f"h{number} with seed {seed}", sep="\n")
                 raise
