@@ -15,6 +15,7 @@
 10. No call is made for an item that isn't among the list's first N, even as a guess.
 11. A fallback is used only for a call that failed.
 12. A handler whose services have no fallback behaves as it did before there were fallbacks.
+13. If I leave out a service that a handler calls, I'm told before any call is made.
 
 ## Other rules
 - A read may start before its branch is known, as a guess. If the branch isn't taken, its reply or
@@ -61,6 +62,8 @@
   the value.
 - In emitted code, a reply that doesn't have its declared type is a failed call, and an input that
   doesn't is a TypeError. Fields that aren't declared are dropped.
+- A service is looked up once for each page, and is missing only if that raises KeyError. Any other error
+  from the mapping is passed on, before any call. A service that itself raises KeyError is a failed call.
 - A call that raises CancelledError has failed, unless it's the handler or the call that was canceled.
 - A read is canceled just once. Nothing waits for it to stop, and it never fails the page. A reply or
   failure that arrives at that very moment counts as arrived. In emitted code, that's in the same turn

@@ -134,6 +134,10 @@ The emitted module needs only Python 3.11 or later. Call `await handle_NAME(serv
 fallback saves the page, it raises `CallFailed`, with the `service`, the source `line` and the `round`, a
 list that's empty outside a loop.
 
+Before it makes any call, a handler checks its inputs, and then looks up every service that it has a call
+of, in any branch. If any are missing, it raises `KeyError`, naming them all, even those with fallbacks.
+Other services needn't be given, and the mapping may supply entries on demand, as a `defaultdict` does.
+
 A running read is canceled as soon as every line that would use its reply is known to be skipped, or
 else when its handler ends. Nothing waits for it to stop.
 **So a read has to be safe to cancel.** If several pages share one fetch, wait for it through
@@ -218,5 +222,7 @@ All of that is only tested, and so is the rest:
     several kinds of error. It ends as plain Python does, makes the same changes after the same calls,
     overlaps none of them with a call that touches its things, and is never slower. That's on a
     simulated clock, which leaves out Python's own work, and with services that never queue their calls.
+  - That one also leaves out random services. The handler is refused, before any call, just if it has a
+    call of one of them.
   - One more handler is run with its services on one connection, which its wrong guess has to give up.
   - A few with fallbacks are run with replies of the wrong type, and with reads that are canceled.

@@ -46,9 +46,11 @@ fn emit_handler(services: [Service], handler: Handler) -> Text {
   writer.write_starts()
   writer.write_waits()
 
+  called = Set.of(plan.steps.map(step => json.quote(services[step.service].name))).keys()
   body = writer.lines.map(line => if line.is_empty() { "\n" } else { "        {line}\n" })
   "async def handle_{handler.name}(services, inputs):\n"
     + "    inputs = conform(inputs, {shape(:record(handler.inputs))})\n"
+    + "    services = look_up(services, [{called.join(", ")}])\n"
     + "    async with Page(services) as page:\n{body.join("")}"
 }
 

@@ -9,6 +9,7 @@ test "a handler is a graph, then starts, then waits" {
   expect emit_handler(program.services, program.handlers[0]) == """
     async def handle_page(services, inputs):
         inputs = conform(inputs, \{"on": bool, "off": bool})
+        services = look_up(services, ["quick", "yes", "reserve", "slow", "count"])
         async with Page(services) as page:
             # The graph. Nothing starts yet.
             quick_1 = page.call("quick", lambda: [1], int)

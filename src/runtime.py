@@ -36,6 +36,19 @@ def conform(value, shape):
     raise TypeError(f"expected {shape}, but got a {type(value).__name__} that doesn't fit")
 
 
+def look_up(services, names):
+    """Returns the services with these names, or raises KeyError with all that are missing."""
+    found, missing = {}, []
+    for name in names:
+        try:
+            found[name] = services[name]  # A mapping may make it on demand, so `in` won't do.
+        except KeyError:
+            missing.append(name)
+    if missing:
+        raise KeyError(f"missing services: {', '.join(missing)}")
+    return found
+
+
 class Unknown:
     def __bool__(self):
         raise AssertionError("a condition was tested before it was known")
