@@ -93,11 +93,14 @@ class World:
             outcome = (error.service, error.line, error.round, repr(error.__cause__))
         except FAILURES as error:
             outcome = (error.args[0], *error.place, repr(error))
-        elapsed_ms, self.has_ended = clock.now_ms - began, True
+        elapsed_ms = clock.now_ms - began
+        await self.end()
+        return outcome, elapsed_ms
 
+    async def end(self):
+        self.has_ended = True
         await clock.sleep(2 * STOP_MS)
         assert asyncio.all_tasks() == {asyncio.current_task()}, "a task was left behind"
-        return outcome, elapsed_ms
 
 
 async def check_run(name, services, plain, emitted, seed):
@@ -140,12 +143,43 @@ async def check_leaving_out(name, services, plain, emitted, seed):
         assert not missing, f"it ran without {missing}"
 
 
+async def check_giving_up(name, services, _plain, emitted, seed):
+    """A handler that's canceled while no change is running ends at once, and changes nothing more."""
+    rng, world = random.Random(f"{name} {seed}"), World(services, seed)
+    inputs = {variable: make_up(rng, kind) for variable, kind in VARIABLES.items()}
+    functions = {name: functools.partial(world.call, name) for name in world.services}
+
+    async def caller():
+        if seed == 0:  # As Ctrl-C can, this cancels a task while it's running.
+            asyncio.current_task().cancel()
+        return await emitted[f"handle_{name}"](functions, inputs)
+
+    task = asyncio.create_task(caller())
+    while seed > 0 and not task.done():
+        if delay_ms := rng.choice([0, 0, 1, 10, 20, 30, 70]):
+            await clock.sleep(delay_ms)
+        for _ in range(rng.randrange(8)):
+            await asyncio.sleep(0)
+        if not any(service.changes for service in world.running):
+            break
+    if seed > 0 and not task.cancel():
+        task.exception()  # It has ended already, perhaps with a failure that would be logged.
+    else:
+        gave_up_ms, changes = clock.now_ms, list(world.changes)
+        await asyncio.wait([task])
+        assert task.cancelled(), f"it ended with {task.exception() or task.result()}"
+        assert clock.now_ms == gave_up_ms, f"it went on for {clock.now_ms - gave_up_ms} ms"
+        assert world.changes == changes, f"it went on to make {world.changes[len(changes):]}"
+    await world.end()
+    assert not world.breaches, world.breaches
+
+
 def check_handlers(services, count, has_loops=False):
     plain, emitted = write_handlers(rng, services, count, has_loops)
     for number in range(count):
         for seed in range(SEEDS):
             try:
-                for check in (check_run, check_leaving_out):
+                for check in (check_run, check_leaving_out, check_giving_up):
                     loop.run_until_complete(check(f"h{number}", services, plain, emitted, seed))
             except AssertionError:
                 print(*services, f"h{number} with seed {seed}", sep="\n")
