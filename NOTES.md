@@ -16,6 +16,7 @@
 11. A fallback is used only for a call that failed.
 12. A handler whose services have no fallback behaves as it did before there were fallbacks.
 13. If I leave out a service that a handler calls, I'm told before any call is made.
+14. If I give up on a page while no change is running, it ends at once, and changes nothing more.
 
 ## Other rules
 - A read may start before its branch is known, as a guess. If the branch isn't taken, its reply or

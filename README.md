@@ -143,6 +143,14 @@ else when its handler ends. Nothing waits for it to stop.
 **So a read has to be safe to cancel.** If several pages share one fetch, wait for it through
 `asyncio.shield`, or one page's wrong guess can make another page fail.
 
+If the caller gives up, by canceling the handler, while no change is running, the handler ends as canceled
+at once, and changes nothing more. If a change is running, that call is canceled, and the handler waits for
+it to stop. Nothing is undone. The rest depends on how the change stops:
+
+- If it raises `CancelledError`, the handler ends as canceled.
+- If it raises another error, the handler raises `CallFailed`.
+- **If it replies anyway, the handler goes on** as if it hadn't been canceled, and makes its later changes.
+
 ## What's proved, and what's only tested
 
 The proofs are about a handler's plan, and about the simulator that runs it for `trace` and `compare`.
@@ -224,5 +232,7 @@ All of that is only tested, and so is the rest:
     simulated clock, which leaves out Python's own work, and with services that never queue their calls.
   - That one also leaves out random services. The handler is refused, before any call, just if it has a
     call of one of them.
+  - And it cancels handlers at random moments when no change is running. Each ends as canceled at once,
+    and changes nothing more. One handler is canceled during a change, which stops in each of the three ways.
   - One more handler is run with its services on one connection, which its wrong guess has to give up.
   - A few with fallbacks are run with replies of the wrong type, and with reads that are canceled.

@@ -203,8 +203,9 @@ fn Writer.write_call(edit self, index: Size) -> Code {
   name = @call_name(index)
   arguments = @list(step.arguments)
   fallback = if step.fallback is some(written) { ", otherwise={python_of(written)}" } else { "" }
+  change = if step.is_change() { ", is_change=True" } else { "" }
   @lines.push(
-    "{name} = page.call({json.quote(service.name)}, lambda: {arguments}, {reply}{fallback})"
+    "{name} = page.call({json.quote(service.name)}, lambda: {arguments}, {reply}{fallback}{change})"
   )
   Code.of_cell(name)
 }

@@ -14,7 +14,7 @@ test "a handler is a graph, then starts, then waits" {
             # The graph. Nothing starts yet.
             quick_1 = page.call("quick", lambda: [1], int)
             yes_2 = page.call("yes", lambda: [], bool)
-            reserve_3 = page.call("reserve", lambda: [(quick_1.value // 2)], int)
+            reserve_3 = page.call("reserve", lambda: [(quick_1.value // 2)], int, is_change=True)
             slow_4 = page.call("slow", lambda: [quick_1.value], int)
             count_6 = page.call("count", lambda: [quick_1.value], int)
 

@@ -145,13 +145,14 @@ class Call(Cell):
     """One call of a service. Its value is the reply. If the call fails, it's the fallback, or else
     stays unknown."""
 
-    def __init__(self, page, service, arguments, shape, fallback):
+    def __init__(self, page, service, arguments, shape, fallback, is_change):
         super().__init__([], lambda: UNKNOWN)
         self._page = page
         self._service = service
         self._arguments = arguments
         self._shape = shape
         self._fallback = fallback
+        self._is_change = is_change
         self._error = None
         self._over = None
 
@@ -165,8 +166,8 @@ class Call(Cell):
         self._page.tasks.append(self._task)
 
     async def wait(self, line, round=()):
-        # If the handler is canceled, the shield keeps that from passing for this read's failure.
-        await (self._task if self._fallback is None else asyncio.shield(self._task))
+        # A handler that's canceled leaves a read at once, but cancels a change and waits for it.
+        await (self._task if self._is_change else asyncio.shield(self._task))
         if self._error is not None:
             self._page.failures.append((CallFailed(self._service, line, round), self._error))
             if self._fallback is None:
@@ -227,8 +228,8 @@ class Page:
         self.tasks = []
         self.failures = []  # Those that the handler has got to, each with its cause.
 
-    def call(self, service, arguments, shape, otherwise=None):
-        return Call(self, service, arguments, shape, otherwise)
+    def call(self, service, arguments, shape, otherwise=None, is_change=False):
+        return Call(self, service, arguments, shape, otherwise, is_change)
 
     def raise_first_failure(self):
         if self.failures:
