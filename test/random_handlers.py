@@ -77,6 +77,13 @@ def with_fallbacks(rng, services):
             for service in services]
 
 
+def make_up(rng, kind):
+    number, word = rng.choice([0, 1, 2, -5, 10**20]), rng.choice(["kopi", "", "é"])
+    return {"I": number, "B": rng.random() < 0.5, "T": word, "R": {"p": number, "q": [word]},
+            "L": rng.choices([word, "teh", "gula"], k=rng.randrange(5)),
+            "O": rng.choice([None, 0.5, False]), "": None}[kind]
+
+
 def declaration(service):
     parameters = ", ".join(f"n{at}: {TYPES[kind]}" for at, kind in enumerate(service.parameters))
     clauses = [("->", TYPES.get(service.reply)), ("takes", f"{service.delay_ms}ms"),

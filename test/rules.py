@@ -10,21 +10,14 @@ import random
 import re
 
 from made_up_time import clock, loop
-from random_handlers import (BUSY_SERVICES, LIST_SERVICES, VARIABLES, falling_back, random_services,
-                             with_fallbacks, write_handlers)
+from random_handlers import (BUSY_SERVICES, LIST_SERVICES, VARIABLES, falling_back, make_up,
+                             random_services, with_fallbacks, write_handlers)
 
 SEEDS = 8
 STOP_MS = 200
 
 # A service raises CancelledError if something that it waits for is canceled.
 FAILURES = (OSError, TimeoutError, StopAsyncIteration, asyncio.CancelledError)
-
-
-def make_up(rng, kind):
-    number, word = rng.choice([0, 1, 2, -5, 10**20]), rng.choice(["kopi", "", "é"])
-    return {"I": number, "B": rng.random() < 0.5, "T": word, "R": {"p": number, "q": [word]},
-            "L": rng.choices([word, "teh", "gula"], k=rng.randrange(5)),
-            "O": rng.choice([None, 0.5, False]), "": None}[kind]
 
 
 class World:
