@@ -142,6 +142,8 @@ A running read is canceled as soon as every line that would use its reply is kno
 else when its handler ends. Nothing waits for it to stop.
 **So a read has to be safe to cancel.** If several pages share one fetch, wait for it through
 `asyncio.shield`, or one page's wrong guess can make another page fail.
+A canceled read gets to finish its cleaning up as long as its event loop runs. If the loop is closed first,
+the read is freed along with the loop, and asyncio logs that a pending task was destroyed.
 
 If the caller gives up, by canceling the handler, while no change is running, the handler ends as canceled
 at once, and changes nothing more. If a change is running, that call is canceled, and the handler waits for
@@ -234,5 +236,7 @@ All of that is only tested, and so is the rest:
     call of one of them.
   - And it cancels handlers at random moments when no change is running. Each ends as canceled at once,
     and changes nothing more. One handler is canceled during a change, which stops in each of the three ways.
+  - Nothing is kept of 300 random pages, whether each has an event loop that's then closed, or all share
+    one. There, each canceled read finishes its cleaning up.
   - One more handler is run with its services on one connection, which its wrong guess has to give up.
   - A few with fallbacks are run with replies of the wrong type, and with reads that are canceled.

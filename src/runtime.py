@@ -153,6 +153,7 @@ class Call(Cell):
         self._shape = shape
         self._fallback = fallback
         self._is_change = is_change
+        self._is_canceled = False
         self._error = None
         self._over = None
 
@@ -163,7 +164,7 @@ class Call(Cell):
         A change is started in its turn, so it's refused if an earlier call has fallen back."""
         self._page.raise_first_failure()
         self._task = asyncio.create_task(self._run(after, only_if, guess))
-        self._page.tasks.append(self._task)
+        self._page.started.append(self)
 
     async def wait(self, line, round=()):
         # A handler that's canceled leaves a read at once, but cancels a change and waits for it.
@@ -199,24 +200,27 @@ class Call(Cell):
     def _fail(self, error):
         self._error = error
         # A read that raises an error as it stops was canceled, and hasn't failed.
-        if self._fallback is not None and self._task not in STOPPING:
+        if self._fallback is not None and not self._is_canceled:
             self._learn(self._fallback)
 
     def _cancel_unless(self, is_wanted):
         # This takes a turn of the loop, so that a reply that arrives at the same moment still counts.
         if not is_wanted:
-            asyncio.get_running_loop().call_soon(cancel, self._task)
+            asyncio.get_running_loop().call_soon(self.cancel)
+
+    def cancel(self):
+        """Cancels the call just once, since a second time would cut short its cleaning up."""
+        if not self._is_canceled and self._task.cancel():
+            self._is_canceled = True
+            keep_until_done(self._task)
 
 
-# Canceled reads that haven't stopped yet. The event loop only refers weakly to its tasks.
-STOPPING = set()
-
-
-def cancel(task):
-    """Cancels a task just once, since a second time would cut short its cleaning up."""
-    if task not in STOPPING and task.cancel():
-        STOPPING.add(task)
-        task.add_done_callback(STOPPING.discard)
+def keep_until_done(task):
+    """An event loop only refers weakly to its tasks. These are kept on the loop itself, so that any
+    which it never finishes are freed along with it."""
+    kept = vars(task.get_loop()).setdefault("_serentak_tasks", set())
+    kept.add(task)
+    task.add_done_callback(kept.discard)
 
 
 class Page:
@@ -225,7 +229,7 @@ class Page:
 
     def __init__(self, services):
         self.services = services
-        self.tasks = []
+        self.started = []
         self.failures = []  # Those that the handler has got to, each with its cause.
 
     def call(self, service, arguments, shape, otherwise=None, is_change=False):
@@ -240,5 +244,5 @@ class Page:
         return self
 
     async def __aexit__(self, *_):
-        for task in self.tasks:
-            cancel(task)
+        for call in self.started:
+            call.cancel()

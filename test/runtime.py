@@ -8,6 +8,7 @@ import os
 import subprocess
 import types
 import unittest
+import weakref
 
 SOURCE = r"""
 things cart
@@ -114,7 +115,9 @@ class Runtime(unittest.IsolatedAsyncioTestCase):
         [stopping] = asyncio.all_tasks() - {asyncio.current_task()}
         stopping.cancel()
         await asyncio.wait([stopping])
-        self.assertEqual(emitted.STOPPING, set())
+        stopping = weakref.ref(stopping)
+        gc.collect()
+        self.assertIsNone(stopping())
 
     async def test_a_change_never_outlives_a_handler_that_is_canceled(self):
         started = asyncio.Event()
