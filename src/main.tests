@@ -692,6 +692,32 @@ const too_many_rounds = """
   }
   """
 
+const collecting = """
+  service catalog.product(id: int) -> \{ name: text, listed: bool } takes 40ms
+  handler page(skip: int) \{
+    found = []
+    before = []
+    for id in first 3 of [1, 2, 3] \{
+      before = found
+      product = catalog.product(id)
+      if product.listed and id != skip \{ found = found + [\{ id, product }] }
+    }
+    return \{ before, found }
+  }
+  """
+
+test "adding to a list leaves its earlier value as it was" with scenarios {
+  with_source(collecting, () => {
+    first = `{"id": 1, "product": {"listed": true, "name": "kopi"}}`
+    third = `{"id": 3, "product": {"listed": true, "name": "kopi"}}`
+    page = "\"page\": \{\"before\": [{first}], \"found\": [{first}, {third}]}"
+    settings = "--set skip=2 --set catalog.product.name=kopi --set catalog.product.listed=true"
+    traced = run_command("trace in --json {settings}").stdout
+    expect traced.contains("\"elapsed_ms\": 40, {page}")
+    expect traced.contains("\"elapsed_ms\": 120, {page}")
+  })
+}
+
 test "nested loops may not multiply to more than 100" with scenarios {
   with_source(too_many_rounds, () => {
     stderr = "in:5:5: nested loops may have 100 rounds in all, but these have 110\n"
