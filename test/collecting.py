@@ -1,5 +1,6 @@
 #!/usr/bin/env python3
 # Times `compare` on search pages that collect large replies.
+import random
 import resource
 
 from random_handlers import serentak
@@ -52,3 +53,22 @@ def check(statements, runs, options):
 
 check(["found = found + [product]"], 300, [])
 check(["found = found + [product]", "found = [{ id, product }] + found"], 100, LARGE_PRODUCTS)
+
+# In these, X stands for a value, which is wrapped, or wrapped and taken out again.
+PARTS = ["product", "product.reviews", "product.variants"]
+WRAPPINGS = ["[X]", "{ id, part: X }", "{ part: X }.part", "([X] + [X])"]
+COLLECTIONS = ["found = found + [X]", "found = [X] + found",
+               "before = found found = before + [] + [X]",
+               "kept = { all: found + [X] } found = kept.all",
+               "if id > 5 { found = found + [X] } else { found = [X] + found }"]
+
+
+def random_statement(rng):
+    value = rng.choice(PARTS)
+    for wrapping in rng.choices(WRAPPINGS, k=rng.randrange(3)):
+        value = wrapping.replace("X", value)
+    return rng.choice(COLLECTIONS).replace("X", value)
+
+
+rng = random.Random(4)
+check([random_statement(rng) for _ in range(20)], 100, LARGE_PRODUCTS)
