@@ -219,6 +219,8 @@ All of that is only tested, and so is the rest:
   exactly.
 - On 1,500 random handlers, adding fallbacks turns some failures into pages, and alters no other page,
   failure or change. On 100 of them, the plan is checked to be the same too.
+- `compare` takes about as long on a page that collects 100 large products, in random ways, as on one that
+  collects their names.
 - The slowest chain has no gaps. If every way was tried, no made-up run at typical delays is slower.
   The search still finds the known answer for 58 handlers behind 20 random checks.
 - On 120 random handlers that compare values with written numbers and texts, the slowest chain takes

@@ -20,7 +20,7 @@ test "each way that real values can answer the tests is listed once, and no othe
     for size in 0..=4 {
       inputs: Map<Text, value.Value> = Map.of_pairs([
         ("n", value.of_int(n)),
-        ("list", :list(List.filled(size, value.Value.nothing))),
+        ("list", value.of_list(List.filled(size, value.Value.nothing))),
       ])
       known = knowledge.Knowledge(flow, inputs)
       real.add(tests.map(test => known.truth(test) == true))

@@ -33,7 +33,7 @@ pub fn scenario(failing: [Str] = []) -> Scenario {
   var fixed = Map<Text, Value>()
   for (name, truth) in truths { fixed[name] = :bool(truth) }
   for (name, number) in numbers { fixed[name] = value.of_int(number) }
-  fixed["pair"] = :list([value.of_int(5), value.of_int(6)])
+  fixed["pair"] = value.of_list([value.of_int(5), value.of_int(6)])
   Scenario { fixed, failing: failing.map(name => Text(name)) }
 }
 

@@ -190,9 +190,9 @@ fn Knowledge.work_out(self, node: Node) -> Value? {
     :record(fields) => {
       var known = Map<Text, Value>()
       for (name, field) in fields { known[name] = try @get(field) }
-      :record(known)
+      value.of_record(known)
     }
-    :list(items) => :list(try @get_all(items))
+    :list(items) => value.of_list(try @get_all(items))
   }
 }
 

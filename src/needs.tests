@@ -34,7 +34,7 @@ fn Timed.value(self) -> Value? {
     :record(fields) => {
       var known = Map<Text, Value>()
       for name, field in fields { known[name] = try field.value() }
-      :record(known)
+      value.of_record(known)
     }
   }
 }
@@ -153,7 +153,7 @@ fn Model.evaluate(edit self, expression: Expression, place: Place) -> Timed {
     :list(items) => {
       timed = items.map(item => @evaluate(item, place))
       known = timed.filter_map(item => item.value())
-      if known.size < items.size { :unknown } else { :known(:list(known), latest(timed)) }
+      if known.size < items.size { :unknown } else { :known(value.of_list(known), latest(timed)) }
     }
   }
 }

@@ -50,7 +50,7 @@ fn Parser.written_value(edit self, wanted: Type) -> Value {
 fn Parser.rest_of_written_list(edit self, item: Type) -> Value {
   var items = List<Value>()
   while @has_item("]", items.is_empty()) { items.push(@written_value(item)) }
-  :list(items)
+  value.of_list(items)
 }
 
 // Reads a record whose opening brace was at `start`.
@@ -71,5 +71,5 @@ fn Parser.rest_of_written_record(edit self, declared: Map<Text, Type>, start: Si
     }
   }
 
-  :record(fields)
+  value.of_record(fields)
 }

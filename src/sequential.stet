@@ -67,8 +67,9 @@ fn Interpreter.evaluate(edit self, expression: Expression) -> Value {
     :binary(:both, left, right) => :bool(@evaluate(left).truth() and @evaluate(right).truth())
     :binary(:either, left, right) => :bool(@evaluate(left).truth() or @evaluate(right).truth())
     :binary(operator, left, right) => value.binary(operator, @evaluate(left), @evaluate(right))
-    :record(fields) => :record(Map.of_pairs(fields.map((name, field) => (name, @evaluate(field)))))
-    :list(items) => :list(items.map(item => @evaluate(item)))
+    :record(fields) =>
+      value.of_record(Map.of_pairs(fields.map((name, field) => (name, @evaluate(field)))))
+    :list(items) => value.of_list(items.map(item => @evaluate(item)))
     :call(call) => @call(call)
   }
 }

@@ -63,7 +63,7 @@ fn bar(start_ms: Int, end_ms: Int, total_ms: Int) -> Text {
 pub fn Trace.json(self) -> Text {
   whole = record([
     ("handler", :text(@handler)),
-    ("inputs", :record(@inputs)),
+    ("inputs", value.of_record(copy @inputs)),
     ("sequential", @run_record(@written)),
     ("concurrent", @run_record(@fast)),
   ])
@@ -71,7 +71,7 @@ pub fn Trace.json(self) -> Text {
   "{whole.json()}\n"
 }
 
-fn record(fields: [(Text, Value)]) -> Value { :record(Map.of_pairs(fields)) }
+fn record(fields: [(Text, Value)]) -> Value { value.of_record(Map.of_pairs(fields)) }
 
 fn Trace.run_record(self, run: Run) -> Value {
   outcome: (Text, Value) = match run.outcome {
@@ -81,7 +81,7 @@ fn Trace.run_record(self, run: Run) -> Value {
 
   calls = run.exchanges.map(call => record([
     ("service", :text(@services[call.request.service].name)),
-    ("arguments", :list(call.request.arguments)),
+    ("arguments", value.of_list(call.request.arguments)),
     ("start_ms", value.of_int(call.start_ms)),
     ("end_ms", value.of_int(call.end_ms)),
     match call.ending {
@@ -91,7 +91,7 @@ fn Trace.run_record(self, run: Run) -> Value {
     },
   ]))
 
-  record([outcome, ("calls", :list(calls)), ("elapsed_ms", value.of_int(run.elapsed_ms))])
+  record([outcome, ("calls", value.of_list(calls)), ("elapsed_ms", value.of_int(run.elapsed_ms))])
 }
 
 fn Trace.failure_record(self, failure: Failure) -> Value {
@@ -101,6 +101,6 @@ fn Trace.failure_record(self, failure: Failure) -> Value {
   ]
 
   round = failure.site.round.map(number => value.of_int(number))
-  if not round.is_empty() { fields.push(("round", :list(round))) }
+  if not round.is_empty() { fields.push(("round", value.of_list(round))) }
   record(fields)
 }

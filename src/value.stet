@@ -3,15 +3,20 @@ import big { Integer }
 import json
 import ./syntax { Constant, Operator, UnaryOperator }
 
+// A list or a record is shared, so that passing one on costs the same however much it holds.
 pub type Value =
   | int(Integer)
   | text(Text)
   | bool(Bool)
-  | list(List<Value>)
-  | record(Map<Text, Value>)
+  | list(Frozen<List<Value>>)
+  | record(Frozen<Map<Text, Value>>)
   | nothing  // The reply of a service that declares none.
 
 pub fn of_int(number: Int) -> Value { :int(Integer.from_int(number)) }
+
+pub fn of_list(take items: List<Value>) -> Value { :list(Frozen.of(items)) }
+
+pub fn of_record(take fields: Map<Text, Value>) -> Value { :record(Frozen.of(fields)) }
 
 pub fn of_constant(constant: Constant) -> Value {
   match constant {
@@ -68,7 +73,7 @@ pub fn binary(operator: Operator, left: Value, right: Value) -> Value {
     (:less, :int(a), :int(b)) => :bool(a.compare(b) < 0)
     (:greater, :int(a), :int(b)) => :bool(a.compare(b) > 0)
     (:add, :text(a), :text(b)) => :text(a + b)
-    (:add, :list(a), :list(b)) => :list(a + b)
+    (:add, :list(a), :list(b)) => of_list(a.value + b.value)
     (:add, :int(a), :int(b)) => :int(a.add(b))
     (:subtract, :int(a), :int(b)) => :int(a.sub(b))
     (:multiply, :int(a), :int(b)) => :int(a.mul(b))

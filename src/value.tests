@@ -5,7 +5,7 @@ test "division rounds down, and numbers don't overflow" {
 }
 
 test "a record's JSON doesn't depend on the order of its fields" {
-  fields: List<(Text, Value)> = [("b", :list([:nothing, :bool(true)])), ("a", :text("\"x\""))]
-  record = Value.record(Map.of_pairs(each(fields, fields.reversed())))
+  fields: List<(Text, Value)> = [("b", of_list([:nothing, :bool(true)])), ("a", :text("\"x\""))]
+  record = of_record(Map.of_pairs(each(fields, fields.reversed())))
   expect record.json() == `{"a": "\"x\"", "b": [null, true]}`
 }

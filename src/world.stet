@@ -97,10 +97,10 @@ fn World.make_up(
         while items.size < size { items.push(@make_up(item, "", edit spare, outer_lists + 1)) }
       }
 
-      :list(items)
+      value.of_list(items)
     }
     :no_item => panic("no declaration has the type of an empty list")
-    :record(fields) => :record(Map.of_pairs(fields.map((name, field) => {
+    :record(fields) => value.of_record(Map.of_pairs(fields.map((name, field) => {
       (name, @make_up(field, "{path}.{name}", edit rng, outer_lists))
     })))
   }
