@@ -1,0 +1,77 @@
+#!/usr/bin/env python3
+# Runs emitted handlers whose services fail in unusual ways.
+import asyncio
+import unittest
+
+from random_handlers import serentak
+
+SOURCE = """
+things wallets
+service ads.pick(id: int) -> int takes 5ms otherwise 0
+service price.of(id: int) -> int takes 5ms
+service wallet.charge(id: int) -> int takes 5ms changes wallets
+handler ad(id: int) { return ads.pick(id) }
+handler price(id: int) { return price.of(id) }
+handler buy(id: int) { return wallet.charge(id) }
+"""
+
+with open("in", "w") as file:
+    file.write(SOURCE)
+emitted = {}
+exec(serentak("compile"), emitted)
+
+
+def handle(name, service):
+    services = dict.fromkeys(["ads.pick", "price.of", "wallet.charge"], service)
+    return emitted[f"handle_{name}"](services, {"id": 1})
+
+
+async def recover_from_a_task_group():
+    async def cache_is_down():
+        raise OSError()
+
+    try:
+        async with asyncio.TaskGroup() as group:
+            group.create_task(cache_is_down())
+    except* OSError:
+        pass
+
+
+async def lose_a_shared_fetch(_id):
+    await recover_from_a_task_group()
+    fetch = asyncio.create_task(asyncio.sleep(1))
+    fetch.cancel()
+    return await fetch
+
+
+class Failures(unittest.TestCase):
+    def test_a_lost_fetch_falls_back_after_a_failed_task_group(self):
+        self.assertEqual(asyncio.run(handle("ad", lose_a_shared_fetch)), 0)
+
+    def test_without_a_fallback_it_is_a_failed_read_or_change(self):
+        for name in ("price", "buy"):
+            with self.subTest(name):
+                with self.assertRaises(emitted["CallFailed"]) as caught:
+                    asyncio.run(handle(name, lose_a_shared_fetch))
+                self.assertIsInstance(caught.exception.__cause__, asyncio.CancelledError)
+
+    def test_a_caller_can_still_give_up_on_such_a_call(self):
+        async def service(_id):
+            await recover_from_a_task_group()
+            await asyncio.Event().wait()
+
+        for name in ("ad", "price", "buy"):
+            with self.subTest(name), self.assertRaises(TimeoutError):
+                asyncio.run(asyncio.wait_for(handle(name, service), 0.01))
+
+    def test_a_service_can_still_end_the_program(self):
+        for error in (KeyboardInterrupt, SystemExit):
+            async def service(_id):
+                raise error()
+
+            for name in ("ad", "price", "buy"):
+                with self.subTest(name), self.assertRaises(error):
+                    asyncio.run(handle(name, service))
+
+
+unittest.main()
