@@ -1,9 +1,11 @@
 #!/usr/bin/env python3
 # Holds the emitted code to the rules in NOTES.md, judged by plain Python and not by the simulator.
 # These services do what made-up ones don't: they answer without waiting, end a few turns of the
-# event loop apart, take long to stop or ignore being canceled, and fail with several kinds of error.
+# event loop apart, take long to stop or ignore being canceled, cancel their own tasks, and fail with
+# many kinds of error.
 import asyncio
 import collections
+import contextlib
 import functools
 import json
 import random
@@ -16,8 +18,25 @@ from random_handlers import (BUSY_SERVICES, LIST_SERVICES, VARIABLES, falling_ba
 SEEDS = 8
 STOP_MS = 200
 
+
+class Group(BaseExceptionGroup):
+    def __new__(cls, message):
+        return super().__new__(cls, message, [asyncio.CancelledError()])
+
+
+class Abort(BaseException):
+    pass
+
+
 # A service raises CancelledError if something that it waits for is canceled.
-FAILURES = (OSError, TimeoutError, StopAsyncIteration, asyncio.CancelledError)
+FAILURES = (OSError, TimeoutError, StopAsyncIteration, asyncio.CancelledError, Group, Abort, GeneratorExit)
+
+
+async def recover_from_canceling_itself():
+    """A task group or a library's timeout may do this, and leave the task marked as canceled."""
+    asyncio.current_task().cancel()
+    with contextlib.suppress(asyncio.CancelledError):
+        await asyncio.sleep(0)
 
 
 class World:
@@ -33,6 +52,7 @@ class World:
         self.changes = []  # Each change, with the calls that had succeeded when it started.
         self.breaches = []  # These aren't raised, since a wrong guess's error would be dropped.
         self.has_ended = False
+        self.task = asyncio.current_task()  # Plain Python makes its calls in this one.
 
     async def call(self, name, *arguments):
         service = self.services[name]
@@ -51,10 +71,14 @@ class World:
         self.kept[request] += 1
         self.running.append(service)
         try:
+            if rng.random() < 0.2:
+                await recover_from_canceling_itself()
             await self.take_time(service, rng, request)
         finally:
             self.running.remove(service)
 
+        if rng.random() < 0.1 and asyncio.current_task() is not self.task:
+            asyncio.current_task().cancel()  # This comes too late to alter how the call ends.
         if rng.random() < self.seed % 3 * 0.08:
             raise rng.choice(FAILURES)(name)
         self.succeeded.add(request)
@@ -85,6 +109,7 @@ class World:
         except call_failed as error:
             outcome = (error.service, error.line, error.round, repr(error.__cause__))
         except FAILURES as error:
+            assert not call_failed, f"it raised {error!r}, which only plain Python may"
             outcome = (error.args[0], *error.place, repr(error))
         elapsed_ms = clock.now_ms - began
         await self.end()
@@ -130,7 +155,7 @@ async def check_leaving_out(name, services, plain, emitted, seed):
     except KeyError as error:
         named = [word for word in re.findall(r"[\w.]+", str(error)) if word in world.services]
         assert missing and sorted(named) == sorted(missing), f"{error} in place of {missing}"
-        await clock.sleep(STOP_MS)
+        await world.end()
         assert not world.kept, f"{list(world.kept)} came before {error}"
     else:
         assert not missing, f"it ran without {missing}"
