@@ -17,6 +17,7 @@
 12. A handler whose services have no fallback behaves as it did before there were fallbacks.
 13. If I leave out a service that a handler calls, I'm told before any call is made.
 14. If I give up on a page while no change is running, it ends at once, and changes nothing more.
+15. A call that fails counts as failed, however it fails, unless it or its handler was canceled.
 
 ## Other rules
 - A read may start before its branch is known, as a guess. If the branch isn't taken, its reply or
@@ -65,7 +66,9 @@
   doesn't is a TypeError. Fields that aren't declared are dropped.
 - A service is looked up once for each page, and is missing only if that raises KeyError. Any other error
   from the mapping is passed on, before any call. A service that itself raises KeyError is a failed call.
-- A call that raises CancelledError has failed, unless it's the handler or the call that was canceled.
+- A call counts as canceled only if its handler canceled it, or passed on the caller's cancel. Any other
+  that raises CancelledError has failed, even if the service or someone else canceled its task.
+- KeyboardInterrupt and SystemExit aren't failures of a call. They stop the event loop, as usual.
 - A read is canceled just once. Nothing waits for it to stop, and it never fails the page. A reply or
   failure that arrives at that very moment counts as arrived. In emitted code, that's in the same turn
   of the event loop.

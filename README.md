@@ -230,9 +230,9 @@ All of that is only tested, and so is the rest:
   have no reply or delay, or be never guessed.
   - In one, it makes and cancels the simulator's calls at the simulator's times, and ends as the same
     handler does in plain Python.
-  - In the other, services answer at once, end almost together, take 200 ms to stop, or fail with
-    several kinds of error. It ends as plain Python does, makes the same changes after the same calls,
-    overlaps none of them with a call that touches its things, and is never slower. That's on a
+  - In the other, services answer at once, end almost together, take 200 ms to stop, cancel their own
+    tasks, or fail with many kinds of error. It ends as plain Python does, makes the same changes after the
+    same calls, overlaps none of them with a call that touches its things, and is never slower. That's on a
     simulated clock, which leaves out Python's own work, and with services that never queue their calls.
   - That one also leaves out random services. The handler is refused, before any call, just if it has a
     call of one of them.

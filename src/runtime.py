@@ -167,12 +167,26 @@ class Call(Cell):
         self._page.started.append(self)
 
     async def wait(self, line, round=()):
-        # A handler that's canceled leaves a read at once, but cancels a change and waits for it.
-        await (self._task if self._is_change else asyncio.shield(self._task))
+        await self._end()
         if self._error is not None:
             self._page.failures.append((CallFailed(self._service, line, round), self._error))
             if self._fallback is None:
                 self._page.raise_first_failure()
+
+    async def _end(self):
+        """If the handler is canceled, it leaves a read at once, but cancels a change and waits for it."""
+        if not self._is_change and not self._task.done():
+            await asyncio.wait([self._task])
+
+        # A service may cancel its own task, so only a new cancel of the handler's means anything.
+        handler = asyncio.current_task()
+        earlier_cancels = handler.cancelling()
+        try:
+            await self._task
+        except asyncio.CancelledError:
+            was_made = self.value is not UNKNOWN or self._error is not None
+            if handler.cancelling() > earlier_cancels or not was_made:
+                raise
 
     async def _run(self, after, only_if, guess):
         for cell in after:
@@ -187,12 +201,12 @@ class Call(Cell):
         arguments = self._arguments()
         try:
             reply = conform(await self._page.services[self._service](*arguments), self._shape)
-        except Exception as error:
-            self._fail(error)
+        except (KeyboardInterrupt, SystemExit):
+            raise
         except asyncio.CancelledError as error:
-            if asyncio.current_task().cancelling():
-                raise
-            # This call wasn't canceled, but something that it waited for was. So it has failed.
+            self._fail(error)
+            raise  # It's for `_end` to say whether this ends the handler too.
+        except BaseException as error:
             self._fail(error)
         else:
             self._learn(reply)
