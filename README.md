@@ -142,8 +142,10 @@ A running read is canceled as soon as every line that would use its reply is kno
 else when its handler ends. Nothing waits for it to stop.
 **So a read has to be safe to cancel.** If several pages share one fetch, wait for it through
 `asyncio.shield`, or one page's wrong guess can make another page fail.
-A canceled read gets to finish its cleaning up as long as its event loop runs. If the loop is closed first,
-the read is freed along with the loop, and asyncio logs that a pending task was destroyed.
+
+A canceled read gets to finish its cleaning up if its event loop lives on. `asyncio.run` cancels it again
+as it ends. If the loop is just closed, the read is freed along with it, and asyncio logs that a pending
+task was destroyed.
 
 If the caller gives up, by canceling the handler, while no change is running, the handler ends as canceled
 at once, and changes nothing more. If a change is running, that call is canceled, and the handler waits for
