@@ -3,7 +3,7 @@
 import random
 import resource
 
-from random_handlers import serentak
+from program import serentak, write_source
 
 DECLARATIONS = """
 type Image = { url: text, alt: text, width: int, height: int }
@@ -27,18 +27,17 @@ calls per page        101.0       101.0
 
 def seconds_to_compare(statement, runs, options):
     """Returns the processor's time, which other tests that run meanwhile don't add to."""
-    with open("in", "w") as file:
-        file.write(f"""{DECLARATIONS}
-            handler search(query: text) {{
-              found = []
-              for id in first 100 of search.find(query) {{
-                product = catalog.product(id)
-                if product.listed {{ {statement} }}
-              }}
-              return found
-            }}""")
+    write_source(f"""{DECLARATIONS}
+        handler search(query: text) {{
+          found = []
+          for id in first 100 of search.find(query) {{
+            product = catalog.product(id)
+            if product.listed {{ {statement} }}
+          }}
+          return found
+        }}""")
     before = resource.getrusage(resource.RUSAGE_CHILDREN)
-    assert serentak("compare", f"--runs={runs}", *FULL_PAGE, *options).decode() == REPORT.format(runs)
+    assert serentak("compare", f"--runs={runs}", *FULL_PAGE, *options) == REPORT.format(runs)
     after = resource.getrusage(resource.RUSAGE_CHILDREN)
     return after.ru_utime + after.ru_stime - before.ru_utime - before.ru_stime
 

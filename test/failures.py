@@ -3,7 +3,7 @@
 import asyncio
 import unittest
 
-from random_handlers import serentak
+from program import compile_source
 
 SOURCE = """
 things wallets
@@ -15,15 +15,12 @@ handler price(id: int) { return price.of(id) }
 handler buy(id: int) { return wallet.charge(id) }
 """
 
-with open("in", "w") as file:
-    file.write(SOURCE)
-emitted = {}
-exec(serentak("compile"), emitted)
+emitted = compile_source(SOURCE)
 
 
 def handle(name, service):
     services = dict.fromkeys(["ads.pick", "price.of", "wallet.charge"], service)
-    return emitted[f"handle_{name}"](services, {"id": 1})
+    return getattr(emitted, f"handle_{name}")(services, {"id": 1})
 
 
 async def recover_from_a_task_group():
@@ -51,7 +48,7 @@ class Failures(unittest.TestCase):
     def test_without_a_fallback_it_is_a_failed_read_or_change(self):
         for name in ("price", "buy"):
             with self.subTest(name):
-                with self.assertRaises(emitted["CallFailed"]) as caught:
+                with self.assertRaises(emitted.CallFailed) as caught:
                     asyncio.run(handle(name, lose_a_shared_fetch))
                 self.assertIsInstance(caught.exception.__cause__, asyncio.CancelledError)
 

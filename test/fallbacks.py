@@ -4,7 +4,7 @@ import asyncio
 import unittest
 
 from made_up_time import clock, loop
-from random_handlers import serentak
+from program import compile_source
 
 SOURCE = r"""
 things orders
@@ -34,10 +34,7 @@ handler guess(id: int) {
 MEMBER = {"zone": 4, "tags": [], "gold": False}
 BASIC = {"zone": -1, "tags": ['"é\n'], "gold": False}
 
-with open("in", "w", encoding="utf-8") as file:
-    file.write(SOURCE)
-emitted = {}
-exec(serentak("compile"), emitted)
+emitted = compile_source(SOURCE)
 
 
 class Fallbacks(unittest.TestCase):
@@ -63,7 +60,7 @@ class Fallbacks(unittest.TestCase):
             return call
 
         services = {name: service(name) for name in ("member", "score", "fee", "charge")}
-        return emitted[f"handle_{name}"](services, inputs)
+        return getattr(emitted, f"handle_{name}")(services, inputs)
 
     def serve(self, *arguments, **options):
         return loop.run_until_complete(self.handle(*arguments, **options))
@@ -82,13 +79,13 @@ class Fallbacks(unittest.TestCase):
 
     def test_no_change_follows_a_fallback(self):
         errors = {2: OSError("first"), 3: OSError("second")}
-        with self.assertRaisesRegex(emitted["CallFailed"], "^score failed on line 16, round 2$") as caught:
+        with self.assertRaisesRegex(emitted.CallFailed, "^score failed on line 16, round 2$") as caught:
             self.serve("scores", {"ids": [1, 2, 3], "pays": True}, score=lambda id: errors.get(id, id))
         self.assertIs(caught.exception.__cause__, errors[2])
         self.assertEqual(self.calls, ["score(1)@0", "score(2)@0", "score(3)@0"])
 
     def test_the_earliest_failure_is_reported_even_if_it_fell_back(self):
-        with self.assertRaisesRegex(emitted["CallFailed"], "^member failed on line 10$"):
+        with self.assertRaisesRegex(emitted.CallFailed, "^member failed on line 10$"):
             self.serve("page", {"id": 7}, member=lambda _: OSError(), fee=lambda _: OSError())
 
     def test_a_wrong_guess_that_raises_an_error_as_it_stops_does_no_harm(self):
@@ -103,14 +100,14 @@ class Fallbacks(unittest.TestCase):
                 raise OSError("lost the connection while stopping")
 
         async def cancel_read():
-            async with emitted["Page"]({"score": score}) as page:
+            async with emitted.Page({"score": score}) as page:
                 call = page.call("score", lambda: [], int, otherwise=0)
                 call.start()
                 await clock.sleep(5)
             await clock.sleep(100)
             return call.value
 
-        self.assertIs(loop.run_until_complete(cancel_read()), emitted["UNKNOWN"])
+        self.assertIs(loop.run_until_complete(cancel_read()), emitted.UNKNOWN)
 
     def test_a_handler_that_is_canceled_does_not_go_on_with_a_fallback(self):
         async def give_up():

@@ -4,7 +4,7 @@ import asyncio
 import unittest
 
 from made_up_time import clock, loop
-from random_handlers import serentak
+from program import compile_source
 
 SOURCE = """
 things wallets, orders
@@ -31,10 +31,7 @@ handler order(id: int) {
 """
 WAYS_TO_STOP = (asyncio.CancelledError, OSError, None)  # With None, it replies anyway.
 
-with open("in", "w") as file:
-    file.write(SOURCE)
-emitted = {}
-exec(serentak("compile"), emitted)
+emitted = compile_source(SOURCE)
 
 
 def services(log, error):
@@ -67,8 +64,8 @@ def give_up(name, error, at_ms=50):
         if at_ms is None:
             asyncio.current_task().cancel()
         try:
-            outcome = await emitted[f"handle_{name}"](services(log, error), {"id": 1})
-        except (asyncio.CancelledError, emitted["CallFailed"]) as ending:
+            outcome = await getattr(emitted, f"handle_{name}")(services(log, error), {"id": 1})
+        except (asyncio.CancelledError, emitted.CallFailed) as ending:
             outcome = type(ending).__name__
         log.append(f"{outcome} at {clock.now_ms}")
 

@@ -2,9 +2,9 @@
 # Runs handlers far larger than any page through each command, and runs what's emitted for them.
 import asyncio
 import json
-import os
-import subprocess
 import time
+
+from program import load_module, serentak, write_source
 
 DECLARATIONS = """things x
 service get(n: int) -> int takes 20ms reads x
@@ -12,14 +12,9 @@ service put(n: int) takes 5ms changes x
 """
 
 
-def serentak(*arguments):
-    return subprocess.check_output([os.environ["PROGRAM"], *arguments, "in"], text=True)
-
-
 def run_emitted(services, inputs):
-    emitted = {}
-    exec(serentak("compile"), emitted)
-    return asyncio.run(asyncio.wait_for(emitted["handle_page"](services, inputs), 30))
+    emitted = load_module(serentak("compile"))
+    return asyncio.run(asyncio.wait_for(emitted.handle_page(services, inputs), 30))
 
 
 async def get(n):
@@ -40,8 +35,7 @@ async def down():
 
 def check(statement, count, slowest_ms, page):
     body = "\n".join(statement.replace("N", str(n)) for n in range(count))
-    with open("in", "w") as file:
-        file.write(f"{DECLARATIONS}handler page(a: int) {{ b = get(a)\n{body}\nreturn b }}")
+    write_source(f"{DECLARATIONS}handler page(a: int) {{ b = get(a)\n{body}\nreturn b }}")
 
     assert f": {slowest_ms} ms, where" in serentak("plan")
     assert "agreed in 20 runs, on 20 pages" in serentak("compare", "--runs=20", "--failures=0")
@@ -51,9 +45,8 @@ def check(statement, count, slowest_ms, page):
 
 def check_type(declared, value):
     """Passes a value whose type is at a limit from an input, through a service, to the page."""
-    with open("in", "w") as file:
-        file.write(f"type T = {declared} service echo(x: T) -> T takes 1ms\n"
-                   "handler page(x: T) { return echo(x) }")
+    write_source(f"type T = {declared} service echo(x: T) -> T takes 1ms\n"
+                 "handler page(x: T) { return echo(x) }")
 
     assert ": 1 ms, where" in serentak("plan")
     assert "agreed in 20 runs" in serentak("compare", "--runs=20")
@@ -62,9 +55,8 @@ def check_type(declared, value):
 
 def check_fallback(declared, written, value):
     """Falls back on a value whose type is at a limit."""
-    with open("in", "w") as file:
-        file.write(f"service down() -> {declared} takes 1ms otherwise {written}\n"
-                   "handler page() { return down() }")
+    write_source(f"service down() -> {declared} takes 1ms otherwise {written}\n"
+                 "handler page() { return down() }")
 
     assert "20 of the pages used" in serentak("compare", "--runs=20", "--fail=down")
     assert json.loads(serentak("trace", "--json", "--fail=down"))["concurrent"]["page"] == value
@@ -72,9 +64,8 @@ def check_fallback(declared, written, value):
 
 
 def check_longest_list():
-    with open("in", "w") as file:
-        file.write("type T = [{ id: int, tags: [[text]] }] service echo(x: T) -> T takes 1ms\n"
-                   "handler page(x: T) { return size(x) + size(echo(x)) }")
+    write_source("type T = [{ id: int, tags: [[text]] }] service echo(x: T) -> T takes 1ms\n"
+                 "handler page(x: T) { return size(x) + size(echo(x)) }")
 
     sizes = ["--set=size(x)=1000", "--set=size(echo)=1000"]
     assert "agreed in 20 runs" in serentak("compare", "--runs=20", *sizes)
@@ -83,9 +74,8 @@ def check_longest_list():
 
 def check_loops(loops, items, slowest_ms):
     """Each command has 10 seconds for loops of 100 rounds."""
-    with open("in", "w") as file:
-        file.write(f"{DECLARATIONS}service ids() -> [int] takes 15ms\n"
-                   f"handler page() {{ ids = {items} {loops} return 200 }}")
+    write_source(f"{DECLARATIONS}service ids() -> [int] takes 15ms\n"
+                 f"handler page() {{ ids = {items} {loops} return 200 }}")
 
     passing = ["--set=size(ids)=1000", "--set=get=1", "--failures=0"]
     for command, expected in [(["check"], "No mistakes"), (["plan"], f": {slowest_ms} ms, where"),

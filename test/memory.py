@@ -7,17 +7,15 @@ import functools
 import gc
 import pathlib
 import random
-import shutil
 import unittest
 import weakref
 
-from random_handlers import LIST_SERVICES, VARIABLES, make_up, serentak, with_fallbacks, write_handlers
+from program import compile_source
+from random_handlers import LIST_SERVICES, VARIABLES, make_up, with_fallbacks, write_handlers
 
 HANDLERS = 300
 
-shutil.copy(pathlib.Path(__file__).parent.parent / "examples/marketplace.page", "in")
-example = {}
-exec(serentak("compile"), example)
+example = compile_source((pathlib.Path(__file__).parent.parent / "examples/marketplace.page").read_text())
 _, emitted = write_handlers(random.Random(3), with_fallbacks(random.Random(3), LIST_SERVICES), HANDLERS,
                             has_loops=True)
 
@@ -74,7 +72,7 @@ class Worker:
         inputs["o"] = Opaque()
         self.remains.add(inputs["o"])
         services = {service.name: functools.partial(self.call, rng, service) for service in LIST_SERVICES}
-        handler = asyncio.create_task(emitted[f"handle_h{number}"](services, inputs))
+        handler = asyncio.create_task(getattr(emitted, f"handle_h{number}")(services, inputs))
         if rng.random() < 0.3:
             await take_turns(rng.randrange(30))
             handler.cancel()
@@ -99,7 +97,7 @@ class Memory(unittest.TestCase):
         def objects_after_pages(read):
             services = collections.defaultdict(lambda: read, {"catalog.product": product})
             for _ in range(500):
-                page = run_on_new_loop(example["handle_product_page"](services, {"member": 1, "id": 7}))
+                page = run_on_new_loop(example.handle_product_page(services, {"member": 1, "id": 7}))
                 self.assertEqual(page, {"status": 404})
             gc.collect()
             return len(gc.get_objects())

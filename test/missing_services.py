@@ -4,7 +4,7 @@ import asyncio
 import collections
 import unittest
 
-from random_handlers import serentak
+from program import compile_source
 
 SOURCE = """
 things wallets, orders
@@ -29,14 +29,11 @@ handler refund(id: int) {
 handler empty(id: int) { return id }
 """
 
-with open("in", "w") as file:
-    file.write(SOURCE)
-emitted = {}
-exec(serentak("compile"), emitted)
+emitted = compile_source(SOURCE)
 
 
 def serve(name, services, id=7):
-    return asyncio.run(emitted[f"handle_{name}"](services, {"id": id}))
+    return asyncio.run(getattr(emitted, f"handle_{name}")(services, {"id": id}))
 
 
 class MissingServices(unittest.TestCase):
@@ -85,7 +82,7 @@ class MissingServices(unittest.TestCase):
             raise KeyError(id)
 
         self.assertEqual(serve("ad", {"ads.pick": lose_key}), 0)
-        with self.assertRaisesRegex(emitted["CallFailed"], "^orders.create failed on line 10$"):
+        with self.assertRaisesRegex(emitted.CallFailed, "^orders.create failed on line 10$"):
             serve("buy", {"wallet.charge": self.service, "orders.create": lose_key})
 
 

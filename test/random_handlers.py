@@ -1,9 +1,9 @@
 # Writes random services and handlers. Each handler is written twice, as source and as plain Python,
 # with the same line numbers.
 import collections
-import os
-import subprocess
 import sys
+
+from program import compile_source, load_module
 
 # A type is a capital: Int, Bool, Text, Record, List or Opaque. A service without a reply has "".
 TYPES = {"I": "int", "B": "bool", "T": "text", "R": "{ p: int, q: [text] }", "L": "[text]",
@@ -190,10 +190,6 @@ def falling_back(call, services, kinds_of_error):
     return call_or_fall_back
 
 
-def serentak(*arguments):
-    return subprocess.check_output([os.environ["PROGRAM"], *arguments, "in"])
-
-
 def write_handlers(rng, services, count, has_loops):
     """Writes the handlers h0, h1… to the file `in`, and returns the plain and emitted modules."""
     writer = Writer(rng, services, has_loops)
@@ -208,9 +204,6 @@ def write_handlers(rng, services, count, has_loops):
         lines.append((f"return {{ {names} }} }}", f" return dict({page})"))
 
     source, python = ["\n".join(side) for side in zip(*lines)]
-    with open("in", "w", encoding="utf-8") as file:
-        file.write(source)
-    plain, emitted = {"counted": counted}, {}
-    exec(python, plain)
-    exec(serentak("compile"), emitted)
-    return plain, emitted
+    plain = load_module(python)
+    plain.counted = counted
+    return plain, compile_source(source)

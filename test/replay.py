@@ -9,7 +9,8 @@ import json
 import random
 
 from made_up_time import clock, loop
-from random_handlers import (BUSY_SERVICES, LIST_SERVICES, falling_back, random_services, serentak,
+from program import serentak
+from random_handlers import (BUSY_SERVICES, LIST_SERVICES, falling_back, random_services,
                              with_fallbacks, write_handlers)
 
 SEEDS = 12
@@ -56,7 +57,7 @@ async def replay(run, handler, services, emitted):
 
     try:
         outcome = {"page": await handler(call)}
-    except emitted["CallFailed"] as error:
+    except emitted.CallFailed as error:
         outcome = failure(error.service, error.line, error.round)
     except Down as error:
         outcome = failure(error.args[0], *error.place)
@@ -77,11 +78,11 @@ def check_trace(trace, services, plain, emitted):
     name, inputs = trace["handler"], trace["inputs"]
 
     def run_plain(call):
-        return plain[name](falling_back(call, services, Down), **inputs)
+        return getattr(plain, name)(falling_back(call, services, Down), **inputs)
 
     def run_emitted(call):
         functions = {service.name: functools.partial(call, service.name) for service in services}
-        return emitted[f"handle_{name}"](functions, inputs)
+        return getattr(emitted, f"handle_{name}")(functions, inputs)
 
     loop.run_until_complete(replay(trace["sequential"], run_plain, services, emitted))
     loop.run_until_complete(replay(trace["concurrent"], run_emitted, services, emitted))
@@ -97,7 +98,7 @@ def check_handlers(services, count, has_loops=False):
             try:
                 check_trace(json.loads(trace), services, plain, emitted)
             except AssertionError:
-                print(*services, *options, trace.decode(), sep="\n")
+                print(*services, *options, trace, sep="\n")
                 raise
 
 

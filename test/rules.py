@@ -126,9 +126,9 @@ async def check_run(name, services, plain, emitted, seed):
     written, fast = World(services, seed), World(services, seed)
     functions = {service.name: functools.partial(fast.call, service.name) for service in services}
     plain_call = falling_back(written.call, services, FAILURES)
-    expected, written_ms = await written.run(plain[name](plain_call, **inputs), ())
-    outcome, fast_ms = await fast.run(emitted[f"handle_{name}"](functions, inputs),
-                                      emitted["CallFailed"])
+    expected, written_ms = await written.run(getattr(plain, name)(plain_call, **inputs), ())
+    outcome, fast_ms = await fast.run(getattr(emitted, f"handle_{name}")(functions, inputs),
+                                      emitted.CallFailed)
 
     assert outcome == expected, f"{outcome} in place of {expected}"
     assert not fast.breaches, fast.breaches
@@ -149,9 +149,9 @@ async def check_leaving_out(name, services, plain, emitted, seed):
     inputs = {variable: make_up(rng, kind) for variable, kind in VARIABLES.items()}
     left_out = set(rng.sample(list(world.services), seed % 3 + 1))
     functions = {name: functools.partial(world.call, name) for name in world.services.keys() - left_out}
-    missing = left_out.intersection(plain[name].__code__.co_consts)
+    missing = left_out.intersection(getattr(plain, name).__code__.co_consts)
     try:
-        await world.run(emitted[f"handle_{name}"](functions, inputs), emitted["CallFailed"])
+        await world.run(getattr(emitted, f"handle_{name}")(functions, inputs), emitted.CallFailed)
     except KeyError as error:
         named = [word for word in re.findall(r"[\w.]+", str(error)) if word in world.services]
         assert missing and sorted(named) == sorted(missing), f"{error} in place of {missing}"
@@ -170,7 +170,7 @@ async def check_giving_up(name, services, _plain, emitted, seed):
     async def caller():
         if seed == 0:  # As Ctrl-C can, this cancels a task while it's running.
             asyncio.current_task().cancel()
-        return await emitted[f"handle_{name}"](functions, inputs)
+        return await getattr(emitted, f"handle_{name}")(functions, inputs)
 
     task = asyncio.create_task(caller())
     while seed > 0 and not task.done():

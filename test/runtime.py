@@ -4,11 +4,10 @@ import asyncio
 import faulthandler
 import gc
 import itertools
-import os
-import subprocess
-import types
 import unittest
 import weakref
+
+from program import compile_source
 
 SOURCE = r"""
 things cart
@@ -38,10 +37,7 @@ handler shops(shops: [[int]]) {
 """
 PRODUCT = {"name": "kopi", "tags": [1], "sale": False, "more": 4.5}
 
-with open("in", "w", encoding="utf-8") as file:
-    file.write(SOURCE)
-emitted = types.ModuleType("emitted")
-exec(subprocess.check_output([os.environ["PROGRAM"], "compile", "in"]), emitted.__dict__)
+emitted = compile_source(SOURCE)
 
 
 async def settle():

@@ -4,7 +4,7 @@ import asyncio
 import unittest
 
 from made_up_time import clock, loop
-from random_handlers import serentak
+from program import compile_source
 
 SOURCE = """
 service cache.has(id: int) -> bool takes 5ms
@@ -17,10 +17,7 @@ handler page(id: int) {
 }
 """
 
-with open("in", "w") as file:
-    file.write(SOURCE)
-emitted = {}
-exec(serentak("compile"), emitted)
+emitted = compile_source(SOURCE)
 
 
 def service(delay_ms, reply, connection=None):
@@ -42,7 +39,7 @@ class WrongGuess(unittest.TestCase):
                     "price.of": service(10, 900, connection)}
 
         async def run():
-            handlers = [emitted["handle_page"](services, {"id": id}) for id in range(pages)]
+            handlers = [emitted.handle_page(services, {"id": id}) for id in range(pages)]
             self.assertEqual(await asyncio.gather(*handlers), [{"similar": 0, "price": 900}] * pages)
             ready_ms = clock.now_ms
             await clock.sleep(1000)
