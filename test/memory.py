@@ -11,13 +11,13 @@ import unittest
 import weakref
 
 from program import compile_source
-from random_handlers import LIST_SERVICES, VARIABLES, make_up, with_fallbacks, write_handlers
+from random_handlers import LIST_SERVICES, make_up, make_up_inputs, with_fallbacks, write_handlers
 
 HANDLERS = 300
 
 example = compile_source((pathlib.Path(__file__).parent.parent / "examples/marketplace.page").read_text())
-_, emitted = write_handlers(random.Random(3), with_fallbacks(random.Random(3), LIST_SERVICES), HANDLERS,
-                            has_loops=True)
+handlers = write_handlers(random.Random(3), with_fallbacks(random.Random(3), LIST_SERVICES), HANDLERS,
+                          has_loops=True)
 
 
 def run_on_new_loop(handler):
@@ -68,11 +68,11 @@ class Worker:
 
     async def serve(self, number):
         rng = random.Random(number)
-        inputs = {variable: make_up(rng, kind) for variable, kind in VARIABLES.items()}
+        inputs = make_up_inputs(rng)
         inputs["o"] = Opaque()
         self.remains.add(inputs["o"])
         services = {service.name: functools.partial(self.call, rng, service) for service in LIST_SERVICES}
-        handler = asyncio.create_task(getattr(emitted, f"handle_h{number}")(services, inputs))
+        handler = asyncio.create_task(handlers[number].emitted(services, inputs))
         if rng.random() < 0.3:
             await take_turns(rng.randrange(30))
             handler.cancel()

@@ -13,6 +13,10 @@ Service = collections.namedtuple(
     "Service", "name parameters reply delay_ms reads changes never_guessed fallback",
     defaults=[False, None])
 
+# `called` has the name of each service that it has a call of, in any branch. `plain` and `emitted` are
+# its two functions, and `call_failed` is the class of error that the emitted one raises.
+Handler = collections.namedtuple("Handler", "name services called plain emitted call_failed")
+
 # Each is written as source, and as its value. Nothing that's written can be opaque.
 FALLBACKS = {
     "I": [("0", 0), ("-3", -3)],
@@ -84,6 +88,10 @@ def make_up(rng, kind):
             "O": rng.choice([None, 0.5, False]), "": None}[kind]
 
 
+def make_up_inputs(rng):
+    return {variable: make_up(rng, kind) for variable, kind in VARIABLES.items()}
+
+
 def declaration(service):
     parameters = ", ".join(f"n{at}: {TYPES[kind]}" for at, kind in enumerate(service.parameters))
     clauses = [("->", TYPES.get(service.reply)), ("takes", f"{service.delay_ms}ms"),
@@ -94,17 +102,15 @@ def declaration(service):
         f"{keyword} {rest}" for keyword, rest in clauses if rest)
 
 
-def call_form(service, arguments):
-    return (f"{service.name}({', '.join(arguments)})",
-            f"(await call({', '.join([repr(service.name), *arguments])}))")
-
-
 class Writer:
+    """Writes one handler."""
+
     def __init__(self, rng, services, has_loops):
         self.rng = rng
         self.services = services
         self.has_loops = has_loops
         self.items = []  # The names of the open loops' items, which are texts.
+        self.called = set()
 
     def fill(self, form, depth):
         both = (form, form) if isinstance(form, str) else form
@@ -113,14 +119,19 @@ class Writer:
         return ["".join(next(sides[side]) if letter in TYPES else letter for letter in both[side])
                 for side in (0, 1)]
 
+    def call(self, service, depth):
+        self.called.add(service.name)
+        form = (f"{service.name}({', '.join(service.parameters)})",
+                f"(await call({', '.join([repr(service.name), *service.parameters])}))")
+        return self.fill(form, depth)
+
     def expression(self, kind, depth):
         if kind == "T" and self.items and self.rng.random() < 0.6:
             return [self.rng.choice(self.items)] * 2
         # At the bottom, only a condition may be a call, and its arguments are plain.
         callable = [service for service in self.services if service.reply == kind]
         if callable and (depth > 0 or (depth == 0 and kind == "B")) and self.rng.random() < 0.4:
-            service = self.rng.choice(callable)
-            return self.fill(call_form(service, service.parameters), depth - 1)
+            return self.call(self.rng.choice(callable), depth - 1)
         forms = [form for form in FORMS[kind] if depth > 0 or TYPES.keys().isdisjoint(str(form))]
         return self.fill(self.rng.choice(forms), depth - 1)
 
@@ -149,8 +160,7 @@ class Writer:
                 lines += self.block(2, depth - 1, indent + " ", returning_side == 1)
                 lines.append(("}", ""))
             elif self.rng.random() < 0.25:
-                service = self.rng.choice(self.services)
-                source, python = self.fill(call_form(service, service.parameters), 0)
+                source, python = self.call(self.rng.choice(self.services), 0)
                 lines.append((source, indent + python))
             else:
                 name = self.rng.choice("abbctrol")
@@ -190,20 +200,35 @@ def falling_back(call, services, kinds_of_error):
     return call_or_fall_back
 
 
-def write_handlers(rng, services, count, has_loops):
-    """Writes the handlers h0, h1… to the file `in`, and returns the plain and emitted modules."""
-    writer = Writer(rng, services, has_loops)
+def write_handlers(rng, services, count, has_loops=False):
+    """Writes handlers as the source for `serentak`, and returns them."""
     names = ", ".join(VARIABLES)
     inputs = ", ".join(f"{name}: {TYPES[kind]}" for name, kind in VARIABLES.items())
     page = ", ".join(f"{name}={name}" for name in VARIABLES)
     lines = [("things x, y, z", "")] + [(declaration(service), "") for service in services]
-    for number in range(count):
-        lines.append((f"handler h{number}({inputs}) {{", f"async def h{number}(call, {names}):"))
+    writers = {f"h{number}": Writer(rng, services, has_loops) for number in range(count)}
+    for name, writer in writers.items():
+        lines.append((f"handler {name}({inputs}) {{", f"async def {name}(call, {names}):"))
         lines.append(("", " rounds = []"))
         lines += writer.block(6 if has_loops else 9, 3, " ")
         lines.append((f"return {{ {names} }} }}", f" return dict({page})"))
 
     source, python = ["\n".join(side) for side in zip(*lines)]
-    plain = load_module(python)
+    plain, emitted = load_module(python), compile_source(source)
     plain.counted = counted
-    return plain, compile_source(source)
+    return [Handler(name, services, writer.called, getattr(plain, name),
+                    getattr(emitted, f"handle_{name}"), emitted.CallFailed)
+            for name, writer in writers.items()]
+
+
+def batches_of_every_kind(rng):
+    """Yields lists of handlers, 2,400 in all. Each list is the source for `serentak` until the next."""
+    yield write_handlers(rng, BUSY_SERVICES, 300)
+    for _ in range(100):
+        yield write_handlers(rng, random_services(rng), 10)
+    yield write_handlers(rng, LIST_SERVICES, 200, has_loops=True)
+    for _ in range(30):
+        yield write_handlers(rng, random_services(rng), 10, has_loops=True)
+    yield write_handlers(rng, with_fallbacks(rng, LIST_SERVICES), 200, has_loops=True)
+    for number in range(40):
+        yield write_handlers(rng, with_fallbacks(rng, random_services(rng)), 10, has_loops=number % 2 == 0)

@@ -10,8 +10,7 @@ import random
 
 from made_up_time import clock, loop
 from program import serentak
-from random_handlers import (BUSY_SERVICES, LIST_SERVICES, falling_back, random_services,
-                             with_fallbacks, write_handlers)
+from random_handlers import batches_of_every_kind, falling_back
 
 SEEDS = 12
 HOUR_MS = 3_600_000
@@ -30,8 +29,8 @@ def failure(service, line, round):
     return {"failure": {"service": service, "line": line, **({"round": round} if round else {})}}
 
 
-async def replay(run, handler, services, emitted):
-    """Runs `handler(call)` on the calls of `run`, and compares the two."""
+async def replay(run, handler, run_version):
+    """Runs `run_version(call)` on the calls of `run`, and compares the two."""
     began, expected, unexpected = clock.now_ms, list(run["calls"]), []
     canceled = []
 
@@ -56,14 +55,14 @@ async def replay(run, handler, services, emitted):
         return found["reply"]
 
     try:
-        outcome = {"page": await handler(call)}
-    except emitted.CallFailed as error:
+        outcome = {"page": await run_version(call)}
+    except handler.call_failed as error:
         outcome = failure(error.service, error.line, error.round)
     except Down as error:
         outcome = failure(error.args[0], *error.place)
 
     # A read may start in the very moment that a failure is reported. It's canceled at once.
-    changers = {service.name for service in services if service.changes}
+    changers = {service.name for service in handler.services if service.changes}
     unexpected = [key for key in unexpected
                   if "page" in outcome or key[2] < run["elapsed_ms"] or key[0] in changers]
     assert not expected and not unexpected, f"not called: {expected}, unexpected: {unexpected}"
@@ -74,41 +73,27 @@ async def replay(run, handler, services, emitted):
     assert sorted(canceled) == sorted(due), f"canceled: {canceled}"
 
 
-def check_trace(trace, services, plain, emitted):
-    name, inputs = trace["handler"], trace["inputs"]
+def check_trace(trace, handler):
+    assert trace["handler"] == handler.name
 
     def run_plain(call):
-        return getattr(plain, name)(falling_back(call, services, Down), **inputs)
+        return handler.plain(falling_back(call, handler.services, Down), **trace["inputs"])
 
     def run_emitted(call):
-        functions = {service.name: functools.partial(call, service.name) for service in services}
-        return getattr(emitted, f"handle_{name}")(functions, inputs)
+        functions = {service.name: functools.partial(call, service.name) for service in handler.services}
+        return handler.emitted(functions, trace["inputs"])
 
-    loop.run_until_complete(replay(trace["sequential"], run_plain, services, emitted))
-    loop.run_until_complete(replay(trace["concurrent"], run_emitted, services, emitted))
+    loop.run_until_complete(replay(trace["sequential"], handler, run_plain))
+    loop.run_until_complete(replay(trace["concurrent"], handler, run_emitted))
 
 
-def check_handlers(services, count, has_loops=False):
-    plain, emitted = write_handlers(rng, services, count, has_loops)
+for handlers in batches_of_every_kind(random.Random(1)):
     for seed in range(SEEDS):
         options = [f"--seed={seed}", f"--jitter={seed % 2 * 80}", f"--failures={seed % 3 * 8}"]
         traces = serentak("trace", "--json", *options).splitlines()
-        assert len(traces) == count
-        for trace in traces:
+        for handler, trace in zip(handlers, traces, strict=True):
             try:
-                check_trace(json.loads(trace), services, plain, emitted)
+                check_trace(json.loads(trace), handler)
             except AssertionError:
-                print(*services, *options, trace, sep="\n")
+                print(*handler.services, *options, trace, sep="\n")
                 raise
-
-
-rng = random.Random(1)
-check_handlers(BUSY_SERVICES, 300)
-for _ in range(100):
-    check_handlers(random_services(rng), 10)
-check_handlers(LIST_SERVICES, 200, has_loops=True)
-for _ in range(30):
-    check_handlers(random_services(rng), 10, has_loops=True)
-check_handlers(with_fallbacks(rng, LIST_SERVICES), 200, has_loops=True)
-for number in range(40):
-    check_handlers(with_fallbacks(rng, random_services(rng)), 10, has_loops=number % 2 == 0)

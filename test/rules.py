@@ -12,8 +12,7 @@ import random
 import re
 
 from made_up_time import clock, loop
-from random_handlers import (BUSY_SERVICES, LIST_SERVICES, VARIABLES, falling_back, make_up,
-                             random_services, with_fallbacks, write_handlers)
+from random_handlers import batches_of_every_kind, falling_back, make_up, make_up_inputs
 
 SEEDS = 8
 STOP_MS = 200
@@ -40,10 +39,13 @@ async def recover_from_canceling_itself():
 
 
 class World:
-    """Services for one run. An answer depends on the request and on the changes to its things."""
+    """Services for one run of a handler. An answer depends on the request and on the changes to its
+    things."""
 
-    def __init__(self, services, seed):
-        self.services = {service.name: service for service in services}
+    def __init__(self, handler, inputs, seed):
+        self.handler = handler
+        self.inputs = inputs
+        self.services = {service.name: service for service in handler.services}
         self.seed = seed
         self.histories = dict.fromkeys("xyz", 0)
         self.running = []
@@ -101,11 +103,23 @@ class World:
             if rng.random() < 0.5:
                 raise
 
-    async def run(self, handler, call_failed):
-        """Returns how the handler ended, and how long it took."""
+    def call_emitted(self, left_out=()):
+        functions = {name: functools.partial(self.call, name)
+                     for name in self.services if name not in left_out}
+        return self.handler.emitted(functions, self.inputs)
+
+    async def run_emitted(self, left_out=()):
+        return await self.run(self.call_emitted(left_out), self.handler.call_failed)
+
+    async def run_plain(self):
+        call = falling_back(self.call, self.handler.services, FAILURES)
+        return await self.run(self.handler.plain(call, **self.inputs), call_failed=())
+
+    async def run(self, version, call_failed):
+        """Returns how this version of the handler ended, and how long it took."""
         began = clock.now_ms
         try:
-            outcome = json.dumps(await handler, sort_keys=True)
+            outcome = json.dumps(await version, sort_keys=True)
         except call_failed as error:
             outcome = (error.service, error.line, error.round, repr(error.__cause__))
         except FAILURES as error:
@@ -121,14 +135,11 @@ class World:
         assert asyncio.all_tasks() == {asyncio.current_task()}, "a task was left behind"
 
 
-async def check_run(name, services, plain, emitted, seed):
-    inputs = {variable: make_up(rng, kind) for variable, kind in VARIABLES.items()}
-    written, fast = World(services, seed), World(services, seed)
-    functions = {service.name: functools.partial(fast.call, service.name) for service in services}
-    plain_call = falling_back(written.call, services, FAILURES)
-    expected, written_ms = await written.run(getattr(plain, name)(plain_call, **inputs), ())
-    outcome, fast_ms = await fast.run(getattr(emitted, f"handle_{name}")(functions, inputs),
-                                      emitted.CallFailed)
+async def check_run(handler, inputs, seed):
+    """The emitted handler ends as the plain one does, makes the same changes, and is no slower."""
+    written, fast = World(handler, inputs, seed), World(handler, inputs, seed)
+    expected, written_ms = await written.run_plain()
+    outcome, fast_ms = await fast.run_emitted()
 
     assert outcome == expected, f"{outcome} in place of {expected}"
     assert not fast.breaches, fast.breaches
@@ -143,15 +154,13 @@ async def check_run(name, services, plain, emitted, seed):
     assert fast_ms <= written_ms, f"{fast_ms} ms in place of {written_ms}"
 
 
-async def check_leaving_out(name, services, plain, emitted, seed):
+async def check_leaving_out(handler, inputs, seed):
     """A handler is refused, before any call, just if one that's written in it has no service."""
-    rng, world = random.Random(f"{name} {seed}"), World(services, seed)
-    inputs = {variable: make_up(rng, kind) for variable, kind in VARIABLES.items()}
-    left_out = set(rng.sample(list(world.services), seed % 3 + 1))
-    functions = {name: functools.partial(world.call, name) for name in world.services.keys() - left_out}
-    missing = left_out.intersection(getattr(plain, name).__code__.co_consts)
+    rng, world = random.Random(f"{handler.name} {seed}"), World(handler, inputs, seed)
+    left_out = rng.sample(list(world.services), seed % 3 + 1)
+    missing = handler.called.intersection(left_out)
     try:
-        await world.run(getattr(emitted, f"handle_{name}")(functions, inputs), emitted.CallFailed)
+        await world.run_emitted(left_out)
     except KeyError as error:
         named = [word for word in re.findall(r"[\w.]+", str(error)) if word in world.services]
         assert missing and sorted(named) == sorted(missing), f"{error} in place of {missing}"
@@ -161,16 +170,14 @@ async def check_leaving_out(name, services, plain, emitted, seed):
         assert not missing, f"it ran without {missing}"
 
 
-async def check_giving_up(name, services, _plain, emitted, seed):
+async def check_giving_up(handler, inputs, seed):
     """A handler that's canceled while no change is running ends at once, and changes nothing more."""
-    rng, world = random.Random(f"{name} {seed}"), World(services, seed)
-    inputs = {variable: make_up(rng, kind) for variable, kind in VARIABLES.items()}
-    functions = {name: functools.partial(world.call, name) for name in world.services}
+    rng, world = random.Random(f"{handler.name} {seed}"), World(handler, inputs, seed)
 
     async def caller():
         if seed == 0:  # As Ctrl-C can, this cancels a task while it's running.
             asyncio.current_task().cancel()
-        return await getattr(emitted, f"handle_{name}")(functions, inputs)
+        return await world.call_emitted()
 
     task = asyncio.create_task(caller())
     while seed > 0 and not task.done():
@@ -192,25 +199,21 @@ async def check_giving_up(name, services, _plain, emitted, seed):
     assert not world.breaches, world.breaches
 
 
-def check_handlers(services, count, has_loops=False):
-    plain, emitted = write_handlers(rng, services, count, has_loops)
-    for number in range(count):
-        for seed in range(SEEDS):
-            try:
-                for check in (check_run, check_leaving_out, check_giving_up):
-                    loop.run_until_complete(check(f"h{number}", services, plain, emitted, seed))
-            except AssertionError:
-                print(*services, f"h{number} with seed {seed}", sep="\n")
-                raise
+def check_handler(handler, rng):
+    for seed in range(SEEDS):
+        inputs = make_up_inputs(rng)
+        try:
+            for check in (check_run, check_leaving_out, check_giving_up):
+                loop.run_until_complete(check(handler, inputs, seed))
+        except AssertionError:
+            print(*handler.services, f"{handler.name} with seed {seed} and {inputs}", sep="\n")
+            raise
 
 
-rng = random.Random(2)
-check_handlers(BUSY_SERVICES, 300)
-for _ in range(100):
-    check_handlers(random_services(rng), 10)
-check_handlers(LIST_SERVICES, 200, has_loops=True)
-for _ in range(30):
-    check_handlers(random_services(rng), 10, has_loops=True)
-check_handlers(with_fallbacks(rng, LIST_SERVICES), 200, has_loops=True)
-for number in range(40):
-    check_handlers(with_fallbacks(rng, random_services(rng)), 10, has_loops=number % 2 == 0)
+def check_all(rng):
+    for handlers in batches_of_every_kind(rng):
+        for handler in handlers:
+            check_handler(handler, rng)
+
+
+check_all(random.Random(2))
