@@ -4,6 +4,7 @@ import asyncio
 import unittest
 
 from program import compile_source
+from self_canceling import recover_from_a_task_group
 
 SOURCE = """
 things wallets
@@ -23,17 +24,6 @@ def handle(name, service):
     return getattr(emitted, f"handle_{name}")(services, {"id": 1})
 
 
-async def recover_from_a_task_group():
-    async def cache_is_down():
-        raise OSError()
-
-    try:
-        async with asyncio.TaskGroup() as group:
-            group.create_task(cache_is_down())
-    except* OSError:
-        pass
-
-
 async def lose_a_shared_fetch(_id):
     await recover_from_a_task_group()
     fetch = asyncio.create_task(asyncio.sleep(1))
@@ -51,15 +41,6 @@ class Failures(unittest.TestCase):
                 with self.assertRaises(emitted.CallFailed) as caught:
                     asyncio.run(handle(name, lose_a_shared_fetch))
                 self.assertIsInstance(caught.exception.__cause__, asyncio.CancelledError)
-
-    def test_a_caller_can_still_give_up_on_such_a_call(self):
-        async def service(_id):
-            await recover_from_a_task_group()
-            await asyncio.Event().wait()
-
-        for name in ("ad", "price", "buy"):
-            with self.subTest(name), self.assertRaises(TimeoutError):
-                asyncio.run(asyncio.wait_for(handle(name, service), 0.01))
 
     def test_a_service_can_still_end_the_program(self):
         for error in (KeyboardInterrupt, SystemExit):

@@ -109,18 +109,6 @@ class Fallbacks(unittest.TestCase):
 
         self.assertIs(loop.run_until_complete(cancel_read()), emitted.UNKNOWN)
 
-    def test_a_handler_that_is_canceled_does_not_go_on_with_a_fallback(self):
-        async def give_up():
-            handler = asyncio.create_task(self.handle("page", {"id": 7}, member=lambda _: MEMBER))
-            await clock.sleep(5)
-            handler.cancel()
-            await clock.sleep(100)
-            self.assertTrue(handler.cancelled())
-            self.assertEqual(asyncio.all_tasks(), {asyncio.current_task()})
-
-        loop.run_until_complete(give_up())
-        self.assertEqual(self.calls, ["member(7)@0"])
-
     def test_pages_that_run_at_once_share_no_fallback_or_failure(self):
         async def serve_all():
             return await asyncio.gather(

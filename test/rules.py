@@ -5,7 +5,6 @@
 # many kinds of error.
 import asyncio
 import collections
-import contextlib
 import functools
 import json
 import random
@@ -13,6 +12,7 @@ import re
 
 from made_up_time import clock, loop
 from random_handlers import batches_of_every_kind, falling_back, make_up, make_up_inputs
+from self_canceling import recover_from_canceling_itself
 
 SEEDS = 8
 STOP_MS = 200
@@ -29,13 +29,6 @@ class Abort(BaseException):
 
 # A service raises CancelledError if something that it waits for is canceled.
 FAILURES = (OSError, TimeoutError, StopAsyncIteration, asyncio.CancelledError, Group, Abort, GeneratorExit)
-
-
-async def recover_from_canceling_itself():
-    """A task group or a library's timeout may do this, and leave the task marked as canceled."""
-    asyncio.current_task().cancel()
-    with contextlib.suppress(asyncio.CancelledError):
-        await asyncio.sleep(0)
 
 
 class World:

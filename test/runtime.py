@@ -3,7 +3,6 @@
 import asyncio
 import faulthandler
 import gc
-import itertools
 import unittest
 import weakref
 
@@ -115,25 +114,6 @@ class Runtime(unittest.IsolatedAsyncioTestCase):
         gc.collect()
         self.assertIsNone(stopping())
 
-    async def test_a_change_never_outlives_a_handler_that_is_canceled(self):
-        started = asyncio.Event()
-
-        async def add(id):
-            started.set()
-            try:
-                await asyncio.Event().wait()
-            finally:
-                await asyncio.sleep(0.05)
-                self.log.append("add stopped")
-
-        services = {**self.services(PRODUCT), "add": add}
-        handler = asyncio.create_task(emitted.handle_page(services, {"id": 7}))
-        await started.wait()
-        handler.cancel()
-        with self.assertRaises(asyncio.CancelledError):
-            await handler
-        self.assertIn("add stopped", self.log)
-
     async def test_a_failure_has_its_line_and_its_cause(self):
         error = OSError("down")
         with self.assertRaisesRegex(emitted.CallFailed, "^product failed on line 9$") as caught:
@@ -184,33 +164,6 @@ class Runtime(unittest.IsolatedAsyncioTestCase):
             await emitted.handle_page(self.services(PRODUCT), {"id": "7"})
         await settle()
         self.assertEqual(self.log, [])
-
-    async def test_a_caller_that_gives_up_stops_the_changes_to_come(self):
-        services = self.services({**PRODUCT, "sale": True})
-        with self.assertRaises(asyncio.TimeoutError):
-            await asyncio.wait_for(emitted.handle_page(services, {"id": 7}), 0.2)
-        await settle()
-        self.assertEqual(self.log, ["slow canceled"])
-
-    async def test_a_handler_that_is_canceled_at_any_moment_ends_as_canceled(self):
-        async def add(id):
-            self.log.append("add started")
-            await asyncio.sleep(0)
-
-        for turns in itertools.count():
-            services = {**self.services(PRODUCT), "add": add}
-            handler = asyncio.create_task(emitted.handle_page(services, {"id": 7}))
-            for _ in range(turns):
-                await asyncio.sleep(0)
-            if not handler.cancel():
-                break
-            changes = self.log.count("add started")
-            with self.assertRaises(asyncio.CancelledError):
-                await handler
-            await settle()
-            self.assertEqual(self.log.count("add started"), changes)
-        self.assertEqual(handler.result(), PRODUCT)
-        await settle()
 
     async def test_pages_that_run_at_once_share_nothing(self):
         services = self.services(PRODUCT)
