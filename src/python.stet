@@ -43,6 +43,7 @@ fn emit_handler(services: [Service], handler: Handler) -> Text {
   plan = Plan(services, handler)
   var writer = Writer { services, plan }
   writer.write_graph()
+  writer.write_overs()
   writer.write_starts()
   writer.write_waits()
 
@@ -203,11 +204,32 @@ fn Writer.write_call(edit self, index: Size) -> Code {
   name = @call_name(index)
   arguments = @list(step.arguments)
   fallback = if step.fallback is some(written) { ", otherwise={python_of(written)}" } else { "" }
-  change = if step.is_change() { ", is_change=True" } else { "" }
+  kind = if step.is_change() { "Change" } else { "Read" }
   @lines.push(
-    "{name} = page.call({json.quote(service.name)}, lambda: {arguments}, {reply}{fallback}{change})"
+    "{name} = {kind}(page, {json.quote(service.name)}, lambda: {arguments}, {reply}{fallback})"
   )
   Code.of_cell(name)
+}
+
+// Names the cell that's known once a change has succeeded, or is known to be skipped.
+fn Writer.over_name(self, change: Size) -> Text {
+  name = @call_name(change)
+  if @is_always(@plan.steps[change].guard) { name } else { "{name}_over" }
+}
+
+// All the reads that follow a change share one cell for it, since in a loop each may follow every
+// earlier round.
+fn Writer.write_overs(edit self) {
+  var followed = Set<Size>()
+  for start in @plan.starts {
+    if start is :read(read) { followed.extend(read.after) }
+  }
+
+  for change in followed {
+    guard = @plan.steps[change].guard
+    if @is_always(guard) { continue }
+    @lines.push("{@over_name(change)} = over({@call_name(change)}, {@cell(guard)})")
+  }
 }
 
 fn Writer.write_starts(edit self) {
@@ -221,12 +243,7 @@ fn Writer.write_starts(edit self) {
 
 fn Writer.start_options(self, index: Size, read: Read) -> List<Text> {
   var after = @needs(@plan.steps[index].arguments), options = List<Text>()
-  for earlier in read.after {
-    guard = @plan.steps[earlier].guard
-    change = @call_name(earlier)
-    after.push(if @is_always(guard) { change } else { "over({change}, {@cell(guard)})" })
-  }
-
+  for change in read.after { after.push(@over_name(change)) }
   if not after.is_empty() { options.push("after=[{after.join(", ")}]") }
   if not @is_always(read.released) { options.push("only_if={@cell(read.released)}") }
   is_guess = not @is_always(read.wanted) and not @plan.steps[index].is_never_guessed

@@ -12,17 +12,18 @@ test "a handler is a graph, then starts, then waits" {
         services = look_up(services, ["quick", "yes", "reserve", "slow", "count"])
         async with Page(services) as page:
             # The graph. Nothing starts yet.
-            quick_1 = page.call("quick", lambda: [1], int)
-            yes_2 = page.call("yes", lambda: [], bool)
-            reserve_3 = page.call("reserve", lambda: [(quick_1.value // 2)], int, is_change=True)
-            slow_4 = page.call("slow", lambda: [quick_1.value], int)
-            count_6 = page.call("count", lambda: [quick_1.value], int)
+            quick_1 = Read(page, "quick", lambda: [1], int)
+            yes_2 = Read(page, "yes", lambda: [], bool)
+            reserve_3 = Change(page, "reserve", lambda: [(quick_1.value // 2)], int)
+            slow_4 = Read(page, "slow", lambda: [quick_1.value], int)
+            count_6 = Read(page, "count", lambda: [quick_1.value], int)
+            reserve_3_over = over(reserve_3, yes_2)
 
             # Each read starts as soon as it can.
             quick_1.start()
             yes_2.start()
             slow_4.start(after=[quick_1], guess=yes_2)
-            count_6.start(after=[quick_1, over(reserve_3, yes_2)])
+            count_6.start(after=[quick_1, reserve_3_over])
 
             # Waits are in source order, and a change starts when its turn comes.
             await quick_1.wait(line=1)
@@ -41,7 +42,7 @@ test "a handler is a graph, then starts, then waits" {
 test "a call has its service's fallback" {
   program = helpers.program_of("return extra(1)")
   expect emit_handler(program.services, program.handlers[0])
-    .contains(`extra_1 = page.call("extra", lambda: [1], int, otherwise=-1)`)
+    .contains(`extra_1 = Read(page, "extra", lambda: [1], int, otherwise=-1)`)
 }
 
 test "a checkout's code grows with its rounds, and not with each pair of them" {

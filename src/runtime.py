@@ -134,99 +134,147 @@ def item(items, position):
 
 
 def over(change, guard):
-    """Becomes known when the change has succeeded, or is known to be skipped. All the reads that
-    wait for it share one cell, since in a loop each may wait for every earlier round."""
-    if change._over is None:
-        change._over = Cell([change, guard], lambda: None if guard.value is False else change.value)
-    return change._over
+    """Becomes known when the change has succeeded, or is known to be skipped."""
+    return Cell([change, guard], lambda: None if guard.value is False else change.value)
+
+
+# How a call stands. It's pending until its service has replied or raised an error, or its page has
+# canceled it. A canceled call can't fail any more, though it may still reply.
+PENDING, SUCCEEDED, FAILED, CANCELED = "pending", "succeeded", "failed", "canceled"
 
 
 class Call(Cell):
-    """One call of a service. Its value is the reply. If the call fails, it's the fallback, or else
-    stays unknown."""
+    """One call of a service, whose value is the reply. Read and Change each add `start`, `wait` and
+    `_get_clearance`, which waits for the call's conditions and returns whether to make it.
 
-    def __init__(self, page, service, arguments, shape, fallback, is_change):
+    The call has a task of its own, but that doesn't show how it stands, since a service may cancel
+    the task that it runs in."""
+
+    def __init__(self, page, service, arguments, shape):
         super().__init__([], lambda: UNKNOWN)
         self._page = page
         self._service = service
         self._arguments = arguments
         self._shape = shape
-        self._fallback = fallback
-        self._is_change = is_change
-        self._is_canceled = False
-        self._error = None
-        self._over = None
+        self._state = PENDING
+        self._error = None  # What the service raised, if the call has failed.
+        self._task = None  # It has none until it's started.
 
-    def start(self, after=(), only_if=None, guess=None):
-        """Makes the call once all of `after` are known and `only_if` is true, unless `guess` is
-        known to be false by then. If it turns out false later, the call is canceled.
-
-        A change is started in its turn, so it's refused if an earlier call has fallen back."""
-        self._page.raise_first_failure()
-        self._task = asyncio.create_task(self._run(after, only_if, guess))
+    def _start(self, *conditions):
+        self._task = asyncio.create_task(self._run(conditions))
         self._page.started.append(self)
 
-    async def wait(self, line, round=()):
-        await self._end()
-        if self._error is not None:
-            self._page.failures.append((CallFailed(self._service, line, round), self._error))
-            if self._fallback is None:
-                self._page.raise_first_failure()
-
-    async def _end(self):
-        """If the handler is canceled, it leaves a read at once, but cancels a change and waits for it."""
-        if not self._is_change and not self._task.done():
-            await asyncio.wait([self._task])
-
-        # A service may cancel its own task, so only a new cancel of the handler's means anything.
-        handler = asyncio.current_task()
-        earlier_cancels = handler.cancelling()
-        try:
-            await self._task
-        except asyncio.CancelledError:
-            was_made = self.value is not UNKNOWN or self._error is not None
-            if handler.cancelling() > earlier_cancels or not was_made:
-                raise
-
-    async def _run(self, after, only_if, guess):
-        for cell in after:
-            await cell.arrival()
-        if only_if is not None:
-            await only_if.arrival()
-        if any(cell is not None and cell.value is False for cell in (only_if, guess)):
+    async def _run(self, conditions):
+        if not await self._get_clearance(*conditions):
             return
-        if guess is not None:
-            derive([guess], lambda: self._cancel_unless(guess.value))
 
+        # This has to be in the task's outermost coroutine, which is where Python throws a GeneratorExit.
         arguments = self._arguments()
         try:
             reply = conform(await self._page.services[self._service](*arguments), self._shape)
         except (KeyboardInterrupt, SystemExit):
             raise
-        except asyncio.CancelledError as error:
-            self._fail(error)
-            raise  # It's for `_end` to say whether this ends the handler too.
         except BaseException as error:
-            self._fail(error)
+            if self._state is PENDING:
+                self._fail(error)
+            if isinstance(error, asyncio.CancelledError):
+                raise  # It's for `wait` to say whether this ends the handler too.
         else:
+            self._state = SUCCEEDED
             self._learn(reply)
 
     def _fail(self, error):
+        self._state = FAILED
         self._error = error
-        # A read that raises an error as it stops was canceled, and hasn't failed.
-        if self._fallback is not None and not self._is_canceled:
-            self._learn(self._fallback)
+
+    def _record_failure(self, line, round):
+        self._page.failures.append((CallFailed(self._service, line, round), self._error))
+
+    def cancel(self):
+        """Cancels the call just once, since a second time would cut short its cleaning up."""
+        if self._state is PENDING and self._task.cancel():
+            self._state = CANCELED
+            keep_until_done(self._task)
+
+
+class Read(Call):
+    """A call that changes nothing, so it's started ahead of its turn. If it fails, its value is the
+    fallback, or else stays unknown."""
+
+    def __init__(self, page, service, arguments, shape, otherwise=None):
+        super().__init__(page, service, arguments, shape)
+        self._fallback = otherwise
+
+    def start(self, after=(), only_if=None, guess=None):
+        """Makes the call once all of `after` are known and `only_if` is true, unless `guess` is
+        known to be false by then. If it turns out false later, the call is canceled."""
+        self._start(after, only_if, guess)
+
+    async def _get_clearance(self, after, only_if, guess):
+        for cell in after:
+            await cell.arrival()
+        if only_if is not None:
+            await only_if.arrival()
+            if only_if.value is False:
+                return False
+        if guess is not None:
+            if guess.value is False:
+                return False
+            derive([guess], lambda: self._cancel_unless(guess.value))
+        return True
 
     def _cancel_unless(self, is_wanted):
         # This takes a turn of the loop, so that a reply that arrives at the same moment still counts.
         if not is_wanted:
             asyncio.get_running_loop().call_soon(self.cancel)
 
-    def cancel(self):
-        """Cancels the call just once, since a second time would cut short its cleaning up."""
-        if not self._is_canceled and self._task.cancel():
-            self._is_canceled = True
-            keep_until_done(self._task)
+    def _fail(self, error):
+        super()._fail(error)
+        if self._fallback is not None:
+            self._learn(self._fallback)
+
+    async def wait(self, line, round=()):
+        """If the handler is canceled, it leaves at once, and doesn't wait for the read to stop."""
+        if not self._task.done():
+            await asyncio.wait([self._task])
+        try:
+            self._task.result()
+        except asyncio.CancelledError:
+            if self._state is PENDING:  # Its task was canceled before it called the service.
+                raise
+
+        if self._state is FAILED:
+            self._record_failure(line, round)
+            if self._fallback is None:
+                self._page.raise_first_failure()
+
+
+class Change(Call):
+    """A call that changes something, so it's started only in its turn, and waited for at once."""
+
+    def start(self):
+        """Makes the call, unless an earlier one has failed. The handler only gets this far if that
+        one had a fallback, and it's reported now."""
+        self._page.raise_first_failure()
+        self._start()
+
+    async def _get_clearance(self):
+        return True  # Its turn has come, so there's nothing left to wait for.
+
+    async def wait(self, line, round=()):
+        """If the handler is canceled, that's passed on to the change, and it waits for it to stop."""
+        handler = asyncio.current_task()
+        earlier_cancels = handler.cancelling()
+        try:
+            await self._task
+        except asyncio.CancelledError:
+            # It ends the handler only if that was canceled meanwhile, or the service was never called.
+            if handler.cancelling() > earlier_cancels or self._state is PENDING:
+                raise
+
+        if self._state is FAILED:
+            self._record_failure(line, round)
+            self._page.raise_first_failure()
 
 
 def keep_until_done(task):
@@ -245,9 +293,6 @@ class Page:
         self.services = services
         self.started = []
         self.failures = []  # Those that the handler has got to, each with its cause.
-
-    def call(self, service, arguments, shape, otherwise=None, is_change=False):
-        return Call(self, service, arguments, shape, otherwise, is_change)
 
     def raise_first_failure(self):
         if self.failures:

@@ -42,6 +42,17 @@ class Failures(unittest.TestCase):
                     asyncio.run(handle(name, lose_a_shared_fetch))
                 self.assertIsInstance(caught.exception.__cause__, asyncio.CancelledError)
 
+    def test_a_generator_exit_from_something_that_a_service_awaits_is_a_failure(self):
+        async def service(_id):
+            fetch = asyncio.get_running_loop().create_future()
+            asyncio.get_running_loop().call_soon(fetch.set_exception, GeneratorExit())
+            await fetch
+
+        self.assertEqual(asyncio.run(handle("ad", service)), 0)
+        for name in ("price", "buy"):
+            with self.subTest(name), self.assertRaises(emitted.CallFailed):
+                asyncio.run(handle(name, service))
+
     def test_a_service_can_still_end_the_program(self):
         for error in (KeyboardInterrupt, SystemExit):
             async def service(_id):

@@ -101,7 +101,7 @@ class Fallbacks(unittest.TestCase):
 
         async def cancel_read():
             async with emitted.Page({"score": score}) as page:
-                call = page.call("score", lambda: [], int, otherwise=0)
+                call = emitted.Read(page, "score", lambda: [], int, otherwise=0)
                 call.start()
                 await clock.sleep(5)
             await clock.sleep(100)
