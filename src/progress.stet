@@ -1,7 +1,8 @@
 // How far a run of a plan has got, and what that allows next. These are the rules of SPEC.md.
 import ./flow { Truths }
+import ./guessing { has_later_change, is_used_before }
 import ./knowledge { Assumptions, Knowledge }
-import ./plan { Plan, has_later_change, is_used_before }
+import ./plan { Plan }
 import ./steps { Step, changes_what_it_touches }
 import ./value { Value }
 
