@@ -131,8 +131,9 @@ pub fn Flow.invert(edit self, id: NodeId) -> NodeId { @add(:unary(:invert, id)) 
 pub fn Flow.both(edit self, a: NodeId, b: NodeId) -> NodeId { @add(:binary(:both, a, b)) }
 pub fn Flow.either(edit self, a: NodeId, b: NodeId) -> NodeId { @add(:binary(:either, a, b)) }
 
-// Like `either`, but it isn't known to be true until one side is, even if they're opposites.
-pub fn Flow.one_of(edit self, a: NodeId, b: NodeId) -> NodeId {
+// `either` is true from the start if its sides are opposites. This isn't known to be true until one
+// side is.
+pub fn Flow.either_once_one_holds(edit self, a: NodeId, b: NodeId) -> NodeId {
   if @are_opposite(a, b) { @add_as_written(:binary(:either, a, b)) } else { @either(a, b) }
 }
 

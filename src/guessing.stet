@@ -31,6 +31,8 @@ pub spec fn has_later_change(all: [Step], index: Int, end: Int) -> Bool {
   }
 }
 
+// Returns a node that's true if it's safe to start the read.
+//
 // A later change waits for this read only if the read's step is reached. If it were started on a
 // wrong guess, the change would have to overlap it, or wait for a reply that nobody needs. So for
 // each later change to its things, the read waits to learn that the change is off, or that the
@@ -116,14 +118,15 @@ fn safety_from(edit flow: Flow, all: [Step], hazards: Hazards) -> NodeId {
     }
 
     is_off = all_off(edit flow, all, changes)
-    is_averted = any_of(edit flow, is_off, hazard.ways)
+    is_averted = either_of_many(edit flow, is_off, hazard.ways)
     is_safe = flow.both(is_safe, is_averted)
   }
 
   is_safe
 }
 
-fn any_of(edit flow: Flow, first: NodeId, others: [NodeId]) -> NodeId {
+// This is `Flow.either` over and over, so it may be known to be true before any of them is.
+fn either_of_many(edit flow: Flow, first: NodeId, others: [NodeId]) -> NodeId {
   claim flow.refines(old flow)
   claim every truths: Truths {
     if flow.allows(truths) {
@@ -136,8 +139,7 @@ fn any_of(edit flow: Flow, first: NodeId, others: [NodeId]) -> NodeId {
   found
 }
 
-// Returns a node that's true if none of the changes is reached. They're always split at the
-// roundest position, so that lists which are nearly the same share nearly all of their nodes.
+// Returns a node that's true if none of the changes is reached.
 fn all_off(edit flow: Flow, all: [Step], changes: [Size]) -> NodeId {
   proved require every step in all { stands_for(flow, step.guard, step.path) }
   claim flow.refines(old flow)
@@ -147,11 +149,21 @@ fn all_off(edit flow: Flow, all: [Step], changes: [Size]) -> NodeId {
 
   if changes is [only] { return flow.invert(all[only].guard) }
 
-  middle =
-    changes[1..].find_max_by(change => change.trailing_zeros()) else panic("a hazard has a step")
-  first = all_off(edit flow, all, changes[..middle + 1])
-  second = all_off(edit flow, all, changes[middle + 1..])
+  split = aligned_split(changes)
+  first = all_off(edit flow, all, changes[..split])
+  second = all_off(edit flow, all, changes[split..])
   flow.both(first, second)
+}
+
+// Returns where to split two or more steps: before the one whose number is a multiple of the
+// highest power of two. In a loop, each round's read has nearly the same later changes as the round
+// before, such as steps 3 to 15 and then 5 to 15. Splitting both before step 8 lets them share the
+// node for 8 to 15, and so on down. Halving them would give each read a whole tree of its own.
+fn aligned_split(changes: [Size]) -> Size {
+  claim 0 < result < changes.size
+
+  at = changes[1..].find_max_by(change => change.trailing_zeros()) else panic("it has two steps")
+  at + 1
 }
 
 // Returns a node for each of the read's users, which is true if it's reached. They leave out the
@@ -182,7 +194,8 @@ spec fn are_all_met(conditions: Set<Condition>, truths: Truths) -> Bool {
   every condition in conditions { is_met(condition, truths) }
 }
 
-// Returns what else has to hold to reach the user, in a run that reaches the change.
+// Returns what else has to hold to reach the user, in a run that reaches the change. `given` has
+// what the change's path implies by itself.
 fn further_conditions(
   flow: Flow,
   user: Step,
@@ -198,11 +211,37 @@ fn further_conditions(
   further = user.path.filter(condition => not given.has(condition))
   if not further.any(condition => user.rounds_passed.has(condition)) { return further }
 
-  // The loop is in a branch that the change isn't in. But a run that takes that branch still has to
-  // get past the rounds to reach the change.
+  passed = rounds_passed_by_both(flow, user, change)
+  further.filter(condition => not passed.has(condition))
+}
+
+// An earlier round's `return` should hold back no read. A step's path has two kinds of condition:
+// `rounds_passed`, each of which says that an earlier round didn't return, and its branches, which
+// are the rest. This returns those of the first kind that the change needs too, in a run that takes
+// the user's branches. The change's path doesn't show them if the loop is inside a branch:
+//
+//     if checks { for id in first 2 of ids { if count(id) < 1 { return 409 } } }
+//     reserve(1)
+//
+// The second `count` needs "round 1 didn't return", and `reserve` only "not checks, or no round
+// returned". But `checks` is one of the read's branches, and then the first follows from the
+// second. So the read waits to learn its branches, and not for round 1's reply.
+fn rounds_passed_by_both(flow: Flow, user: Step, change: Step) -> Set<Condition> {
+  claim user.rounds_passed.has_all(result)
+  claim every truths: Truths {
+    if flow.allows(truths) and is_reached(change, truths) and takes_branches(user, truths) {
+      are_all_met(result, truths)
+    }
+  }
+
   branches = Set.of(user.path.filter(condition => not user.rounds_passed.has(condition)))
-  implied = implied_by(flow, change.path, branches)
-  further.filter(condition => branches.has(condition) or not implied.has(condition))
+  user.rounds_passed.intersection(implied_by(flow, change.path, supposed: branches))
+}
+
+spec fn takes_branches(step: Step, truths: Truths) -> Bool {
+  every condition in step.path {
+    step.rounds_passed.has(condition) or is_met(condition, truths)
+  }
 }
 
 // Returns the conditions and their parts, such as both sides of an `and` that's true, or one side

@@ -18,7 +18,7 @@ type Lowering {
   steps: List<Step> = [],
   exits: List<Exit> = [],
   round: Round = [],
-  round_ends: Set<Condition> = Set(),  // Each says that some round didn't return.
+  rounds_passed: Set<Condition> = Set(),  // Each says that some round so far didn't return.
 }
   claim every step in @steps { stands_for(@flow, step.guard, step.path) }
   claim every step in @steps { is_as_declared(step, @services) }
@@ -101,7 +101,7 @@ fn Lowering.write_out(edit self, repeated: Loop, take place: Place) -> Place {
 
     skipped = @narrow(place, has_item, false)
     next = if after_round is some(end) { @join(place, has_item, end, skipped) } else { skipped }
-    @round_ends.extend(next.path[place.path.size..])
+    @rounds_passed.extend(next.path[place.path.size..])
     place = next
   }
 
@@ -176,7 +176,7 @@ fn Lowering.call(edit self, call: Call, place: Place) -> NodeId {
     is_never_guessed: service.is_never_guessed,
     fallback: service.fallback,
     path: place.path,
-    rounds_passed: Set.of(place.path.filter(condition => @round_ends.has(condition))),
+    rounds_passed: Set.of(place.path.filter(condition => @rounds_passed.has(condition))),
     guard: conjunction(edit @flow, place.path),
     maker: @steps.size,
   }

@@ -122,7 +122,7 @@ fn demand_for(edit flow: Flow, all: [Step], index: Size) -> NodeId {
     // `if`.
     guard = all[user].guard
     wanted = if all[index].is_never_guessed {
-      flow.one_of(wanted, guard)
+      flow.either_once_one_holds(wanted, guard)
     } else {
       flow.either(wanted, guard)
     }
