@@ -3,9 +3,9 @@ import ./checker
 import ./helpers
 import ./needs
 import ./plan_report
-import ./random_source
+import ./random_source { Features }
 import ./sequential
-import ./syntax { Service, Site }
+import ./syntax { Handler, Service, Site }
 
 fn run_of(body: Str, failing: [Str] = []) -> Text {
   program = helpers.program_of(body)
@@ -216,21 +216,90 @@ test "a round may loop over what the earlier ones have gathered" {
   ) == "pair()@0 quick(30)@15 => [5, 6] @25"
 }
 
-test "random handlers keep every rule, whatever fails and whatever is slow" {
-  set_time_limit(120s)
-  for handler_seed in 0..8000 {
-    source = random_source.of_any_kind(handler_seed)
+// One concurrent run of a random handler. `made_up` is the world as it was before the run.
+type Trial {
+  source: Str,
+  seed: Int,
+  handler: read Handler,
+  plan: read Plan,
+  made_up: World,
+  run: Run,
+}
+
+// Runs each of 8,000 handlers on this many seeds, with and without uneven delays and failures.
+fn for_each_trial(seeds: Int, judge: fn(Trial)) {
+  for source in random_source.of_every_kind() {
     program = checker.read_program(source)
     handler = program.handlers[0]
     plan = Plan(program.services, handler)
-    for seed in 0..12 {
+    for seed in 0..seeds {
       scenario = world.Scenario { seed, jitter: seed % 2 * 100, failure_rate: seed % 3 * 10 }
       made_up = World(program.services, handler, scenario)
-      written = sequential.simulate(handler, made_up)
-      breach = audit.find_breach(program.services, written, simulate(plan, made_up))
-      expect breach.map(found => "{found.name} with seed {seed} in\n{source}") is none
+      judge(Trial { source, seed, handler, plan, run: simulate(plan, made_up), made_up })
     }
   }
+}
+
+fn Trial.describe(self, fault: Str) -> Text { "{fault} with seed {@seed} in\n{@source}" }
+
+// Returns the exchange that was made for each call in the source, in each round.
+fn Trial.exchanges_by_site(self) -> Map<Site, Exchange> {
+  Map.of_pairs(@plan.steps.filter_map(step => {
+    (step.site, try @run.exchanges.first_where(call => call.site == @plan.steps[step.maker].site))
+  }))
+}
+
+fn Trial.deadlines(self, made: Map<Site, Exchange>) -> needs.Deadlines {
+  needs.deadlines(@made_up.services, @handler, @made_up.inputs(), made)
+}
+
+test "random handlers keep every rule, whatever fails and whatever is slow" {
+  set_time_limit(120s)
+  for_each_trial(12, trial => {
+    written = sequential.simulate(trial.handler, trial.made_up)
+    breach = audit.find_breach(trial.made_up.services, written, trial.run)
+    expect breach.map(found => trial.describe(found.name)) is none
+  })
+}
+
+test "with branches, no call waits for something that it doesn't need" {
+  set_time_limit(120s)
+  var checked = 0, just_in_time = 0
+  for_each_trial(6, trial => {
+    made = trial.exchanges_by_site()
+    due = trial.deadlines(made)
+    if trial.run.elapsed_ms > due.end_ms { panic("{trial.describe("a late end")}") }
+
+    // The audit sees to it that a call which isn't made wasn't needed.
+    for at, call in made {
+      due_ms = due.starts_ms.get(at) else continue
+      if call.start_ms > due_ms { panic("{trial.describe("a late call at {at}")}") }
+      checked += 1
+      if call.start_ms == due_ms { just_in_time += 1 }
+    }
+  })
+
+  // The deadlines aren't so loose that a slow plan would meet them.
+  expect checked > 100_000 and just_in_time * 100 >= checked * 95
+}
+
+test "no call runs on once all its lines are known to be skipped, or its handler has ended" {
+  set_time_limit(120s)
+  var canceled = 0, just_in_time = 0
+  for_each_trial(3, trial => {
+    run = trial.run
+    due = trial.deadlines(trial.exchanges_by_site())
+    for call in run.exchanges {
+      stop_ms = min(due.stops_ms[call.site], run.elapsed_ms)
+      if call.end_ms > stop_ms { panic("{trial.describe("a late stop")}") }
+      if call.ending is not :canceled or call.end_ms == run.elapsed_ms { continue }
+      canceled += 1
+      if call.end_ms == stop_ms { just_in_time += 1 }
+    }
+  })
+
+  // The audit sees to it that a call which is canceled wasn't needed.
+  expect canceled > 1000 and just_in_time * 100 >= canceled * 95
 }
 
 // A made-up reply is the same whether or not other calls fail, so a run without failures shows
@@ -239,7 +308,7 @@ test "a service that's never guessed isn't called for a branch that isn't taken,
   set_time_limit(120s)
   var checked = 0
   for seed in 0..4000 {
-    source = random_source.source(seed, marks_some: true, has_loops: seed >= 3000)
+    source = random_source.source(seed, Features { never_guessed: true, loops: seed >= 3000 })
     program = checker.read_program(source)
     handler = program.handlers[0]
     (calm, stormy) =
@@ -268,9 +337,10 @@ test "fallbacks can turn a failure into a page, but alter no change, other outco
   set_time_limit(120s)
   var saved = 0, stopped = 0
   for handler_seed in 0..1500 {
-    plain = random_source.source(handler_seed, handler_seed % 3 == 0, handler_seed % 2 == 0)
-    before = checker.read_program(plain)
-    after = checker.read_program(random_source.with_fallbacks(plain, handler_seed))
+    features = Features.mixed(handler_seed)
+    before = checker.read_program(random_source.source(handler_seed, features))
+    source = random_source.source(handler_seed, Features { ..features, fallbacks: true })
+    after = checker.read_program(source)
     (old_handler, handler) = (before.handlers[0], after.handlers[0])
     if handler_seed < 100 {
       expect plan_report.report(after.services, handler)
@@ -301,71 +371,6 @@ test "fallbacks can turn a failure into a page, but alter no change, other outco
   }
 
   expect saved > 300 and stopped > 300
-}
-
-// Returns the exchange that was made for each call in the source, in each round.
-fn exchanges_by_site(plan: Plan, run: Run) -> Map<Site, Exchange> {
-  Map.of_pairs(plan.steps.filter_map(step => {
-    (step.site, try run.exchanges.first_where(call => call.site == plan.steps[step.maker].site))
-  }))
-}
-
-test "with branches, no call waits for something that it doesn't need" {
-  set_time_limit(120s)
-  var checked = 0, just_in_time = 0
-  for handler_seed in 0..8000 {
-    source = random_source.of_any_kind(handler_seed)
-    program = checker.read_program(source)
-    handler = program.handlers[0]
-    plan = Plan(program.services, handler)
-    for seed in 0..6 {
-      scenario = world.Scenario { seed, jitter: seed % 2 * 100, failure_rate: seed % 3 * 10 }
-      made_up = World(program.services, handler, scenario)
-      run = simulate(plan, made_up)
-      made = exchanges_by_site(plan, run)
-      due = needs.deadlines(program.services, handler, made_up.inputs(), made)
-      if run.elapsed_ms > due.end_ms { panic("a late end with seed {seed} in\n{source}") }
-
-      // The audit sees to it that a call which isn't made wasn't needed.
-      for at, call in made {
-        due_ms = due.starts_ms.get(at) else continue
-        if call.start_ms > due_ms { panic("a late call at {at} with seed {seed} in\n{source}") }
-        checked += 1
-        if call.start_ms == due_ms { just_in_time += 1 }
-      }
-    }
-  }
-
-  // The deadlines aren't so loose that a slow plan would meet them.
-  expect checked > 100_000 and just_in_time * 100 >= checked * 95
-}
-
-test "no call runs on once all its lines are known to be skipped, or its handler has ended" {
-  set_time_limit(120s)
-  var canceled = 0, just_in_time = 0
-  for handler_seed in 0..8000 {
-    source = random_source.of_any_kind(handler_seed)
-    program = checker.read_program(source)
-    handler = program.handlers[0]
-    plan = Plan(program.services, handler)
-    for seed in 0..3 {
-      scenario = world.Scenario { seed, jitter: seed % 2 * 100, failure_rate: seed % 3 * 10 }
-      made_up = World(program.services, handler, scenario)
-      run = simulate(plan, made_up)
-      made = exchanges_by_site(plan, run)
-      due = needs.deadlines(program.services, handler, made_up.inputs(), made)
-      for call in run.exchanges {
-        stop_ms = min(due.stops_ms[call.site], run.elapsed_ms)
-        if call.end_ms > stop_ms { panic("a late stop with seed {seed} in\n{source}") }
-        if call.ending is not :canceled or call.end_ms == run.elapsed_ms { continue }
-        canceled += 1
-        if call.end_ms == stop_ms { just_in_time += 1 }
-      }
-    }
-  }
-
-  // The audit sees to it that a call which is canceled wasn't needed.
-  expect canceled > 1000 and just_in_time * 100 >= canceled * 95
 }
 
 table Modeled | delay_ms: Int | is_change: Bool | is_about_stock: Bool {

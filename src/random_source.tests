@@ -5,10 +5,56 @@ import random
 // `items` has the names of the loops that are open, whose items are ints.
 type Writer { rng: random.Rng, has_loops: Bool, items: List<Text> = [] }
 
+// What a handler may have, beyond calls and branches.
+pub data Features {
+  never_guessed: Bool = false,  // About half of the services are never guessed.
+  loops: Bool = false,
+  fallbacks: Bool = false,  // About three quarters of the reads have one. Nothing else differs.
+}
+
+// Returns the features for one of many seeds, so that every mix of the first two comes up.
+pub fn Features.mixed(seed: Int) -> Features {
+  Features { never_guessed: seed % 3 == 0, loops: seed % 2 == 0 }
+}
+
+// The kinds of handler, in the order that `of_every_kind` gives them.
+table Kind           | count: Int {
+  plain              | 4000
+  with_never_guessed | 1000
+  with_loops         | 1500
+  with_fallbacks     | 1500
+}
+
+fn Kind.features(self, seed: Int) -> Features {
+  match self {
+    :plain => Features {}
+    :with_never_guessed => Features { never_guessed: true }
+    :with_loops => Features { ..Features.mixed(seed), loops: true }
+    :with_fallbacks => Features { ..Features.mixed(seed), fallbacks: true }
+  }
+}
+
+// Returns 8,000 handlers. Each one's seed is its position.
+pub fn of_every_kind() -> List<Text> {
+  var sources = List<Text>()
+  for kind in Kind.all {
+    for seed in sources.size..sources.size + kind.count {
+      sources.push(source(seed, kind.features(seed)))
+    }
+  }
+
+  sources
+}
+
 // The handler has the variables a and b, which are ints, the bool c and the record r. It never uses
-// `unused`, which may have any type. With `marks_some`, about half of the services are never
-// guessed. With `has_loops`, it also has the list l.
-pub fn source(seed: Int, marks_some: Bool = false, has_loops: Bool = false) -> Text {
+// `unused`, which may have any type. If it may have loops, it also has the list l.
+pub fn source(seed: Int, features: Features = Features {}) -> Text {
+  plain = without_fallbacks(seed, features)
+  if features.fallbacks { with_fallbacks(plain, seed) } else { plain }
+}
+
+fn without_fallbacks(seed: Int, features: Features) -> Text {
+  has_loops = features.loops
   var writer = Writer { rng: random.new(seed), has_loops }, text = "things x, y\n"
   for declaration in [
     "pure(n: int) -> int takes ?",
@@ -19,7 +65,7 @@ pub fn source(seed: Int, marks_some: Bool = false, has_loops: Bool = false) -> T
     "set_x(n: int) -> int takes ? changes x",
     "set_y(n: int) -> bool takes ? reads x changes y",
   ] {
-    mark = if marks_some and writer.rng.below(2) == 0 { " never guessed" } else { "" }
+    mark = if features.never_guessed and writer.rng.below(2) == 0 { " never guessed" } else { "" }
     text.add("service {declaration.replace("?", "{10 * writer.rng.below(8)}ms")}{mark}\n")
   }
 
@@ -33,8 +79,7 @@ pub fn source(seed: Int, marks_some: Bool = false, has_loops: Bool = false) -> T
     + "{writer.statements(if has_loops { 5 } else { 8 }, 3)}return \{ a, b, c, r{field} }\n}\n"
 }
 
-// Gives a fallback to about three quarters of a source's reads.
-pub fn with_fallbacks(plain: Str, seed: Int) -> Text {
+fn with_fallbacks(plain: Str, seed: Int) -> Text {
   var rng = random.new(seed)
   lines: List<Text> = plain.lines().map(line => {
     is_read = line.starts_with("service") and not line.contains("changes")
@@ -57,16 +102,6 @@ fn fallback_for(declaration: Str, edit rng: random.Rng) -> Text {
   }
 
   "\{ q: 2, p: {number} }"
-}
-
-// Returns the handler for a seed from 0 to 8,000. The later ones have more of the language.
-pub fn of_any_kind(seed: Int) -> Text {
-  if seed >= 6500 {
-    return with_fallbacks(source(seed, seed % 3 == 0, seed % 2 == 0), seed)
-  }
-
-  has_loops = seed >= 5000
-  source(seed, marks_some: if has_loops { seed % 3 == 0 } else { seed >= 4000 }, has_loops)
 }
 
 fn Writer.statements(edit self, most: Int, depth: Int) -> Text {

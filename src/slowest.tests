@@ -1,6 +1,6 @@
 import ./checker
 import ./helpers
-import ./random_source
+import ./random_source { Features }
 import ./sequential
 import ./syntax { Program }
 import ./value
@@ -175,8 +175,8 @@ test "checks that take no time leave the slowest chain as slow as it is without 
 test "the chain has no gaps, and no made-up run at typical delays is slower" {
   set_time_limit(120s)
   for handler_seed in 0..400 {
-    marks_some = 250 <= handler_seed < 340
-    source = random_source.source(handler_seed, marks_some, has_loops: handler_seed >= 320)
+    features = Features { never_guessed: 250 <= handler_seed < 340, loops: handler_seed >= 320 }
+    source = random_source.source(handler_seed, features)
     program = checker.read_program(source)
     handler = program.handlers[0]
     plan = Plan(program.services, handler)
