@@ -8,6 +8,17 @@ fn with_source(source: Str, scene: fn()) {
   scenarios.run(main, autostart: false, files: [("in", source)], scene)
 }
 
+// Puts JSON that's written over several lines on one, spaced as `trace --json` prints it.
+fn one_line(json: Str) -> Text {
+  var line = ""
+  for written in json.lines() {
+    if line.ends_with(",") { line.add(" ") }
+    line.add(written.trim())
+  }
+
+  line
+}
+
 test "check accepts a good file" with scenarios {
   with_source(marketplace, () => {
     expect run_command("check in") == CommandResult { stdout: "No mistakes in 3 handlers.\n" }
@@ -173,13 +184,17 @@ test "trace shows a failure, and the calls that it made needless" with scenarios
 
 test "trace can print JSON" with scenarios {
   with_source("service a(n: int) takes 5ms handler h(n: int) \{ a(n) return 1 }", () => {
-    call = `{"arguments": [7], "end_ms": 5, "reply": null, "service": "a", "start_ms": 0}`
-    run = `{"calls": [` + call + `], "elapsed_ms": 5, "page": 1}`
     expect run_command("trace in --json --set n=7").stdout
-      == `{"concurrent": `
-        + run
-        + `, "handler": "h", "inputs": {"n": 7}, "sequential": `
-        + "{run}}\n"
+      == one_line(`
+        {"concurrent": {"calls": [
+          {"arguments": [7], "end_ms": 5, "reply": null, "service": "a", "start_ms": 0}
+        ], "elapsed_ms": 5, "page": 1},
+        "handler": "h", "inputs": {"n": 7},
+        "sequential": {"calls": [
+          {"arguments": [7], "end_ms": 5, "reply": null, "service": "a", "start_ms": 0}
+        ], "elapsed_ms": 5, "page": 1}}
+        `)
+        + "\n"
   })
 }
 
@@ -229,34 +244,27 @@ const two_slots = """
   }
   """
 
-fn call_json(service: Str, start_ms: Int, end_ms: Int, reply: Str) -> Text {
-  "\{\"arguments\": [7], \"end_ms\": {end_ms}, \"reply\": {reply}, "
-    + "\"service\": \"{service}\", \"start_ms\": {start_ms}}"
-}
-
 test "a merged guess runs until its last line is skipped, and a reply at that moment counts"
     with scenarios {
   with_source(two_slots, () => {
-    fast = [
-      call_json("flags.top", 0, 10, "false"),
-      `{"arguments": [7], "canceled": true, "end_ms": 30, "service": "search.similar", "start_ms": 0}`,
-      call_json("ads.pick", 0, 10, "3"),
-      call_json("flags.bottom", 0, 30, "false"),
-      call_json("price.of", 0, 60, "900"),
-    ].join(", ")
-    written = [
-      call_json("flags.top", 0, 10, "false"),
-      call_json("flags.bottom", 10, 40, "false"),
-      call_json("price.of", 40, 100, "900"),
-    ].join(", ")
-    page = `"page": {"bottom": 0, "price": 900, "top": 0}`
-    flags = "--set flags.top=false --set flags.bottom=false"
-    expect run_command(
-      "trace in --json --set id=7 {flags} --set ads.pick=3 --set price.of=900"
-    ).stdout
-      == "\{\"concurrent\": \{\"calls\": [{fast}], \"elapsed_ms\": 60, {page}}, "
-        + `"handler": "page", "inputs": {"id": 7}, `
-        + "\"sequential\": \{\"calls\": [{written}], \"elapsed_ms\": 100, {page}}}\n"
+    settings = "--set flags.top=false --set flags.bottom=false --set ads.pick=3 --set price.of=900"
+    expect run_command("trace in --json --set id=7 {settings}").stdout
+      == one_line(`
+        {"concurrent": {"calls": [
+          {"arguments": [7], "end_ms": 10, "reply": false, "service": "flags.top", "start_ms": 0},
+          {"arguments": [7], "canceled": true, "end_ms": 30, "service": "search.similar", "start_ms": 0},
+          {"arguments": [7], "end_ms": 10, "reply": 3, "service": "ads.pick", "start_ms": 0},
+          {"arguments": [7], "end_ms": 30, "reply": false, "service": "flags.bottom", "start_ms": 0},
+          {"arguments": [7], "end_ms": 60, "reply": 900, "service": "price.of", "start_ms": 0}
+        ], "elapsed_ms": 60, "page": {"bottom": 0, "price": 900, "top": 0}},
+        "handler": "page", "inputs": {"id": 7},
+        "sequential": {"calls": [
+          {"arguments": [7], "end_ms": 10, "reply": false, "service": "flags.top", "start_ms": 0},
+          {"arguments": [7], "end_ms": 40, "reply": false, "service": "flags.bottom", "start_ms": 10},
+          {"arguments": [7], "end_ms": 100, "reply": 900, "service": "price.of", "start_ms": 40}
+        ], "elapsed_ms": 100, "page": {"bottom": 0, "price": 900, "top": 0}}}
+        `)
+        + "\n"
   })
 }
 
@@ -708,13 +716,19 @@ const collecting = """
 
 test "adding to a list leaves its earlier value as it was" with scenarios {
   with_source(collecting, () => {
-    first = `{"id": 1, "product": {"listed": true, "name": "kopi"}}`
-    third = `{"id": 3, "product": {"listed": true, "name": "kopi"}}`
-    page = "\"page\": \{\"before\": [{first}], \"found\": [{first}, {third}]}"
+    page = one_line(`
+      "page": {
+        "before": [{"id": 1, "product": {"listed": true, "name": "kopi"}}],
+        "found": [
+          {"id": 1, "product": {"listed": true, "name": "kopi"}},
+          {"id": 3, "product": {"listed": true, "name": "kopi"}}
+        ]
+      }
+      `)
     settings = "--set skip=2 --set catalog.product.name=kopi --set catalog.product.listed=true"
     traced = run_command("trace in --json {settings}").stdout
-    expect traced.contains("\"elapsed_ms\": 40, {page}")
-    expect traced.contains("\"elapsed_ms\": 120, {page}")
+    expect traced.contains(`"elapsed_ms": 40, ` + page)
+    expect traced.contains(`"elapsed_ms": 120, ` + page)
   })
 }
 
@@ -767,17 +781,21 @@ const basic_member = """
 
 test "a fallback settles a branch and feeds a read, and its call is failed in JSON" with scenarios {
   with_source(basic_member, () => {
-    profile = `{"arguments": [3], "end_ms": 30, "failed": true, "service": "members.profile", "start_ms": 0}`
-    voucher = `{"arguments": [3], "canceled": true, "end_ms": 30, "service": "vouchers.best", "start_ms": 0}`
-    fee =
-      `{"arguments": [-1], "end_ms": 50, "reply": 9000, "service": "shipping.fee", "start_ms": 30}`
-    end = `"elapsed_ms": 50, "page": {"discount": 0, "fee": 9000}`
-    result =
-      run_command("trace in --json --set id=3 --set shipping.fee=9000 --fail members.profile")
-    expect result.stdout
-      == "\{\"concurrent\": \{\"calls\": [{profile}, {voucher}, {fee}], {end}}, "
-        + `"handler": "page", "inputs": {"id": 3}, `
-        + "\"sequential\": \{\"calls\": [{profile}, {fee}], {end}}}\n"
+    settings = "--set id=3 --set shipping.fee=9000 --fail members.profile"
+    expect run_command("trace in --json {settings}").stdout
+      == one_line(`
+        {"concurrent": {"calls": [
+          {"arguments": [3], "end_ms": 30, "failed": true, "service": "members.profile", "start_ms": 0},
+          {"arguments": [3], "canceled": true, "end_ms": 30, "service": "vouchers.best", "start_ms": 0},
+          {"arguments": [-1], "end_ms": 50, "reply": 9000, "service": "shipping.fee", "start_ms": 30}
+        ], "elapsed_ms": 50, "page": {"discount": 0, "fee": 9000}},
+        "handler": "page", "inputs": {"id": 3},
+        "sequential": {"calls": [
+          {"arguments": [3], "end_ms": 30, "failed": true, "service": "members.profile", "start_ms": 0},
+          {"arguments": [-1], "end_ms": 50, "reply": 9000, "service": "shipping.fee", "start_ms": 30}
+        ], "elapsed_ms": 50, "page": {"discount": 0, "fee": 9000}}}
+        `)
+        + "\n"
   })
 }
 
