@@ -207,6 +207,33 @@ test "a size goes to every list at its path, whatever it holds" with scenarios {
   })
 }
 
+const sums = """
+  service price.of(id: int) -> int takes 30ms
+  handler other(id: int) \{ return id }
+  handler sums(id: int) \{
+    n = price.of(id)
+    return [n / 2, n % 2, n * 9223372036854775807, 1 + 2 * -n]
+  }
+  """
+
+test "numbers have any size, and division rounds down" with scenarios {
+  with_source(sums, () => {
+    result = run_command("trace in --handler sums --set id=1 --set price.of=-7")
+    expect result.stdout == """
+      sums(id: 1)
+
+      Sequential: 30 ms
+        0  30  ##############################  price.of(1)
+
+      Concurrent: 30 ms
+        0  30  ##############################  price.of(1)
+
+      Both return [-4, 1, -64563604257983430649, 15]
+
+      """
+  })
+}
+
 test "compile prints a module, with every handler or the one that's asked for" with scenarios {
   with_source(marketplace, () => {
     expect run_command("compile in").stdout.count("async def handle_") == 3

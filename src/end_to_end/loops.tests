@@ -291,3 +291,47 @@ test "nested rounds are a list in JSON, and joined by dots in a plan" with scena
     expect run_command("plan in").stdout.contains("4     7  price.of[1.2]  40 ms")
   })
 }
+
+const optional_checks = """
+  things stock
+  service cart.first(member: int) -> int takes 15ms
+  service stock.count(id: int) -> int takes 20ms reads stock
+  service stock.hold(member: int) takes 35ms changes stock
+  handler buy(member: int, checks: bool) \{
+    id = cart.first(member)
+    if checks \{
+      for item in first 2 of [id, id + 1] \{
+        if stock.count(item) < 1 \{ return 409 }
+      }
+    }
+    stock.hold(member)
+    return 200
+  }
+  """
+
+test "a loop in a branch checks every item at once too, though a change follows the branch"
+    with scenarios {
+  with_source(optional_checks, () => {
+    result = run_command(
+      "trace in --set member=3 --set checks=true --set stock.count=2 --set cart.first=4"
+    )
+    expect result.stdout == """
+      buy(member: 3, checks: true)
+
+      Sequential: 90 ms
+         0  15  #####.........................  cart.first(3)
+        15  35  .....######...................  stock.count(4)
+        35  55  ...........#######............  stock.count(5)
+        55  90  ..................############  stock.hold(3)
+
+      Concurrent: 70 ms
+         0  15  #####.........................  cart.first(3)
+        15  35  .....######...................  stock.count(4)
+        15  35  .....######...................  stock.count(5)
+        35  70  ...........############.......  stock.hold(3)
+
+      Both return 200
+
+      """
+  })
+}
