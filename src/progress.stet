@@ -31,8 +31,9 @@ pub spec fn is_reached_and(progress: Progress, step: Step, state: CallState) -> 
   progress.knowledge.says(step.guard, true) and progress.states.get(step.maker) == state
 }
 
-// The handler is known to skip this step, or to reach it, and then its call has succeeded.
-pub spec fn is_over(progress: Progress, step: Step) -> Bool {
+// The handler is known to skip this step, or to reach it, and then its call has succeeded. A change
+// needs this of every earlier step, so that nothing is ever changed on the strength of a fallback.
+pub spec fn is_over_without_fallback(progress: Progress, step: Step) -> Bool {
   progress.knowledge.says(step.guard, false) or is_reached_and(progress, step, :succeeded)
 }
 
@@ -43,9 +44,11 @@ pub spec fn is_cleared(progress: Progress, index: Int) -> Bool {
   match progress.plan.starts[index] {
     :merged => false
     :change => progress.knowledge.says(step.guard, true)
-      and every earlier in 0..index { is_over(progress, all[earlier]) }
+      and every earlier in 0..index { is_over_without_fallback(progress, all[earlier]) }
     :read(read) => progress.knowledge.says(read.released, true) and every earlier in 0..index {
-      if changes_what_it_touches(all[earlier], step) { is_over(progress, all[earlier]) }
+      if changes_what_it_touches(all[earlier], step) {
+        is_over_without_fallback(progress, all[earlier])
+      }
     }
   }
 }
@@ -58,7 +61,7 @@ pub proof fn conflicting_calls_keep_their_order(progress: Progress, first: Size,
     or changes_what_it_touches(progress.plan.steps[second], progress.plan.steps[first])
   require progress.states[second] is not :not_started
   claim progress.states[first] is :not_started | :succeeded
-  claim is_over(progress, progress.plan.steps[first])
+  claim is_over_without_fallback(progress, progress.plan.steps[first])
 
   knowledge.never_contradicts_itself(progress.knowledge)
 }
@@ -77,20 +80,22 @@ pub proof fn no_reply_is_stale(progress: Progress, change: Size, read: Size) {
   knowledge.never_contradicts_itself(progress.knowledge)
 }
 
-fn Progress.is_past(self, step: Step) -> Bool {
-  claim result == is_over(self, step)
+fn Progress.is_over_without_fallback(self, step: Step) -> Bool {
+  claim result == is_over_without_fallback(self, step)
 
   is_reached = @knowledge.truth(step.guard) else return false
   not is_reached or @states[step.maker] is :succeeded
 }
 
-// The handler can go on from this step, though perhaps only with its fallback.
-pub spec fn is_behind(progress: Progress, step: Step) -> Bool {
-  is_over(progress, step) or (is_reached_and(progress, step, :failed) and step.fallback is not none)
+// The handler can go on from this step, though perhaps only with its fallback. That's enough for a
+// page, but not for a change.
+pub spec fn is_over_allowing_fallback(progress: Progress, step: Step) -> Bool {
+  is_over_without_fallback(progress, step)
+    or (is_reached_and(progress, step, :failed) and step.fallback is not none)
 }
 
-fn Progress.can_go_on_from(self, step: Step) -> Bool {
-  claim result == is_behind(self, step)
+fn Progress.is_over_allowing_fallback(self, step: Step) -> Bool {
+  claim result == is_over_allowing_fallback(self, step)
 
   is_reached = @knowledge.truth(step.guard) else return false
   state = @states[step.maker]
@@ -101,7 +106,7 @@ fn Progress.can_go_on_from(self, step: Step) -> Bool {
 spec fn has_stopped_at(progress: Progress, index: Int) -> Bool {
   all = progress.plan.steps
   step = all.get(index) else return false
-  (every earlier in 0..index { is_behind(progress, all[earlier]) })
+  (every earlier in 0..index { is_over_allowing_fallback(progress, all[earlier]) })
     and ((is_reached_and(progress, step, :failed) and step.fallback is none)
       or (is_reached_and(progress, step, :not_started) and not step.changes.is_empty()))
 }
@@ -121,7 +126,7 @@ pub fn Progress.turn(self) -> Turn {
     (result is :start_change(chosen) and chosen == index)
       == (not step.changes.is_empty()
         and is_reached_and(self, step, :not_started)
-        and every earlier in 0..index { is_over(self, @plan.steps[earlier]) })
+        and every earlier in 0..index { is_over_without_fallback(self, @plan.steps[earlier]) })
   }
 
   // A failure is reported exactly when its step is reached and no earlier one can fail any more. If
@@ -129,24 +134,27 @@ pub fn Progress.turn(self) -> Turn {
   claim every index, step in @plan.steps {
     (result is :report_failure(chosen) and chosen == index)
       == (is_reached_and(self, step, :failed)
-        and (every earlier in 0..index { is_over(self, @plan.steps[earlier]) })
+        and (every earlier in 0..index { is_over_without_fallback(self, @plan.steps[earlier]) })
         and (step.fallback is none
           or any later in index + 1..@plan.steps.size { has_stopped_at(self, later) }))
   }
 
   // No page goes out while a call that it reaches might still fail, or has failed with no fallback.
-  claim (result is :respond) == every step in @plan.steps { is_behind(self, step) }
+  claim (result is :respond) == every step in @plan.steps { is_over_allowing_fallback(self, step) }
 
-  // These two differ if the first has fallen back.
-  first = @plan.steps.find_where(step => not @is_past(step)) else return :respond
-  skipped = @plan.steps[first..].find_where(step => not @can_go_on_from(step)) else return :respond
-  index = first + skipped
-  step = @plan.steps[index]
+  // The handler has got as far as `current`. If a call has fallen back, `first` is the earliest
+  // that has, and otherwise they're the same step.
+  first = @plan.steps.find_where(step => not @is_over_without_fallback(step)) else return :respond
+  distance = @plan.steps[first..].find_where(step => not @is_over_allowing_fallback(step))
+    else return :respond
+  current = first + distance
+  step = @plan.steps[current]
   if @knowledge.truth(step.guard) is none { return :wait }
   match @states[step.maker] {
     :failed => :report_failure(first)
     :not_started if step.is_change() => {
-      if index == first { :start_change(index) } else { :report_failure(first) }
+      has_fallen_back = first < current
+      if has_fallen_back { :report_failure(first) } else { :start_change(current) }
     }
     else => :wait
   }
@@ -171,7 +179,7 @@ pub fn Progress.may_start_read(self, index: Size) -> Bool {
   claim if result {
     every earlier in 0..index {
       if changes_what_it_touches(@plan.steps[earlier], @plan.steps[index]) {
-        is_over(self, @plan.steps[earlier])
+        is_over_without_fallback(self, @plan.steps[earlier])
       }
     }
   }
@@ -182,7 +190,8 @@ pub fn Progress.may_start_read(self, index: Size) -> Bool {
   :read(read) = @plan.starts[index] else return false
   @states[index] is :not_started
     and @plan.steps[index].arguments.all(argument => @knowledge.has(argument))
-    and read.after.last_where(earlier => not @is_past(@plan.steps[earlier])) is none
+    and read.after.last_where(earlier => not @is_over_without_fallback(@plan.steps[earlier]))
+      is none
     and @knowledge.truth(read.released) == true
     and @knowledge.truth(read.wanted) != false
 }
@@ -200,7 +209,9 @@ pub proof fn a_read_waits_for_nothing_else(progress: Progress, index: Size, trut
   require progress.knowledge.agrees_with(truths) and is_used_before(all, index, all.size, truths)
   require every argument in all[index].arguments { progress.knowledge.knows(argument) }
   require every earlier in 0..index {
-    if changes_what_it_touches(all[earlier], all[index]) { is_over(progress, all[earlier]) }
+    if changes_what_it_touches(all[earlier], all[index]) {
+      is_over_without_fallback(progress, all[earlier])
+    }
   }
 
   claim is_read_due(progress, index)
