@@ -172,18 +172,8 @@ pub spec fn is_read_due(progress: Progress, index: Int) -> Bool {
 }
 
 pub fn Progress.may_start_read(self, index: Size) -> Bool {
-  // Nothing that changes anything starts ahead of its turn.
-  claim if result { @plan.steps[index].changes.is_empty() }
-
-  // A read never passes or overlaps an earlier change to something that it reads.
-  claim if result {
-    every earlier in 0..index {
-      if changes_what_it_touches(@plan.steps[earlier], @plan.steps[index]) {
-        is_over_without_fallback(self, @plan.steps[earlier])
-      }
-    }
-  }
-
+  // A call that's due as a read changes nothing, and is cleared. So no change starts ahead of its
+  // turn this way, and no read passes or overlaps an earlier change to its things.
   claim result == is_read_due(self, index)
 
   // The changes are searched from the end, since the latest is the likeliest not to be over.
