@@ -5,7 +5,7 @@ import scan
 import system
 import ./audit
 import ./checker
-import ./comparison
+import ./both_versions
 import ./concurrent
 import ./overrides
 import ./plan { Plan }
@@ -67,15 +67,15 @@ TraceOptions is cli.Cli {
   fixed as "--set PATH=VALUE"
 }
 
-table Failure  | exit_code: u8 {
-  bad_source   | 1
-  bad_input    | 2
-  disagreement | 3
+table StopReason | exit_code: u8 {
+  bad_source     | 1
+  bad_input      | 2
+  disagreement   | 3
 }
 
-data Stop { failure: Failure, message: Text }
+data Stop { reason: StopReason, message: Text }
 
-fn bad_input(message: Str) -> Stop { Stop { failure: :bad_input, message: "serentak: {message}" } }
+fn bad_input(message: Str) -> Stop { Stop { reason: :bad_input, message: "serentak: {message}" } }
 
 // Words a mistake as compilers do, so that an editor can jump to it.
 fn describe(mistake: Mistake, file: cli.File, source: Str) -> Text {
@@ -88,7 +88,7 @@ fn load(file: cli.File, only: Text?) -> Program {
   contents = io.read_text(file.path()) catch e { fail bad_input("{e.unquoted()}") }
   source = contents.trim_prefix(byte_order_mark)
   var program = checker.read_program(source) catch mistake {
-    fail Stop { failure: :bad_source, message: describe(mistake, file, source) }
+    fail Stop { reason: :bad_source, message: describe(mistake, file, source) }
   }
 
   if only is some(name) {
@@ -97,7 +97,7 @@ fn load(file: cli.File, only: Text?) -> Program {
   }
 
   if program.handlers.is_empty() {
-    fail Stop { failure: :bad_source, message: "{file.setting()}: there's no handler" }
+    fail Stop { reason: :bad_source, message: "{file.setting()}: there's no handler" }
   }
 
   program
@@ -123,7 +123,12 @@ fn compare(program: Program, options: CompareOptions) -> Text {
 
   program.handlers
     .map(handler => {
-      found = comparison.compare(program.services, handler, copy scenario, options.runs) catch e {
+      found = both_versions.compare(
+        program.services,
+        handler,
+        copy scenario,
+        options.runs,
+      ) catch e {
         fail disagreement(handler, e.seed, e.breach)
       }
 
@@ -159,7 +164,7 @@ fn trace_each(program: Program, options: TraceOptions) -> Text {
 fn disagreement(handler: Handler, seed: Int, breach: audit.Breach) -> Stop {
   message =
     "serentak: {handler.name} was compiled wrongly: with --seed {seed}, {breach.description}"
-  Stop { failure: :disagreement, message }
+  Stop { reason: :disagreement, message }
 }
 
 // Returns all of the output, so that a command that fails prints none.
@@ -182,7 +187,7 @@ fn run(options: Options) -> Text {
 fn main() -> u8 {
   options = cli.read<Options>("serentak") catch e { return cli.report(e) }
   output = run(options) catch stop {
-    return io.report(stop.failure.exit_code, "{system.unquoted_line(stop.message)}")
+    return io.report(stop.reason.exit_code, "{system.unquoted_line(stop.message)}")
   }
 
   io.with_stdout(print => print(output)) catch e {

@@ -13,7 +13,7 @@ type Tally { times_ms: List<Int> = [], calls: Int = 0 }
 
 pub data Disagreement { seed: Int, breach: Breach }
 
-pub type Comparison {
+pub type Summary {
   runs: Int,
   written: Tally = Tally {},
   fast: Tally = Tally {},
@@ -27,10 +27,10 @@ pub fn compare(
   handler: Handler,
   take scenario: Scenario,
   runs: u32,
-) -> Comparison {
+) -> Summary {
   plan = Plan(services, handler)
   unreached = Map.of(plan.steps, step => (step.site.at, step.site.line))
-  var comparison = Comparison { runs, unreached }
+  var summary = Summary { runs, unreached }
   first_seed = scenario.seed
   for seed in first_seed..first_seed + runs {
     scenario.seed = seed
@@ -41,13 +41,13 @@ pub fn compare(
       fail Disagreement { seed, breach }
     }
 
-    for call in written.exchanges { _ = comparison.unreached.swap_remove(call.site.at) }
-    if is_page_with_fallback(written) { comparison.pages_with_fallback += 1 }
-    comparison.written.add(written)
-    comparison.fast.add(fast)
+    for call in written.exchanges { _ = summary.unreached.swap_remove(call.site.at) }
+    if is_page_with_fallback(written) { summary.pages_with_fallback += 1 }
+    summary.written.add(written)
+    summary.fast.add(fast)
   }
 
-  comparison
+  summary
 }
 
 // The sequential version makes no guesses, so each of its calls was needed.
@@ -72,7 +72,7 @@ fn speedup(before_ms: Int, after_ms: Int) -> Text {
   if after_ms == 0 { "" } else { "{(F64(before_ms) / F64(after_ms)).to_fixed(1)}x" }
 }
 
-pub fn Comparison.report(self, name: Str) -> Text {
+pub fn Summary.report(self, name: Str) -> Text {
   pages = @written.times_ms.size
   var report = "{name}: both versions agreed in {@runs.with_noun("run", "runs")}, on "
     + "{pages.with_noun("page", "pages")} and {(@runs - pages).with_noun("failure", "failures")}.\n"
@@ -92,7 +92,7 @@ pub fn Comparison.report(self, name: Str) -> Text {
   report
 }
 
-fn Comparison.timings(self) -> Text {
+fn Summary.timings(self) -> Text {
   var rows: List<List<Text>> = [["", "sequential", "concurrent", "speedup"]]
   for (label, percent) in [("median", 50), ("95th percentile", 95), ("slowest", 100)] {
     before_ms = @written.percentile(percent)
