@@ -1,4 +1,5 @@
-// Runs both versions of a handler many times on the same made-up replies, and sums up.
+// Runs both versions of a handler on the same made-up replies, and checks that they agree. It does
+// that once for `trace`, and many times for `compare`, which sums them up.
 import unicode
 import ./audit { Breach }
 import ./concurrent
@@ -8,10 +9,24 @@ import ./sequential
 import ./syntax { Handler, Service }
 import ./world { Scenario, World }
 
-// What one version did in the runs that gave a page.
-type Tally { times_ms: List<Int> = [], calls: Int = 0 }
+pub data Runs { written: Run, fast: Run }
 
 pub data Disagreement { seed: Int, breach: Breach }
+
+// Fails if the concurrent run breaks a rule.
+pub fn run_once(services: [Service], handler: Handler, plan: Plan, scenario: Scenario) -> Runs {
+  made_up = World(services, handler, scenario)
+  written = sequential.simulate(handler, made_up)
+  fast = concurrent.simulate(plan, made_up)
+  if audit.find_breach(services, written, fast) is some(breach) {
+    fail Disagreement { seed: scenario.seed, breach }
+  }
+
+  Runs { written, fast }
+}
+
+// What one version did in the runs that gave a page.
+type Tally { times_ms: List<Int> = [], calls: Int = 0 }
 
 pub type Summary {
   runs: Int,
@@ -34,13 +49,7 @@ pub fn compare(
   first_seed = scenario.seed
   for seed in first_seed..first_seed + runs {
     scenario.seed = seed
-    made_up = World(services, handler, scenario)
-    written = sequential.simulate(handler, made_up)
-    fast = concurrent.simulate(plan, made_up)
-    if audit.find_breach(services, written, fast) is some(breach) {
-      fail Disagreement { seed, breach }
-    }
-
+    Runs { written, fast } = run_once(services, handler, plan, scenario)
     for call in written.exchanges { _ = summary.unreached.swap_remove(call.site.at) }
     if is_page_with_fallback(written) { summary.pages_with_fallback += 1 }
     summary.written.add(written)

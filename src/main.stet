@@ -3,15 +3,12 @@ import cli
 import io
 import scan
 import system
-import ./audit
+import ./both_versions { Disagreement, Runs }
 import ./checker
-import ./both_versions
-import ./concurrent
 import ./overrides
 import ./plan { Plan }
 import ./plan_report
 import ./python
-import ./sequential
 import ./syntax { Handler, Mistake, Program }
 import ./timeline { Trace }
 import ./world { Percent, Scenario, World }
@@ -103,67 +100,59 @@ fn load(file: cli.File, only: Text?) -> Program {
   program
 }
 
-fn scenario_for(program: Program, failing: [Text], settings: [(Text, Text)]) -> Scenario {
+// `compare` and `trace` share these options, but each declares its own, as their defaults differ.
+fn scenario_for(
+  program: Program,
+  seed: Int,
+  jitter: Percent,
+  failure_rate: Percent,
+  failing: [Text],
+  settings: [(Text, Text)],
+) -> Scenario {
   {
     overrides.check_failing(program.services, failing)
     scenario = overrides.read_settings(program.services, program.handlers, settings)
-    Scenario { ..scenario, failing: copy failing }
+    Scenario { ..scenario, seed, jitter, failure_rate, failing: copy failing }
   } catch e {
     fail bad_input(e.message)
   }
 }
 
 fn compare(program: Program, options: CompareOptions) -> Text {
-  scenario = Scenario {
-    ..scenario_for(program, options.failing, options.fixed),
-    seed: options.seed,
-    jitter: options.jitter,
-    failure_rate: options.failures,
-  }
-
+  CompareOptions { runs, seed, jitter, failures, failing, fixed } = options
+  scenario = scenario_for(program, seed, jitter, failures, failing, fixed)
   program.handlers
     .map(handler => {
-      found = both_versions.compare(
-        program.services,
-        handler,
-        copy scenario,
-        options.runs,
-      ) catch e {
-        fail disagreement(handler, e.seed, e.breach)
+      summary = both_versions.compare(program.services, handler, copy scenario, runs) catch e {
+        fail compiled_wrongly(handler, e)
       }
 
-      found.report(handler.name)
+      summary.report(handler.name)
     })
     .join("\n")
 }
 
 fn trace_each(program: Program, options: TraceOptions) -> Text {
-  scenario = Scenario {
-    ..scenario_for(program, options.failing, options.fixed),
-    seed: options.seed,
-    jitter: options.jitter,
-    failure_rate: options.failures,
-  }
-
+  TraceOptions { seed, jitter, failures, failing, fixed, json } = options
+  scenario = scenario_for(program, seed, jitter, failures, failing, fixed)
   services = program.services
   program.handlers
     .map(handler => {
-      made_up = World(services, handler, scenario)
-      written = sequential.simulate(handler, made_up)
-      fast = concurrent.simulate(Plan(services, handler), made_up)
-      if audit.find_breach(services, written, fast) is some(breach) {
-        fail disagreement(handler, options.seed, breach)
+      plan = Plan(services, handler)
+      Runs { written, fast } = both_versions.run_once(services, handler, plan, scenario) catch e {
+        fail compiled_wrongly(handler, e)
       }
 
-      traced = Trace { services, handler: handler.name, inputs: made_up.inputs(), written, fast }
-      if options.json { traced.json() } else { traced.chart() }
+      inputs = World(services, handler, scenario).inputs()
+      traced = Trace { services, handler: handler.name, inputs, written, fast }
+      if json { traced.json() } else { traced.chart() }
     })
-    .join(if options.json { "" } else { "\n" })
+    .join(if json { "" } else { "\n" })
 }
 
-fn disagreement(handler: Handler, seed: Int, breach: audit.Breach) -> Stop {
-  message =
-    "serentak: {handler.name} was compiled wrongly: with --seed {seed}, {breach.description}"
+fn compiled_wrongly(handler: Handler, found: Disagreement) -> Stop {
+  message = "serentak: {handler.name} was compiled wrongly: with --seed {found.seed}, "
+    + found.breach.description
   Stop { reason: :disagreement, message }
 }
 
