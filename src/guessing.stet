@@ -210,15 +210,13 @@ fn further_conditions(
 
   further = user.path.filter(condition => not given.has(condition))
   if not further.any(condition => user.rounds_passed.has(condition)) { return further }
-
-  passed = rounds_passed_by_both(flow, user, change)
-  further.filter(condition => not passed.has(condition))
+  without_rounds_passed(flow, further, user, change)
 }
 
-// An earlier round's `return` should hold back no read. A step's path has two kinds of condition:
-// `rounds_passed`, each of which says that an earlier round didn't return, and its branches, which
-// are the rest. This returns those of the first kind that the change needs too, in a run that takes
-// the user's branches. The change's path doesn't show them if the loop is inside a branch:
+// An earlier round's `return` holds back no read, since it would stop the change too. A step's path
+// has two kinds of condition: `rounds_passed`, each of which says that an earlier round didn't
+// return, and its branches, which are the rest. This leaves out those of the first kind that the
+// change needs as well. The change's path doesn't show them by itself if the loop is in a branch:
 //
 //     if checks { for id in first 2 of ids { if count(id) < 1 { return 409 } } }
 //     reserve(1)
@@ -226,16 +224,27 @@ fn further_conditions(
 // The second `count` needs "round 1 didn't return", and `reserve` only "not checks, or no round
 // returned". But `checks` is one of the read's branches, and then the first follows from the
 // second. So the read waits to learn its branches, and not for round 1's reply.
-fn rounds_passed_by_both(flow: Flow, user: Step, change: Step) -> Set<Condition> {
-  claim user.rounds_passed.has_all(result)
+fn without_rounds_passed(
+  flow: Flow,
+  further: [Condition],
+  user: Step,
+  change: Step,
+) -> List<Condition> {
+  // It keeps every branch, and in a run that takes those, what it leaves out holds anyway.
+  claim every condition in result { further.has(condition) }
+  claim every condition in further {
+    if user.path.has(condition) and not user.rounds_passed.has(condition) { result.has(condition) }
+  }
+
   claim every truths: Truths {
     if flow.allows(truths) and is_reached(change, truths) and takes_branches(user, truths) {
-      are_all_met(result, truths)
+      are_met(result, truths) == are_met(further, truths)
     }
   }
 
   branches = Set.of(user.path.filter(condition => not user.rounds_passed.has(condition)))
-  user.rounds_passed.intersection(implied_by(flow, change.path, supposed: branches))
+  implied = implied_by(flow, change.path, supposed: branches)
+  further.filter(condition => branches.has(condition) or not implied.has(condition))
 }
 
 spec fn takes_branches(step: Step, truths: Truths) -> Bool {
