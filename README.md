@@ -1,39 +1,122 @@
 # serentak
 
-Turns a top-to-bottom page handler into a graph of service calls that start as early as their data
-and effects allow, and emits it as Python with explicit starts and waits. *Serentak* is Indonesian
-for "at the same time".
+Serentak makes a page faster by making its service calls at the same time. You write the page's handler
+from top to bottom, in a small language, and declare what each service reads and changes. Serentak works
+out which calls really depend on each other, and emits Python that starts each one as early as it safely
+can. *Serentak* is Indonesian for "at the same time".
 
-## Running it
+Before you put the emitted code in front of customers, read [Limits that can hurt](#limits-that-can-hurt).
 
-Build it with `stet build`, which writes tmp/main. Then:
+## A first handler
 
-    tmp/main check examples/marketplace.page      # look for mistakes
-    tmp/main plan examples/marketplace.page       # what each call waits for, and the slowest chain
-    tmp/main trace examples/marketplace.page      # one run of both versions, as timelines
-    tmp/main compare examples/marketplace.page --set catalog.product.listed=true
-    tmp/main compile examples/marketplace.page > examples/pages.py
-    python3 examples/serve.py                     # call the emitted code
+Run `stet build` in this folder, which writes the command to tmp/main. You also need Python 3.11. This
+handler looks up a product's price and its stock, and then adds it to a cart:
+
+    $ cat examples/cart.page
+    things stock, carts
+
+    service catalog.price(id: int) -> int   takes 40ms
+    service stock.count(id: int) -> int     takes 20ms  reads stock
+    service cart.add(member: int, id: int)  takes 30ms  changes carts
+
+    handler add_to_cart(member: int, id: int) {
+      price = catalog.price(id)
+      if stock.count(id) == 0 {
+        return { status: 409 }
+      }
+
+      cart.add(member, id)
+      return { status: 200, price }
+    }
+
+The two lookups don't depend on each other, so they can run together. `cart.add` changes something, so it
+has to wait until both have succeeded. `trace` shows that, by running the handler as it's written and as
+it's compiled, on made-up services:
+
+    $ tmp/main trace examples/cart.page --set member=1 --set id=7 --set catalog.price=85000
+    add_to_cart(member: 1, id: 7)
+
+    Sequential: 90 ms
+       0  40  #############.................  catalog.price(7)
+      40  60  .............#######..........  stock.count(7)
+      60  90  ....................##########  cart.add(1, 7)
+
+    Concurrent: 70 ms
+       0  40  #############.................  catalog.price(7)
+       0  20  ######........................  stock.count(7)
+      40  70  .............##########.......  cart.add(1, 7)
+
+    Both return {"price": 85000, "status": 200}
+
+`compile` prints a Python module. To call a handler in it, pass an async function for each service, and
+the handler's inputs:
+
+    $ tmp/main compile examples/cart.page > examples/cart.py
+    $ cat examples/serve_cart.py
+    import asyncio
+
+    import cart
+
+
+    async def price(id):
+        return 85_000
+
+
+    async def count(id):
+        return 4
+
+
+    async def add(member, id):
+        print(f"Member {member} has added product {id}.")
+
+
+    services = {"catalog.price": price, "stock.count": count, "cart.add": add}
+    print(asyncio.run(cart.handle_add_to_cart(services, {"member": 1, "id": 7})))
+    $ python3 examples/serve_cart.py
+    Member 1 has added product 7.
+    {'status': 200, 'price': 85000}
+
+examples/marketplace.page is a larger example, with a product page, a cart and a checkout. Once you've
+compiled it to examples/pages.py, examples/serve.py calls its checkout.
+
+## The commands
+
+Each command takes a source file. `--handler NAME` picks one of its handlers, and `--help` after a command
+lists the other options. The exit code is 1 for a mistake in the source, 2 for a bad option or file, and 3
+if the two versions disagreed, which would be a bug in serentak.
+
+| Command | What it does |
+|-|-|
+| `check` | It looks for mistakes in the source. |
+| `compile` | It prints the Python module. |
+| `plan` | It shows what each call waits for, and the slowest chain of calls. |
+| `trace` | It runs both versions once, and shows each call, as a timeline or with `--json`. |
+| `compare` | It runs both versions 1,000 times, checks that they agree, and sums up their times. |
 
 `plan` ends with the chain that sets the page's time, on its slowest branches:
 
-    Slowest chain: 195 ms, where the same branches take 640 ms in sequence
-     1  catalog.product    0  to   40 ms
-     9  catalog.similar   40  to  160 ms
-    13  history.add      160  to  175 ms
-    14  history.recent   175  to  195 ms
+    $ tmp/main plan examples/cart.page
+    add_to_cart: 3 calls, 3 after merging
 
-Where tests compare the same value with a written number or text, as `n == 1` and `5 < n` do, it takes
+    #  line  call           takes  conditions from  waits for
+    1     8  catalog.price  40 ms                   nothing
+    2     9  stock.count    20 ms                   nothing
+    3    13  cart.add       30 ms  2                all earlier calls, as it changes carts
+
+    Slowest chain: 70 ms, where the same branches take 90 ms in sequence
+    1  catalog.price   0  to  40 ms
+    3  cart.add       40  to  70 ms
+
+Where tests compare the same value with a written number or text, as `n == 1` and `5 < n` do, `plan` takes
 only answers that one whole number or text could give together. Values are the same if they're computed
-in the same way from the same inputs and replies. **Other tests count as independent,** so it may still
-join branches that no run takes together, such as `a < b` and `b < a`, or `n == 1` and `n + 1 == 5`.
-How many rounds a loop runs is a test of its list's size, so it goes together with other tests of that
-size. Only a written list's size is fixed: one that's joined or chosen in a branch may have any.
-If the tests can be answered together in more than 4,096 ways, it searches, by the same rule, and says
-that a slower case may exist.
+in the same way from the same inputs and replies. How many rounds a loop runs is a test of its list's size,
+so it goes together with other tests of that size. Only a written list's size is fixed: one that's joined
+or chosen in a branch may have any. If the tests can be answered together in more than 4,096 ways, `plan`
+searches among them, by the same rule, and says that a slower case may exist.
 
-`compare` runs both versions 1,000 times on made-up replies, with uneven delays and some failures:
+`compare` makes up the replies, with uneven delays and some failures:
 
+    $ tmp/main compare examples/marketplace.page --handler product_page --set catalog.product.listed=true
     product_page: both versions agreed in 1,000 runs, on 765 pages and 235 failures.
 
                      sequential  concurrent  speedup
@@ -44,44 +127,43 @@ that a slower case may exist.
 
 A made-up bool is true half of the time, so use `--set` to fix an input or a part of a reply, and
 `--fail SERVICE` to take a service down. A made-up list has at most three items, and
-`--set 'size(cart.get.items)=12'` gives it any number from 0 to 1,000. `trace` has the same options, and
-shows the same run for the same `--seed`, `--jitter` and `--failures`. `--handler NAME` picks one
-handler, and `--help` after a command lists the rest. The exit code is 1 for a mistake in the source, 2
-for a bad option or file, and 3 if the versions disagreed, which would be a bug in serentak.
+`--set 'size(cart.items)=12'` gives it any number from 0 to 1,000. `trace` has the same options, and shows
+the same run for the same `--seed`, `--jitter` and `--failures`.
 
 ## Writing handlers
 
-    things stock, carts                           # what services keep
+A file declares its things, types and services above the handlers that use them. A *thing* is something
+that services keep, such as `stock`. A service has a typical delay, and may list the things that it `reads`
+and `changes`:
+
+    things stock, carts                           # This is a comment.
     type Product = { name: text, price: int, listed: bool }
 
     service catalog.product(id: int) -> Product  takes 40ms
-    service stock.count(id: int) -> int          takes 20ms reads stock
     service cart.add(member: int, id: int)       takes 30ms reads stock changes carts
 
-    handler add_to_cart(member: int, id: int) {
-      product = catalog.product(id)
-      if not product.listed or stock.count(id) == 0 {
-        return { status: 404 }
-      }
-
-      cart.add(member, id)
-      return { status: 200, name: product.name, price: product.price * 90 / 100 }
-    }
-
-- Declare things, types and services above their uses. **The result is only as right as `reads` and
-  `changes` are.** A service without `changes` may be called early, needlessly, or once for two uses.
-- A service's declaration may have `never guessed`, after any `reads` and `changes`. Its read then
-  starts only once a line that uses it is known to be reached. It's still merged, and doesn't wait for
-  earlier calls that it doesn't need, so one of those may yet fail. **So a permission check has to be
-  written as a condition,** as in `if not auth.valid(member) { return { status: 401 } }`. A call that
-  only fails when it refuses doesn't hold the read back. On a change, the words do nothing.
 - Types are `int` (of any size), `text`, `bool`, lists such as `[int]`, records, and `opaque` for
   data that's only passed on.
-- Statements are assignments, calls, `if` with `else` or `else if`, `for`, and `return`.
+- Statements are assignments, calls, `if` with `else` or `else if`, `for`, and `return`. What a handler
+  returns is its *page*.
 - Expressions have `or and not == != < <= > >= + - * / %`, `size(list)`, `.field`, calls, lists and
   records, where `{ price }` means `{ price: price }`. They run from left to right, and `and` and `or`
   stop early. `+` also joins two texts, or two lists of one type. `/` rounds down, and a divisor has to
   be a written number.
+
+### Reads, changes and guesses
+
+A *change* is a call of a service with `changes`, and a *read* is any other call. A change starts only
+once its conditions are known and every earlier call has succeeded. A read waits for its arguments, and
+keeps its order with the changes to its things. The same read is *merged*, and made just once, unless such
+a change comes between.
+
+A read may start before its branch is known, as a *guess*. If the branch isn't taken, its reply or failure
+is ignored. To prevent that, write `never guessed` after the service's `reads` and `changes`. Its read then
+starts only once a line that uses it is known to be reached, and it's still merged. On a change, the words
+do nothing.
+
+### Fallbacks
 
 A read that the page can do without may end its declaration with `otherwise VALUE`, after all its other
 parts. If a call of it fails, the handler goes on from that moment, with VALUE in place of the reply:
@@ -90,20 +172,16 @@ parts. If a call of it fails, the handler goes on from that moment, with VALUE i
 
 - VALUE is a written number, which may be negative, a written text, `true`, `false`, or a list or record
   of those. It has to have the reply's type. A service with `changes`, or with no reply, can't have one.
-- Each call falls back on its own, so the other rounds of a loop keep their replies. Nothing is retried.
-  In emitted code, a reply of the wrong type falls back too.
-- **The call has still failed, so no change is made after it.** A run that then gets to a change stops
-  there, and reports the failed call. **So write an optional read below the last change.** It still starts
-  as early as it can, unless that change is to its things. In the example's product page, that means moving
-  `catalog.similar` below `history.add`.
-- If a later call without a fallback fails, it's the earliest failure that's reported, even if that one
-  fell back. So a run that fails reports just what it would without any fallbacks.
+- Each call falls back on its own, so the other rounds of a loop keep their replies.
+- The call has still failed. So a run that then gets to a change, or to a failed call with no fallback,
+  stops there, and reports just what it would without any fallbacks.
 - `trace` still shows the call as failed, and `plan` shows what it would without the fallback. `compare`
   counts and times the run as a page, and its second line says "3 of the pages used a fallback." A failed
   guess that wasn't needed doesn't count.
 
-A loop works out its list once, and runs a round for each of the first N items. **Further items are
-ignored,** so refuse a list that's too long before the loop:
+### Loops
+
+A loop works out its list once, and runs a *round* for each of the first N items:
 
     items = cart.items(member)
     if size(items) > 20 { return { status: 413 } }
@@ -126,43 +204,95 @@ ignored,** so refuse a list that's too long before the loop:
 - Rounds count from 1, and nested ones are joined by dots. `plan` lists a call once for each round, as
   `price.of[1.2]`, and a failure reads "failed on line 7, round 1.2". In `trace --json`, it also has
   `"round": [1, 2]`.
-- The emitted code sets up all N rounds for each page, however short the list. That takes some 15 ms of
-  Python for two loops of 100, so keep N near what you need.
 
-The emitted module needs only Python 3.11 or later. Call `await handle_NAME(services, inputs)`, where
-`services` maps names to async functions, which mustn't alter their arguments. If a call fails, and no
-fallback saves the page, it raises `CallFailed`, with the `service`, the source `line` and the `round`, a
-list that's empty outside a loop.
+## The emitted Python
 
-Before it makes any call, a handler checks its inputs, and then looks up every service that it has a call
-of, in any branch. If any are missing, it raises `KeyError`, naming them all, even those with fallbacks.
-Other services needn't be given, and the mapping may supply entries on demand, as a `defaultdict` does.
+The module needs only Python's standard library, from version 3.11 on. Call a handler as
+`await handle_NAME(services, inputs)`. `services` maps each service's name to an async function, which
+mustn't alter its arguments, and `inputs` maps each input's name to its value.
 
-A running read is canceled as soon as every line that would use its reply is known to be skipped, or
-else when its handler ends. Nothing waits for it to stop.
-**So a read has to be safe to cancel.** If several pages share one fetch, wait for it through
-`asyncio.shield`, or one page's wrong guess can make another page fail.
+**Before any call,** a handler checks its inputs, and raises `TypeError` if one doesn't have its declared
+type. It then looks up every service that it has a call of, in any branch. If any are missing, it raises
+`KeyError`, naming them all, even those with fallbacks. Other services needn't be given, and the mapping
+may supply entries on demand, as a `defaultdict` does.
 
-A canceled read gets to finish its cleaning up if its event loop lives on. `asyncio.run` cancels it again
-as it ends. If the loop is just closed, the read is freed along with it, and asyncio logs that a pending
-task was destroyed.
+**A call fails** if its service raises an error, or replies with the wrong type. Fields that aren't declared
+are dropped, from replies and from inputs. If no fallback saves the page, the handler raises `CallFailed`
+for the earliest failed call in the source. That has the `service`, the source `line` and the `round`, a
+list that's empty outside a loop. Nothing is retried, timed out or undone.
 
-If the caller gives up, by canceling the handler, while no change is running, the handler ends as canceled
+**A running read is canceled** as soon as every line that would use its reply is known to be skipped, or
+else when its handler ends. Nothing waits for it to stop. It gets to finish its cleaning up if its event
+loop lives on, though `asyncio.run` cancels it again as it ends. If the loop is just closed, the read is
+freed along with it, and asyncio logs that a pending task was destroyed.
+
+**The caller may give up,** by canceling the handler. If no change is running, the handler ends as canceled
 at once, and changes nothing more. If a change is running, that call is canceled, and the handler waits for
-it to stop. Nothing is undone. The rest depends on how the change stops:
+it to stop. The rest depends on how the change stops:
 
 - If it raises `CancelledError`, the handler ends as canceled.
 - If it raises another error, the handler raises `CallFailed`.
-- **If it replies anyway, the handler goes on** as if it hadn't been canceled, and makes its later changes.
+- If it replies anyway, the handler goes on as if it hadn't been canceled.
+
+## Limits that can hurt
+
+`check` warns of none of these.
+
+### In what you declare and write
+
+- **The result is only as right as `reads` and `changes` are.** A service without `changes` may be called
+  early, needlessly, or once for two uses.
+- **A lock covers a read only if it's declared to change that read's things.** If `lock.take` only
+  `changes locks`, a `wallet.balance` below it is read before the lock is held, so two callers can spend
+  the same money. Declare it as `changes locks, wallets`. `compare` agrees either way, since it has only
+  one caller.
+- **A loop that polls asks only once,** because the same read is merged, unless its pause is declared to
+  change what's polled. If `pay.done` `reads payments`, declare the pause as `changes payments`.
+- **A permission check has to be written as a condition,** as in
+  `if not auth.valid(member) { return { status: 401 } }`, with `never guessed` on the read that it protects.
+  That read doesn't wait for earlier calls that it doesn't need, so a check that only fails when it refuses
+  doesn't hold it back.
+- **No change is made after a call that fell back,** so write an optional read below the last change. It
+  still starts as early as it can, unless that change is to its things. In the marketplace's product page,
+  that means moving `catalog.similar` below `history.add`.
+- **A fallback can hide the failure that stopped a page.** If a later call without a fallback fails, it's
+  the earliest failure that's reported, even if that one fell back.
+- **A loop ignores the items beyond its first N,** so refuse a list that's too long before the loop.
+- **Arithmetic may be worked out even in a branch that isn't taken,** and values have no size limit. So
+  forty lines of `n = n * n` there hang the emitted code, as well as `trace`.
+
+### In the emitted code
+
+- **A read has to be safe to cancel.** If several pages share one fetch, wait for it through
+  `asyncio.shield`, or one page's wrong guess can make another page fail.
+- **A canceled read may outlive its handler.** One that's slow to stop can overlap whatever the caller does
+  next, even a change to the same thing.
+- **Giving up doesn't always stop the changes.** If the running change replies in spite of being canceled,
+  the handler makes its later changes too.
+- **A context variable that one service sets isn't seen by another,** since each call has its own task.
+- **The caller isn't told that a fallback was used,** so have your services log their own failures.
+- **All N rounds of a loop are set up for each page,** however short the list. That takes some 15 ms of
+  Python for two loops of 100, so keep N near what you need.
+- **Only Python 3.11 has been tested.**
+
+### In the times that are shown
+
+- **They leave out Python's own work, queues and shared connections.** So a real page can be slower than
+  they say, and even slower than the handler in plain Python.
+- **The slowest chain may be one that no run takes.** Tests count as independent unless they compare the
+  same value with a written one, so it may join `a < b` with `b < a`, or `n == 1` with `n + 1 == 5`. If
+  `plan` has to search, it may also miss a slower chain.
 
 ## What's proved, and what's only tested
 
 The proofs are about a handler's plan, and about the simulator that runs it for `trace` and `compare`.
 **Nothing is proved about the emitted Python,** which follows the same plan, and is only tested. Below, a
-change is a call of a service with `changes`, and a read is any other call. A call in a loop counts once
-for each round.
+call in a loop counts once for each round. `stet prove` checks the proofs, and `stet test --scripts` runs
+the tests.
 
-Proved of every plan:
+### Proved
+
+These hold for every plan:
 - Each call reads and changes what its service declares, and has that service's fallback.
 - A call counts as reached exactly when all of its conditions hold.
 - A read is merged only with an earlier call of the same service with the same arguments, and only if
@@ -172,7 +302,7 @@ Proved of every plan:
 - A read is allowed to start, except in a run that would get to a later change to its things without
   having used the read. One that's never guessed is also held back in a run that doesn't use it.
 
-Proved of the simulator, whatever the replies and whatever order they come in:
+These hold for the simulator, whatever the replies and whatever order they come in:
 - Calls that touch the same thing keep their order whenever either changes it: once the later one has
   started, the earlier one isn't running, and can't start. That's so even for a wrong guess.
 - A line never gets a stale reply, even from a merged read. If an earlier change to its things is made,
@@ -203,44 +333,41 @@ tests that compare one value with written numbers or texts, and both take that v
 - The numbers that it lists for the value cover every way of answering those tests.
 - When it searches, and some number gives all the answers that it wants, it picks such a number.
 
-The proofs take the declarations, and each call's arguments and conditions, as given. They don't cover:
-- reading those from the source, or writing out a loop's rounds
-- working out values, such as an argument, the page, or whether `stock < 1` holds
-- how soon a value becomes known, or that the times shown are right
-- that a run ends, though one that got stuck, or had two replies to one call, would panic.
+### Only tested
 
-All of that is only tested, and so is the rest:
-- On 8,000 random handlers, of which 2,250 may have loops and 1,500 fallbacks, both versions give the
-  same page or failure and make the same changes. The sequential one runs a loop's rounds one after
-  another. No change overlaps a call that touches its things (even one made on a wrong guess), and the
-  concurrent one is never slower. `compare` and `trace` check the same on every run. If it gives a page,
-  they also check that each call of a service that's never guessed was needed. Another test covers runs
-  that fail, for handlers without fallbacks.
-- On the same handlers, with their branches, no call starts or stops, and no run ends, later than a
-  separate model of what each call needs allows. Without branches, a second model gives each start
-  exactly.
-- On 1,500 random handlers, adding fallbacks turns some failures into pages, and alters no other page,
-  failure or change. On 100 of them, the plan is checked to be the same too.
-- `compare` takes about as long on a page that collects 100 large products, in random ways, as on one that
-  collects their names.
-- The slowest chain has no gaps. If every way was tried, no made-up run at typical delays is slower.
-  The search still finds the known answer for 58 handlers behind 20 random checks.
-- On 120 random handlers that compare values with written numbers and texts, the slowest chain takes
-  just as long as the slowest real run, whether or not it's found by a search.
-- Two tests of the emitted Python each run 2,400 random handlers, of which 900 may have loops and 600
-  fallbacks. They use 173 sets of services, which have up to three arguments and three things, and may
-  have no reply or delay, or be never guessed.
-  - In one, it makes and cancels the simulator's calls at the simulator's times, and ends as the same
-    handler does in plain Python.
-  - In the other, services answer at once, end almost together, take 200 ms to stop, cancel their own
-    tasks, or fail with many kinds of error. It ends as plain Python does, makes the same changes after the
-    same calls, overlaps none of them with a call that touches its things, and is never slower. That's on a
-    simulated clock, which leaves out Python's own work, and with services that never queue their calls.
-  - That one also leaves out random services. The handler is refused, before any call, just if it has a
-    call of one of them.
-  - And it cancels handlers at random moments when no change is running. Each ends as canceled at once,
-    and changes nothing more. One handler is canceled during a change, which stops in each of the three ways.
-  - Nothing is kept of 300 random pages, whether each has an event loop that's then closed, or all share
-    one. There, each canceled read finishes its cleaning up.
-  - One more handler is run with its services on one connection, which its wrong guess has to give up.
-  - A few with fallbacks are run with replies of the wrong type, and with reads that are canceled.
+The proofs take the declarations, and each call's arguments and conditions, as given. They don't cover
+reading those from the source, writing out a loop's rounds, or working out values, such as an argument, the
+page, or whether `stock < 1` holds. Nor do they cover how soon a value becomes known, that the times shown
+are right, or that a run ends, though one that got stuck, or had two replies to one call, would panic.
+
+The tests in src/ cover those, the commands' output, and the following. Their random handlers have
+branches, loops, fallbacks and services that are never guessed.
+- Both versions give the same page or failure, and make the same changes. No change overlaps a call that
+  touches its things, even one made on a wrong guess, and the concurrent version is never slower. A service
+  that's never guessed isn't called for a branch that isn't taken. `compare` and `trace` check all of this
+  on every run, though they check the last only if the run gives a page. For runs that fail, that one is
+  tested only without fallbacks.
+- No call starts or stops, and no run ends, later than a separate model of what each call needs allows.
+  Without branches, a second model gives each start exactly.
+- Adding fallbacks turns some failures into pages, and alters no other page, failure, change or plan.
+- The slowest chain has no gaps, and if every way was tried, no made-up run at typical delays is slower.
+  Where tests compare values with written numbers and texts, it takes just as long as the slowest real run.
+  The search also finds known answers behind many random checks.
+
+The scripts in test/ run the built command and the Python that it emits. They cover the following.
+- On random handlers, the emitted code makes and cancels the simulator's calls at the simulator's times,
+  and ends as the same handler does in plain Python.
+- It still ends as plain Python does when services answer at once, end almost together, are slow to stop,
+  cancel their own tasks, or fail with many kinds of error. It makes the same changes after the same calls,
+  overlaps none of them with a call that touches its things, and is never slower. That's on a simulated
+  clock, which leaves out Python's own work, and with services that never queue their calls.
+- A handler is refused, before any call, just if it has a call of a service that was left out.
+- A handler that's canceled while no change is running ends at once, and changes nothing more. Hand-written
+  cases cancel one during a change, which stops in each of the three ways.
+- Nothing is kept of a page that's over, whether its event loop is closed or lives on. If it lives on, each
+  canceled read finishes its cleaning up.
+- Other hand-written cases cover replies of the wrong type, fallbacks, and a wrong guess that has to give
+  up a shared connection.
+- Very large handlers, types and loops get through each command, and `compare` takes about as long on a
+  page that collects large products as on one that collects their names.
+- The commands that follow a `$` in this file print what's shown.

@@ -1,4 +1,5 @@
-# Runs the compiled buy_now handler on stand-in services. README.md says how to make pages.py.
+# Runs the compiled buy_now handler on stand-in services. First make pages.py, with
+# `tmp/main compile examples/marketplace.page > examples/pages.py`.
 import asyncio
 
 import pages
