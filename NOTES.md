@@ -21,9 +21,8 @@
 ## Other rules
 
 ### Guesses and waits
-- A read may start before its branch is known, as a guess. If the branch isn't taken, its reply or
-  failure is ignored, so it holds back no change, whether or not it has a fallback. A read that's known
-  to be in a branch that isn't taken doesn't start.
+- A failed guess that wasn't needed holds back no change, whether or not it has a fallback. A read that's
+  known to be in a branch that isn't taken doesn't start.
 - A read isn't guessed where it could overlap or hold up a change to its things. It is guessed ahead of
   such a change if its conditions are among the change's, or are parts of them. The order of two sides
   doesn't matter, but their grouping does. So one under `a and b and c` still waits for all three if the
@@ -31,8 +30,8 @@
 - A read that's never guessed waits for the condition even if it's on both sides of an `if`.
 - In rule 6, needs are judged by how things are written. A call needs whatever its arguments are computed
   from, even in `0 * slow()`, and `not`, `and` and `or` are worked out one at a time. A read may wait to
-  learn that a change is skipped, even though that change's conditions contradict each other.
-- Delays don't model queues or shared connections, in rule 6 or in any time that's shown.
+  learn that a change is skipped, even though that change's conditions contradict each other. The rule
+  doesn't allow for queues or shared connections.
 
 ### Merged reads
 - Two reads have the same arguments if those are computed in the same way from the same inputs and
@@ -59,8 +58,6 @@
 - A read is canceled just once. From then on it can't fail the page or fall back, and its reply is never
   used. A reply or failure that arrives at that very moment counts as arrived. In emitted code, that's in
   the same turn of the event loop.
-- A canceled read may outlive its handler, but a change never does. So a read that's slow to stop can
-  overlap whatever the caller does next, even a change to the same thing.
 
 ### The language
 - A thing is one declared name, such as `stock`. Two products' stock is one thing.
@@ -68,19 +65,15 @@
 - The order of a record's fields means nothing, and a page may not keep the order that was written.
 - A fallback has no parentheses or operators, other than one `-` before a number. No written value is
   `opaque`, so a reply with an opaque part can have a fallback only if that part is in a list, left empty.
-- Values have no size limit. Arithmetic may be worked out even in a branch that isn't taken, so forty
-  lines of `n = n * n` there make `trace` hang.
 - Nesting, or a chain of operators or `else if`s, can be about 150 deep. So can a type, however it's
   built, and it can have 10,000 fields, counting those inside others. A written number has to fit in
   64 bits, and a typical delay in a day.
 
 ### Emitted code
-- A reply that doesn't have its declared type is a failed call, and an input that doesn't is a
-  TypeError. Fields that aren't declared are dropped.
 - A service is looked up once for each page, and is missing only if that raises KeyError. Any other error
   from the mapping is passed on, before any call. A service that itself raises KeyError is a failed call.
+- A change never outlives its handler.
 - KeyboardInterrupt and SystemExit aren't failures of a call. They stop the event loop, as usual.
-- Nothing is retried, timed out or undone.
 
 ### Commands
 - The slowest chain is at typical delays. In it, a test of two written numbers or texts, such as `1 > 2`,
