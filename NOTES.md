@@ -31,7 +31,7 @@
 - In rule 6, needs are judged by how things are written. A call needs whatever its arguments are computed
   from, even in `0 * slow()`, and `not`, `and` and `or` are worked out one at a time. A read may wait to
   learn that a change is skipped, even though that change's conditions contradict each other. The rule
-  doesn't allow for queues or shared connections.
+  takes no account of queues or shared connections.
 
 ### Merged reads
 - Two reads have the same arguments if those are computed in the same way from the same inputs and
